@@ -1,0 +1,2 @@
+# payouts
+Shares a stream of payouts among holders whose stakes keep changing.

@@ -1,0 +1,3 @@
+// Shares a stream of payouts among holders whose stakes keep changing.
+
+pub module
