@@ -1,0 +1,40 @@
+// Amounts that have a fraction. They're counted in grains, and a unit is 2^256 grains.
+//
+// A grain is so small that every division can round up. All the rounding in a pool's life then
+// comes to less than 2^-128 of a unit, and three thirds make a whole unit, where rounding down
+// would leave a holder one unit short.
+
+import big
+
+pub type Grains = big.Integer
+
+// A part of a unit, to nine places.
+pub type Fraction = Decimal(9)
+
+const fraction_bits = 256
+
+pub fn zero() -> Grains { Grains.from_int(0) }
+
+pub fn from_units(units: Int) -> Grains { Grains.from_int(units).shl(fraction_bits) }
+
+// Returns the whole units in an amount.
+pub fn whole_units(amount: Grains) -> Int {
+  amount.shr(fraction_bits).to_int() else panic("no amount is more than the pool was given")
+}
+
+// Returns what's left of an amount without its whole units.
+pub fn remainder(amount: Grains) -> Grains {
+  amount.sub(amount.shr(fraction_bits).shl(fraction_bits))
+}
+
+// Returns the remainder in a form that can be shown, rounded down.
+pub fn fraction(amount: Grains) -> Fraction {
+  Fraction.units(whole_units(remainder(amount).mul_int(1_000_000_000)))
+}
+
+// Divides an amount into equal parts, and returns one of them, rounded up.
+pub fn divide_up(amount: Grains, parts: Int) -> Grains {
+  require parts > 0
+
+  amount.div_rounded(Grains.from_int(parts), :ceiling) else panic("parts isn't 0")
+}
