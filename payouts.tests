@@ -1,0 +1,108 @@
+const largest = Int.max_value()
+
+fn day(count: Int) -> Moment { Moment.epoch() + 24h * count }
+
+fn pool_of(stakes: [(Str, Int)]) -> Pool<Text> {
+  var pool = Pool<Text>.new(day(0))
+  for (holder, stake) in stakes { pool.set_stake(holder, stake, at: day(0)) }
+  pool
+}
+
+test "a lump sum and a stream are shared by stake, and the fraction is carried" {
+  var pool = pool_of([("ann", 1), ("bob", 2)])
+  pool.pay(100, at: day(0))
+  pool.stream(700, at: day(0), until: day(7))
+  expect pool.claim("ann", at: day(1)) == 66
+  expect pool.claimed("ann") == 66 and pool.claimable("ann") == 0
+  expect pool.carried("ann") == 0.666666666
+  expect pool.claimable("bob") == 133 and pool.carried("bob") == 0.333333333
+}
+
+test "someone who joins or leaves during a stream earns only for their own stretch" {
+  var pool = pool_of([("ann", 5)])
+  pool.stream(1000, at: day(0), until: day(10))
+  pool.set_stake("bob", 5, at: day(4))
+  pool.set_stake("ann", 0, at: day(8))
+  pool.advance_to(day(30))
+  expect pool.claimable("ann") == 400 + 200 and pool.claimable("bob") == 200 + 200
+}
+
+test "a huge stake that's held for no time takes nothing from a stream" {
+  var pool = pool_of([("ann", 1)])
+  pool.stream(1, at: day(0), until: day(2))
+  pool.set_stake("raider", largest - 1, at: day(1))
+  pool.set_stake("raider", 0, at: day(1))
+  expect pool.claim("ann", at: day(2)) == 1
+  expect pool.claimable("raider") == 0 and pool.carried("raider") == 0
+}
+
+test "reports with the same time count in the order they're made" {
+  var pool = pool_of([("ann", 1)])
+  pool.pay(10, at: day(1))
+  pool.set_stake("bob", 1, at: day(1))
+  pool.pay(2, at: day(1))
+  expect pool.claimable("ann") == 11 and pool.claimable("bob") == 1
+}
+
+test "a sole holder gets all of a payout, whatever their stake" {
+  var pool = pool_of([("ann", each(1, 3, 101, largest))])
+  amount = each(1, 10, largest)
+  pool.pay(amount, at: day(0))
+  pool.set_stake("ann", 0, at: day(0))
+  expect pool.claim("ann", at: day(0)) == amount
+}
+
+test "a half, a third and a sixth make a whole unit, even after leaving and coming back" {
+  var pool = pool_of([])
+  for others in [1, 2, 5] {
+    pool.set_stake("ann", 1, at: day(0))
+    pool.set_stake("others", others, at: day(0))
+    expect pool.claimable("ann") == 0
+    pool.pay(1, at: day(0))
+    pool.set_stake("ann", 0, at: day(0))
+  }
+
+  expect pool.claimable("ann") == 1 and pool.carried("ann") == 0
+}
+
+test "the longest stream is released in full at its last microsecond, and no sooner" {
+  first = Moment.checked_from_micros(-(1 << 59)) else panic("that's the earliest Moment")
+  last = Moment.checked_from_micros(1 << 59) else panic("that's the latest Moment")
+  var pool = Pool<Text>.new(first)
+  pool.set_stake("ann", largest, at: first)
+  pool.stream(1, at: first, until: last)
+  expect pool.claim("ann", at: last - 1us) == 0
+  expect pool.claim("ann", at: last) == 1
+}
+
+test "a stranger has nothing" {
+  var pool = pool_of([("ann", 1)])
+  pool.pay(5, at: day(0))
+  expect pool.claim("eve", at: day(0)) == 0
+  expect pool.stake("eve") == 0 and pool.claimed("eve") == 0 and pool.carried("eve") == 0
+}
+
+test "a refused report changes nothing" {
+  var pool = pool_of([("ann", 1)])
+  pool.stream(10, at: day(1), until: day(9))
+
+  expect pool.set_stake("bob", 1, at: day(0)) fails :out_of_order
+  expect pool.pay(1, at: day(0)) fails :out_of_order
+  expect pool.stream(1, at: day(0), until: day(3)) fails :out_of_order
+  expect pool.claim("ann", at: day(0)) fails :out_of_order
+  expect pool.advance_to(day(1) - 1us) fails :out_of_order
+
+  expect pool.set_stake("ann", -1, at: day(2)) fails :negative
+  expect pool.pay(-1, at: day(2)) fails :negative
+  expect pool.stream(-1, at: day(2), until: day(3)) fails :negative
+
+  expect pool.set_stake("bob", largest, at: day(2)) fails :too_large
+  expect pool.pay(largest - 9, at: day(2)) fails :too_large
+  expect pool.stream(largest - 9, at: day(2), until: day(3)) fails :too_large
+
+  expect pool.stream(1, at: day(2), until: day(each(1, 2))) fails :ends_too_soon
+
+  expect pool.now() == day(1) and pool.paid_in == 10 and pool.total_stake() == 1
+  pool.advance_to(day(9))
+  expect pool.claimable("ann") == 10
+}
