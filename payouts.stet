@@ -21,6 +21,10 @@ import ./core/streams { Streams }
 // A part of a unit, to nine places.
 pub type Fraction = grains.Fraction
 
+// Where everything that's been released is, in whole units:
+// `released == claimed + claimable + carried + set_aside`.
+pub type Totals = ledger.Totals
+
 // Why a report was refused. A refused report changes nothing, not even the pool's time.
 pub type Refusal = out_of_order | negative | too_large | ends_too_soon
 
@@ -112,3 +116,9 @@ pub fn Pool.claimed(self, holder: Holder) -> Int { @ledger.claimed(holder) }
 // Returns the fraction that the holder has earned toward their next unit. It's rounded down for
 // showing, and the pool itself keeps all of it.
 pub fn Pool.carried(self, holder: Holder) -> Fraction { grains.fraction(@ledger.earned(holder)) }
+
+// Returns everyone whose stake has ever been set, in the order they first came.
+pub fn Pool.holders(self) -> List<Holder> { @ledger.holders() }
+
+// Adds up the whole pool. Unlike a report, this visits every holder.
+pub fn Pool.totals(self) -> Totals { @ledger.totals() }

@@ -106,3 +106,26 @@ test "a refused report changes nothing" {
   pool.advance_to(day(9))
   expect pool.claimable("ann") == 10
 }
+
+test "the totals say where every released unit is" {
+  var pool = pool_of([])
+  pool.stream(100, at: day(0), until: day(8))
+  for holder in ["ann", "bob", "cy"] { pool.set_stake(holder, 1, at: day(1)) }
+  _ = pool.claim("ann", at: day(8))
+
+  // The first day's 12.5 units had no owner, and each holder has earned 29 and a sixth.
+  expect pool.totals()
+    == Totals { released: 100, claimed: 29, claimable: 58, carried: 1, set_aside: 12 }
+}
+
+test "a stretch after the last holder leaves is set aside, and the next one doesn't get it" {
+  var pool = pool_of([("ann", 3)])
+  pool.stream(100, at: day(0), until: day(10))
+  pool.set_stake("ann", 0, at: day(2))
+  pool.pay(7, at: day(3))
+  pool.set_stake("bob", 3, at: day(5))
+  pool.advance_to(day(6))
+  expect pool.holders() == ["ann", "bob"] and pool.claimable("bob") == 10
+  expect pool.totals()
+    == Totals { released: 67, claimed: 0, claimable: 30, carried: 0, set_aside: 37 }
+}

@@ -24,6 +24,23 @@ pub type Ledger<Holder: Key + Copy + Owned> {
 
   // What was released while nobody held a stake.
   set_aside: Grains = grains.zero(),
+
+  // What the holders had earned between them when a stake last changed.
+  settled: Grains = grains.zero(),
+}
+
+// Where everything that's been released is, in whole units. The first is the sum of the others.
+pub data Totals {
+  released: Int,
+  claimed: Int,
+  claimable: Int,
+
+  // The whole units that the fractions add up to. Each holder may have one, and so may the amount
+  // that's set aside.
+  carried: Int,
+
+  // What was released while nobody held a stake. No holder ever gets it.
+  set_aside: Int,
 }
 
 pub fn Ledger.new() -> Ledger<Holder> { Ledger {} }
@@ -46,6 +63,7 @@ pub fn Ledger.set_stake(edit self, holder: Holder, stake: Stake) {
   require @has_room_for(holder, stake)
 
   per_stake = @per_stake()
+  @settled = @earned_by_all()
   edit account = @accounts.get_or_insert_by(holder, () => Account {})
   increase = stake - account.stake
   account.offset = account.offset.sub(per_stake.mul_int(increase))
@@ -77,10 +95,35 @@ pub fn Ledger.earned(self, holder: Holder) -> Grains {
   account.earned(@per_stake())
 }
 
+pub fn Ledger.holders(self) -> List<Holder> { @accounts.keys() }
+
+// `released` comes from the running sums, and the holders' parts from their own accounts.
+pub fn Ledger.totals(self) -> Totals {
+  per_stake = @per_stake()
+  var claimed = 0, claimable = 0, carried = grains.remainder(@set_aside)
+  for _, account in @accounts {
+    earned = account.earned(per_stake)
+    claimed += account.claimed
+    claimable += grains.whole_units(earned) - account.claimed
+    carried = carried.add(grains.remainder(earned))
+  }
+
+  Totals {
+    released: grains.whole_units(@earned_by_all().add(@set_aside)),
+    claimed,
+    claimable,
+    carried: grains.whole_units(carried),
+    set_aside: grains.whole_units(@set_aside),
+  }
+}
+
 fn Account.earned(self, per_stake: Grains) -> Grains { per_stake.mul_int(@stake).add(@offset) }
 
+fn Ledger.earned_by_all(self) -> Grains { @pending_per_stake().mul_int(@total_stake).add(@settled) }
+
 // Returns what a unit of stake would have earned, had it been held from the start.
-fn Ledger.per_stake(self) -> Grains {
-  if @total_stake == 0 { return @settled_per_stake }
-  @settled_per_stake.add(grains.divide_up(@pending, @total_stake))
+fn Ledger.per_stake(self) -> Grains { @settled_per_stake.add(@pending_per_stake()) }
+
+fn Ledger.pending_per_stake(self) -> Grains {
+  if @total_stake == 0 { grains.zero() } else { grains.divide_up(@pending, @total_stake) }
 }
