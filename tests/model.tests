@@ -1,0 +1,202 @@
+// Compares the package with a slow model of SPEC.md, which visits every holder at every payout and
+// works in exact fractions.
+
+import big { Integer }
+import payouts { Pool, Totals }
+import random
+
+data Ratio { top: Integer, bottom: Integer }
+
+fn whole(n: Int) -> Ratio {
+  Ratio { top: Integer.from_int(n), bottom: Integer.from_int(1) }
+}
+
+fn quotient(a: Integer, b: Integer) -> Integer {
+  a.div_rounded(b, :floor) else panic("the model never divides by 0")
+}
+
+fn Ratio.plus(self, other: Ratio) -> Ratio {
+  top = @top.mul(other.bottom).add(other.top.mul(@bottom))
+  bottom = @bottom.mul(other.bottom)
+  common = top.magnitude.gcd(bottom.magnitude).to_integer()
+  Ratio { top: quotient(top, common), bottom: quotient(bottom, common) }
+}
+
+fn Ratio.times(self, top: Int, bottom: Int) -> Ratio {
+  Ratio { top: @top.mul_int(top), bottom: @bottom.mul_int(bottom) }
+}
+
+fn Ratio.floor(self) -> Int {
+  quotient(@top, @bottom).to_int() else panic("it fits in an Int")
+}
+
+fn Ratio.fraction(self) -> Ratio { @plus(whole(-@floor())) }
+
+type Who = ann | bob | cy | dee
+
+data Member { stake: Int = 0, earned: Ratio = whole(0), claimed: Int = 0 }
+
+data Flow { amount: Int, start: Int, end: Int }
+
+// Its times are microseconds.
+type Model {
+  now: Int = 0,
+  members: List<Member> = Who.all.map(_ => Member {}),
+  flows: List<Flow> = [],
+  released: Ratio = whole(0),
+  set_aside: Ratio = whole(0),
+}
+
+fn Model.share(edit self, amount: Ratio) {
+  @released = @released.plus(amount)
+  total = @members.sum(member => member.stake)
+  if total == 0 {
+    @set_aside = @set_aside.plus(amount)
+    return
+  }
+
+  for edit member in @members {
+    member.earned = member.earned.plus(amount.times(member.stake, total))
+  }
+}
+
+fn Model.wait(edit self, micros: Int) {
+  for flow in copy @flows {
+    overlap = min(flow.end, @now + micros) - @now
+    if overlap > 0 {
+      @share(whole(flow.amount).times(overlap, flow.end - flow.start))
+    }
+  }
+
+  @now += micros
+}
+
+fn Model.claim(edit self, who: Who) -> Int {
+  edit member = @members[Int(who)]
+  units = member.earned.floor() - member.claimed
+  member.claimed += units
+  units
+}
+
+fn Model.totals(self) -> Totals {
+  var fractions = @set_aside.fraction()
+  for member in @members { fractions = fractions.plus(member.earned.fraction()) }
+
+  Totals {
+    released: @released.floor(),
+    claimed: @members.sum(member => member.claimed),
+    claimable: @members.sum(member => member.earned.floor() - member.claimed),
+    carried: fractions.floor(),
+    set_aside: @set_aside.floor(),
+  }
+}
+
+// Waiting isn't reported to the pool, which only learns the time from the next report.
+type Step<N> = set_stake(Who, N) | pay(N) | stream(N, N) | claim(Who) | wait(N)
+
+fn moment(micros: Int) -> Moment { Moment.epoch() + micros * 1us }
+
+fn compare(steps: [Step<Int>]) {
+  var pool = Pool<Who>.new(moment(0)), model = Model {}
+  for step in steps {
+    at = moment(model.now)
+    match step {
+      :set_stake(who, stake) => {
+        pool.set_stake(who, stake, at)
+        model.members[Int(who)].stake = stake
+      }
+      :pay(amount) => {
+        pool.pay(amount, at)
+        model.share(whole(amount))
+      }
+      :stream(amount, length) => {
+        end = model.now + length + 1
+        pool.stream(amount, at, until: moment(end))
+        model.flows.push(Flow { amount, start: model.now, end })
+      }
+      :claim(who) => expect pool.claim(who, at) == model.claim(who)
+      :wait(micros) => {
+        model.wait(micros)
+        continue
+      }
+    }
+
+    expect_same(pool, model)
+  }
+}
+
+fn expect_same(pool: Pool<Who>, model: Model) {
+  for who in Who.all {
+    member = model.members[Int(who)]
+    expect pool.stake(who) == member.stake and pool.claimed(who) == member.claimed
+    expect pool.claimable(who) == member.earned.floor() - member.claimed
+    expect pool.carried(who).units == member.earned.fraction().times(1_000_000_000, 1).floor()
+  }
+
+  totals = pool.totals()
+  expect totals == model.totals()
+  expect totals.released == totals.claimed + totals.claimable + totals.carried + totals.set_aside
+}
+
+// Small numbers often make shares that are exactly whole, which is where rounding would show.
+type Small = Int where 0 <= it <= 7
+
+fn widened(step: Step<Small>) -> Step<Int> {
+  match step {
+    :set_stake(who, stake) => :set_stake(who, stake)
+    :pay(amount) => :pay(amount)
+    :stream(amount, length) => :stream(amount, length)
+    :claim(who) => :claim(who)
+    :wait(micros) => :wait(micros)
+  }
+}
+
+test "the pool agrees with exact fractions" (steps: List<Step<Small>>) {
+  compare(steps.map(step => widened(step)))
+}
+
+// Returns steps whose numbers have up to this many bits.
+fn random_steps(seed: Int, count: Int, bits: Int) -> List<Step<Int>> {
+  var rng = random.new(u64(seed)), steps = List<Step<Int>>()
+  for _ in 0..count {
+    who = Who.all[rng.below(4)]
+    number = rng.below(1 << bits)
+    steps.push(match rng.below(6) {
+      0 => :set_stake(who, number)
+      1 => :set_stake(who, 0)
+      2 => :pay(number)
+      3 => :stream(number, rng.below(1 << bits))
+      4 => :claim(who)
+      else => :wait(number)
+    })
+  }
+
+  steps
+}
+
+test "it agrees over a long run" { compare(random_steps(each(0..3), 3000, bits: 3)) }
+
+test "it agrees on huge stakes, amounts and times" {
+  compare(random_steps(each(0..10), 60, bits: 54))
+}
+
+// Returns the units that each holder gets in all, and the fraction that they're left with.
+fn earnings(steps: [Step<Int>], makes_claims: Bool) -> List<(Int, Int)> {
+  var pool = Pool<Who>.new(moment(0)), at = moment(0), received = [0; 4]
+  for step in steps {
+    match step {
+      :set_stake(who, stake) => pool.set_stake(who, stake, at)
+      :pay(amount) => pool.pay(amount, at)
+      :stream(amount, length) => pool.stream(amount, at, until: at + (length + 1) * 1us)
+      :claim(who) => if makes_claims { received[Int(who)] += pool.claim(who, at) }
+      :wait(micros) => at += micros * 1us
+    }
+  }
+
+  Who.all.map(who => (received[Int(who)] + pool.claim(who, at), pool.carried(who).units))
+}
+
+test "claiming often or only at the end gives everyone the same" {
+  steps = random_steps(each(0..10), 500, bits: each(3, 20, 50))
+  expect earnings(steps, makes_claims: true) == earnings(steps, makes_claims: false)
+}
