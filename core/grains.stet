@@ -13,28 +13,57 @@ pub type Fraction = Decimal(9)
 
 const fraction_bits = 256
 
-pub fn zero() -> Grains { Grains.from_int(0) }
+// The grains in a unit. It's written out so that claims don't depend on `fraction_bits`.
+pub spec fn unit() -> Int { 1 << 256 }
 
-pub fn from_units(units: Int) -> Grains { Grains.from_int(units).shl(fraction_bits) }
+pub fn zero() -> Grains {
+  claim result.value() == 0
+
+  Grains.from_int(0)
+}
+
+pub fn from_units(units: Int) -> Grains {
+  claim result.value() == units * unit()
+
+  proof unit_is_a_power()
+  Grains.from_int(units).shl(fraction_bits)
+}
 
 // Returns the whole units in an amount.
 pub fn whole_units(amount: Grains) -> Int {
+  claim result == amount.value().floor_div(unit())
+
+  proof unit_is_a_power()
   amount.shr(fraction_bits).to_int() else panic("no amount is more than the pool was given")
 }
 
 // Returns what's left of an amount without its whole units.
 pub fn remainder(amount: Grains) -> Grains {
+  claim result.value() == amount.value().floor_mod(unit())
+
+  proof unit_is_a_power()
   amount.sub(amount.shr(fraction_bits).shl(fraction_bits))
 }
 
 // Returns the remainder in a form that can be shown, rounded down.
 pub fn fraction(amount: Grains) -> Fraction {
+  claim result.units == (amount.value().floor_mod(unit()) * 1_000_000_000).floor_div(unit())
+
   Fraction.units(whole_units(remainder(amount).mul_int(1_000_000_000)))
 }
 
 // Divides an amount into equal parts, and returns one of them, rounded up.
 pub fn divide_up(amount: Grains, parts: Int) -> Grains {
   require parts > 0
+  claim result.value() == amount.value().ceil_div(parts)
 
   amount.div_rounded(Grains.from_int(parts), :ceiling) else panic("parts isn't 0")
+}
+
+proof fn unit_is_a_power() {
+  claim big.power(2, fraction_bits) == unit()
+
+  big.power_of_two_is_shift(64)
+  big.exponents_add(2, 64, 64)
+  big.exponents_add(2, 128, 128)
 }

@@ -13,12 +13,35 @@ pub type Streams {
   running: Heap<Stream> = Heap(),
   total_rate: Grains = grains.zero(),
 }
+  claim is_heap(@running.items(), ends_sooner)
+  claim every stream in @running.items() { stream.end > @now and stream.rate.value() >= 0 }
+  claim @total_rate.value() == @running.items().sum(stream => stream.rate.value())
 
-pub fn Streams.new(now: Moment) -> Streams { Streams { now } }
+// The grains that the streams will still have to release at a time.
+pub spec fn Streams.left_at(self, time: Moment) -> Int { left_in(@running.items(), time) }
+
+spec fn left_in(streams: [Stream], time: Moment) -> Int {
+  streams.sum(stream => stream.rate.value() * micros_left(time, stream.end))
+}
+
+pub spec fn micros_left(time: Moment, end: Moment) -> Int { max(end.micros() - time.micros(), 0) }
+
+pub fn Streams.new(now: Moment) -> Streams {
+  claim result.now == now and every time: Moment { result.left_at(time) == 0 }
+
+  Streams { now }
+}
 
 // Starts to release an amount, evenly from now until `end`.
 pub fn Streams.start(edit self, amount: Grains, end: Moment) {
   require end > @now
+  proved require amount.value() >= 0
+  claim @now == old @now
+  claim every time: Moment {
+    @left_at(time)
+      == (old self).left_at(time)
+        + amount.value().ceil_div(micros_left(@now, end)) * micros_left(time, end)
+  }
 
   rate = grains.divide_up(amount, (end - @now).micros())
   @total_rate = @total_rate.add(rate)
@@ -28,18 +51,49 @@ pub fn Streams.start(edit self, amount: Grains, end: Moment) {
 // Moves the time forward, and returns what the streams released on the way.
 pub fn Streams.advance_to(edit self, time: Moment) -> Grains {
   require time >= @now
+  claim @now == time
+  claim result.value() == (old self).left_at(old @now) - (old self).left_at(time)
+  claim result.value() >= 0
+  claim every later: Moment {
+    if later >= time { @left_at(later) == (old self).left_at(later) }
+  }
 
   var released = grains.zero()
   while @running.peek() is some(next) and next.end <= time {
+    invariant is_heap(@running.items(), ends_sooner)
+    invariant every stream in @running.items() { stream.end > @now and stream.rate.value() >= 0 }
+    invariant @total_rate.value() == @running.items().sum(stream => stream.rate.value())
+    invariant released.value() >= 0
+    invariant released.value() + left_in(@running.items(), @now) == (old self).left_at(@now)
+    invariant every later: Moment {
+      if later >= time {
+        left_in(@running.items(), later) == (old self).left_at(later)
+      }
+    }
+
+    decreases @running.size
+
     ended = @running.pop(ends_sooner) else panic("the heap isn't empty")
     released = released.add(ended.rate.mul_int((ended.end - @now).micros()))
     @total_rate = @total_rate.sub(ended.rate)
   }
 
   // The streams that are left ran the whole way.
+  proof heap_root_is_minimum(@running.items(), ends_sooner)
+  proof unbroken_stretch(@running.items(), @now, time)
   released = released.add(@total_rate.mul_int((time - @now).micros()))
   @now = time
   released
 }
 
 fn ends_sooner(a: Stream, b: Stream) -> Bool { a.end < b.end }
+
+// While no stream ends, they release at the sum of their rates.
+proof fn unbroken_stretch(streams: [Stream], from: Moment, to: Moment) {
+  require from <= to, every stream in streams { stream.end > to }
+  claim left_in(streams, from) - left_in(streams, to)
+    == streams.sum(stream => stream.rate.value()) * micros_left(from, to)
+
+  // This is by induction, which takes the prover a long search to find for itself.
+  if streams.size > 0 { unbroken_stretch(streams[..streams.size - 1], from, to) }
+}
