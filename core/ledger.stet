@@ -3,7 +3,7 @@
 // The ledger keeps a running amount earned per unit of stake. A release only moves that amount, and
 // a holder's account is only touched when that holder's stake changes or they claim.
 
-import ./grains { Grains }
+import ./grains { Grains, unit }
 
 pub type Stake = Int where it >= 0
 
@@ -27,7 +27,24 @@ pub type Ledger<Holder: Key + Copy + Owned> {
 
   // What the holders had earned between them when a stake last changed.
   settled: Grains = grains.zero(),
+
+  // Each change makes one rounding permanent, so this limits how much rounding there can have been.
+  pub readonly stake_changes: Int = 0,
 }
+  claim @total_stake == @accounts.values().sum(account => account.stake)
+  claim @total_stake >= 0 and @stake_changes >= 0
+  claim @set_aside.value() >= 0 and @pending.value() >= 0
+  claim if @total_stake == 0 { @pending.value() == 0 }
+  claim @settled.value()
+    == @accounts.values().sum(account => account.offset.value())
+      + @total_stake * @settled_per_stake.value()
+
+  // Nobody has claimed more than they've earned.
+  claim every _, account in @accounts {
+    0
+      <= account.claimed * unit()
+      <= account.earnings(@settled_per_stake.value() + share(@pending.value(), @total_stake))
+  }
 
 // Where everything that's been released is, in whole units. The first is the sum of the others.
 pub data Totals {
@@ -43,10 +60,17 @@ pub data Totals {
   set_aside: Int,
 }
 
-pub fn Ledger.new() -> Ledger<Holder> { Ledger {} }
+pub fn Ledger.new() -> Ledger<Holder> {
+  claim result.released() == 0 and result.total_stake == 0 and result.stake_changes == 0
+
+  Ledger {}
+}
 
 // Shares an amount among those who hold a stake now, or sets it aside if nobody does.
 pub fn Ledger.release(edit self, amount: Grains) {
+  proved require amount.value() >= 0
+  claim @has_shared(old self, amount.value()) and @has_same_claims(old self)
+
   if @total_stake == 0 {
     @set_aside = @set_aside.add(amount)
   } else {
@@ -61,6 +85,16 @@ pub fn Ledger.has_room_for(self, holder: Holder, stake: Stake) -> Bool {
 
 pub fn Ledger.set_stake(edit self, holder: Holder, stake: Stake) {
   require @has_room_for(holder, stake)
+  claim every other: Holder {
+    @stake(other) == if other == holder { stake } else { (old self).stake(other) }
+  }
+
+  claim @total_stake == old @total_stake - (old self).stake(holder) + stake
+
+  // Nobody's earnings move when a stake does.
+  claim every anyone: Holder { @banked(anyone) == (old self).earnings(anyone) }
+  claim @unbanked() == 0 and @ownerless() == (old self).ownerless() and @has_same_claims(old self)
+  claim @released() == (old self).credited() and @stake_changes == old @stake_changes + 1
 
   per_stake = @per_stake()
   @settled = @earned_by_all()
@@ -72,10 +106,27 @@ pub fn Ledger.set_stake(edit self, holder: Holder, stake: Stake) {
   @total_stake += increase
   @settled_per_stake = per_stake
   @pending = grains.zero()
+  @stake_changes += 1
+  prove @settled_per_stake.value()
+    == (old @settled_per_stake).value() + share((old @pending).value(), old @total_stake)
+  prove @settled.value()
+    == (old @accounts).values().sum(one => one.offset.value())
+      + old @total_stake * @settled_per_stake.value()
+  prove @accounts.values().sum(one => one.offset.value())
+    == (old @accounts).values().sum(one => one.offset.value())
+      - @settled_per_stake.value() * increase
 }
 
 // Marks the holder's claimable units as claimed, and returns how many there were.
 pub fn Ledger.claim(edit self, holder: Holder) -> Int {
+  claim result == (old self).earnings(holder).floor_div(unit()) - (old self).claimed(holder)
+  claim result >= 0
+  claim every other: Holder {
+    @claimed(other) == (old self).claimed(other) + if other == holder { result } else { 0 }
+  }
+
+  claim @has_shared(old self, 0)
+
   units = @claimable(holder)
   if edit @accounts.get(holder) is some(account) { account.claimed += units }
   units
@@ -86,11 +137,15 @@ pub fn Ledger.stake(self, holder: Holder) -> Int { @accounts.get(holder)?.stake 
 pub fn Ledger.claimed(self, holder: Holder) -> Int { @accounts.get(holder)?.claimed else 0 }
 
 pub fn Ledger.claimable(self, holder: Holder) -> Int {
+  claim result == @earnings(holder).floor_div(unit()) - @claimed(holder) and result >= 0
+
   grains.whole_units(@earned(holder)) - @claimed(holder)
 }
 
 // Returns all that the holder has ever earned, whether or not they've claimed it.
 pub fn Ledger.earned(self, holder: Holder) -> Grains {
+  claim result.value() == @earnings(holder)
+
   account = @accounts.get(holder) else return grains.zero()
   account.earned(@per_stake())
 }
@@ -99,15 +154,41 @@ pub fn Ledger.holders(self) -> List<Holder> { @accounts.keys() }
 
 // `released` comes from the running sums, and the holders' parts from their own accounts.
 pub fn Ledger.totals(self) -> Totals {
+  claim result.released == @credited().floor_div(unit())
+  claim result.set_aside == @ownerless().floor_div(unit())
+  claim result.released == result.claimed + result.claimable + result.carried + result.set_aside
+  claim result.claimed == @all_claimed() and result.claimable == @all_claimable()
+  claim result.claimed >= 0 and result.claimable >= 0
+  claim 0 <= result.carried <= @accounts.size
+
   per_stake = @per_stake()
+  spec rate = per_stake.value()
+  proof earnings_add_up(@accounts.values(), rate)
+  prove @credited() == @accounts.values().sum(account => account.earnings(rate)) + @ownerless()
   var claimed = 0, claimable = 0, carried = grains.remainder(@set_aside)
   for _, account in @accounts {
+    invariant (claimed + claimable) * unit()
+        + carried.value()
+        + _rest.entry_list().sum(rest => rest.value.earnings(rate))
+      == @credited() - @ownerless().floor_div(unit()) * unit()
+    invariant claimed + _rest.entry_list().sum(rest => rest.value.claimed) == @all_claimed()
+    invariant claimable + _rest.entry_list()
+        .sum(rest => rest.value.earnings(rate).floor_div(unit()) - rest.value.claimed)
+      == @all_claimable()
+    invariant claimed >= 0 and claimable >= 0
+    invariant 0 <= carried.value() < (@accounts.size - _rest.size() + 1) * unit()
+
     earned = account.earned(per_stake)
+    prove earned.value() == account.earnings(rate)
+    prove account.claimed * unit() <= earned.value()
     claimed += account.claimed
     claimable += grains.whole_units(earned) - account.claimed
     carried = carried.add(grains.remainder(earned))
   }
 
+  prove carried.value() + (claimed + claimable + @ownerless().floor_div(unit())) * unit()
+    == @credited()
+  proof whole_units_add(carried.value(), claimed + claimable + @ownerless().floor_div(unit()))
   Totals {
     released: grains.whole_units(@earned_by_all().add(@set_aside)),
     claimed,
@@ -122,8 +203,82 @@ fn Account.earned(self, per_stake: Grains) -> Grains { per_stake.mul_int(@stake)
 fn Ledger.earned_by_all(self) -> Grains { @pending_per_stake().mul_int(@total_stake).add(@settled) }
 
 // Returns what a unit of stake would have earned, had it been held from the start.
-fn Ledger.per_stake(self) -> Grains { @settled_per_stake.add(@pending_per_stake()) }
+fn Ledger.per_stake(self) -> Grains {
+  claim result.value() == @settled_per_stake.value() + share(@unbanked(), @total_stake)
+
+  @settled_per_stake.add(@pending_per_stake())
+}
 
 fn Ledger.pending_per_stake(self) -> Grains {
+  claim result.value() == share(@pending.value(), @total_stake)
+
   if @total_stake == 0 { grains.zero() } else { grains.divide_up(@pending, @total_stake) }
+}
+
+// The claims are written in terms of these definitions. Their amounts are grains.
+
+// What a unit of stake earns from an amount.
+pub spec fn share(amount: Int, total_stake: Int) -> Int {
+  if total_stake <= 0 { 0 } else { amount.ceil_div(total_stake) }
+}
+
+spec fn Account.earnings(self, per_stake: Int) -> Int { @stake * per_stake + @offset.value() }
+
+// What the holder had earned when a stake last changed.
+pub spec fn Ledger.banked(self, holder: Holder) -> Int {
+  account = @accounts.get(holder) else return 0
+  account.earnings(@settled_per_stake.value())
+}
+
+// What's been released to holders since then.
+pub spec fn Ledger.unbanked(self) -> Int { @pending.value() }
+
+pub spec fn Ledger.earnings(self, holder: Holder) -> Int {
+  @banked(holder) + @stake(holder) * share(@unbanked(), @total_stake)
+}
+
+pub spec fn Ledger.ownerless(self) -> Int { @set_aside.value() }
+
+// All that's been released, with the rounding up to the last stake change.
+pub spec fn Ledger.released(self) -> Int { @settled.value() + @unbanked() + @ownerless() }
+
+// The same, with the rounding since then too.
+pub spec fn Ledger.credited(self) -> Int {
+  @settled.value() + @total_stake * share(@unbanked(), @total_stake) + @ownerless()
+}
+
+pub spec fn Ledger.all_claimed(self) -> Int { @accounts.values().sum(account => account.claimed) }
+
+pub spec fn Ledger.all_claimable(self) -> Int {
+  per_stake = @settled_per_stake.value() + share(@unbanked(), @total_stake)
+  @accounts.values().sum(account => account.earnings(per_stake).floor_div(unit()) - account.claimed)
+}
+
+// Whether `amount` has been released since `before`, with no change of stakes.
+pub spec fn Ledger.has_shared(self, before: Ledger<Holder>, amount: Int) -> Bool {
+  to_holders = if before.total_stake == 0 { 0 } else { amount }
+  @released() == before.released() + amount
+    and @unbanked() == before.unbanked() + to_holders
+    and @ownerless() == before.ownerless() + amount - to_holders
+    and @total_stake == before.total_stake
+    and @stake_changes == before.stake_changes
+    and every holder: Holder {
+      @stake(holder) == before.stake(holder) and @banked(holder) == before.banked(holder)
+    }
+}
+
+pub spec fn Ledger.has_same_claims(self, before: Ledger<Holder>) -> Bool {
+  every holder: Holder { @claimed(holder) == before.claimed(holder) }
+}
+
+proof fn earnings_add_up(accounts: [Account], per_stake: Int) {
+  claim accounts.sum(account => account.earnings(per_stake))
+    == accounts.sum(account => account.stake) * per_stake
+      + accounts.sum(account => account.offset.value())
+
+  if accounts.size > 0 { earnings_add_up(accounts[..accounts.size - 1], per_stake) }
+}
+
+proof fn whole_units_add(amount: Int, units: Int) {
+  claim (amount + units * unit()).floor_div(unit()) == amount.floor_div(unit()) + units
 }
