@@ -14,9 +14,9 @@
 
 pub module
 
-import ./core/grains
+import ./core/grains { unit }
 import ./core/ledger { Ledger }
-import ./core/streams { Streams }
+import ./core/streams { Streams, micros_left }
 
 // A part of a unit, to nine places.
 pub type Fraction = grains.Fraction
@@ -47,15 +47,41 @@ pub type Pool<Holder: Key + Copy + Owned> {
   // All the lump sums and streams so far, including what the streams have yet to release.
   pub readonly paid_in: Int,
 }
+  // What was paid in has been released or is still in a stream. Rounding adds less than 2^60 grains
+  // to a stream, and less than 2^63 at a stake change.
+  claim @paid_in >= 0
+  claim 0
+    <= @ledger.released() + @streams.left_at(@streams.now) - @paid_in * unit()
+    <= @paid_in * (1 << 60) + @ledger.stake_changes * (1 << 63)
 
 // Returns a pool with no holders, which takes reports from `start` on.
 pub fn Pool.new(start: Moment) -> Pool<Holder> {
+  claim result.now() == start and result.paid_in == 0 and result.released() == 0
+  claim every holder: Holder { result.stake(holder) == 0 and result.earnings(holder) == 0 }
+
   Pool { ledger: Ledger.new(), streams: Streams.new(start), paid_in: 0 }
 }
 
 // Replaces a holder's stake. A holder joins with their first stake, and leaves with a stake of 0.
 // One who has left keeps what they earned, including the fraction.
 pub fn Pool.set_stake(edit self, holder: Holder, stake: Int, at: Moment) fails Refusal {
+  spec total = (old self).total_stake() - (old self).stake(holder) + stake
+
+  claim fails == (at < (old self).now() or stake < 0 or total > Int.max_value())
+  claim if fails { identical(self, old self) }
+  claim if succeeds {
+    @has_advanced(old self, at) and @paid_in == old @paid_in and @total_stake() == total
+  }
+
+  // What was released until then is shared by the old stakes.
+  claim if succeeds {
+    every anyone: Holder {
+      @stake(anyone) == (if anyone == holder { stake } else { (old self).stake(anyone) })
+        and @earnings(anyone) == (old self).earnings_at(anyone, at)
+        and @claimed(anyone) == (old self).claimed(anyone)
+    }
+  }
+
   if stake < 0 { fail :negative }
   if not @ledger.has_room_for(holder, stake) { fail :too_large }
   @advance_to(at)
@@ -64,6 +90,16 @@ pub fn Pool.set_stake(edit self, holder: Holder, stake: Int, at: Moment) fails R
 
 // Releases a lump sum to those who hold a stake at that time.
 pub fn Pool.pay(edit self, amount: Int, at: Moment) fails Refusal {
+  claim fails == (at < (old self).now() or not (old self).can_take(amount))
+  claim if fails { identical(self, old self) }
+  claim if succeeds {
+    @has_advanced(old self, at)
+      and @ledger.has_shared(old @ledger, (old self).flow_until(at) + amount * unit())
+      and @paid_in == old @paid_in + amount
+  }
+
+  claim @ledger.has_same_claims(old @ledger)
+
   @check_amount(amount)
   @advance_to(at)
   @ledger.release(grains.from_units(amount))
@@ -73,6 +109,27 @@ pub fn Pool.pay(edit self, amount: Int, at: Moment) fails Refusal {
 // Starts a stream, which releases an amount evenly between `at` and `until`. Streams may overlap.
 // Report one when it starts and no sooner, since `at` becomes the pool's time, as in any report.
 pub fn Pool.stream(edit self, amount: Int, at: Moment, until: Moment) fails Refusal {
+  claim fails == (at < (old self).now() or until <= at or not (old self).can_take(amount))
+  claim if fails { identical(self, old self) }
+  claim if succeeds {
+    @now() == at
+      and @ledger.has_shared(old @ledger, (old self).flow_until(at))
+      and @paid_in == old @paid_in + amount
+  }
+
+  // Each microsecond until the end releases the same part of the amount.
+  claim if succeeds {
+    every later: Moment {
+      if later >= at {
+        @left_at(later)
+          == (old self).left_at(later)
+            + (amount * unit()).ceil_div(micros_left(at, until)) * micros_left(later, until)
+      }
+    }
+  }
+
+  claim @ledger.has_same_claims(old @ledger)
+
   @check_amount(amount)
   if until <= at { fail :ends_too_soon }
   @advance_to(at)
@@ -83,6 +140,25 @@ pub fn Pool.stream(edit self, amount: Int, at: Moment, until: Moment) fails Refu
 // Returns the whole units that the holder can claim at that time, and counts them as claimed. It's
 // up to the caller to hand them over.
 pub fn Pool.claim(edit self, holder: Holder, at: Moment) -> Int fails Refusal {
+  claim fails == (at < (old self).now())
+  claim if fails { identical(self, old self) }
+  claim if succeeds {
+    @has_advanced(old self, at)
+      and @ledger.has_shared(old @ledger, (old self).flow_until(at))
+      and @paid_in == old @paid_in
+  }
+
+  // The holder has now had every whole unit that they've earned, and has had it once.
+  claim if succeeds {
+    result >= 0 and @claimed(holder) == @earnings(holder).floor_div(unit())
+  }
+
+  claim if succeeds {
+    every anyone: Holder {
+      @claimed(anyone) == (old self).claimed(anyone) + if anyone == holder { result } else { 0 }
+    }
+  }
+
   @advance_to(at)
   @ledger.claim(holder)
 }
@@ -90,6 +166,16 @@ pub fn Pool.claim(edit self, holder: Holder, at: Moment) -> Int fails Refusal {
 // Reports that time has passed. Every other report does this for itself, so it's only needed to
 // read amounts that are up to date while a stream is running.
 pub fn Pool.advance_to(edit self, time: Moment) fails Refusal {
+  claim fails == (time < (old self).now())
+  claim if fails { identical(self, old self) }
+  claim if succeeds {
+    @has_advanced(old self, time)
+      and @ledger.has_shared(old @ledger, (old self).flow_until(time))
+      and @paid_in == old @paid_in
+  }
+
+  claim @ledger.has_same_claims(old @ledger)
+
   if time < @now() { fail :out_of_order }
   @ledger.release(@streams.advance_to(time))
 }
@@ -108,17 +194,68 @@ pub fn Pool.stake(self, holder: Holder) -> Int { @ledger.stake(holder) }
 pub fn Pool.total_stake(self) -> Int { @ledger.total_stake }
 
 // Returns the whole units that the holder has earned and not yet claimed.
-pub fn Pool.claimable(self, holder: Holder) -> Int { @ledger.claimable(holder) }
+pub fn Pool.claimable(self, holder: Holder) -> Int {
+  claim result >= 0 and result + @claimed(holder) == @earnings(holder).floor_div(unit())
+
+  @ledger.claimable(holder)
+}
 
 // Returns the sum of the holder's claims so far.
 pub fn Pool.claimed(self, holder: Holder) -> Int { @ledger.claimed(holder) }
 
 // Returns the fraction that the holder has earned toward their next unit. It's rounded down for
 // showing, and the pool itself keeps all of it.
-pub fn Pool.carried(self, holder: Holder) -> Fraction { grains.fraction(@ledger.earned(holder)) }
+pub fn Pool.carried(self, holder: Holder) -> Fraction {
+  claim result.units == (@earnings(holder).floor_mod(unit()) * 1_000_000_000).floor_div(unit())
+
+  grains.fraction(@ledger.earned(holder))
+}
 
 // Returns everyone whose stake has ever been set, in the order they first came.
 pub fn Pool.holders(self) -> List<Holder> { @ledger.holders() }
 
 // Adds up the whole pool. Unlike a report, this visits every holder.
-pub fn Pool.totals(self) -> Totals { @ledger.totals() }
+pub fn Pool.totals(self) -> Totals {
+  spec due = @paid_in * unit() - @left_at(@now())
+
+  claim result.released == result.claimed + result.claimable + result.carried + result.set_aside
+  claim result.claimed == @ledger.all_claimed() and result.claimable == @ledger.all_claimable()
+  claim result.set_aside == @ledger.ownerless().floor_div(unit())
+
+  // It's what was paid in, less what's still in the streams, to within 2^-128 of a unit.
+  claim due.floor_div(unit()) <= result.released <= (due + (1 << 128)).floor_div(unit())
+
+  // The pool never owes more than it was given, and in the end it has released all of that.
+  claim result.claimed + result.claimable + result.set_aside <= result.released <= @paid_in
+  claim if @left_at(@now()) == 0 { result.released == @paid_in }
+
+  @ledger.totals()
+}
+
+// The claims are written in terms of these definitions. Their amounts are grains
+// (core/grains.stet).
+
+internal spec fn Pool.released(self) -> Int { @ledger.released() }
+
+// All that the holder has earned, claimed or not.
+internal spec fn Pool.earnings(self, holder: Holder) -> Int { @ledger.earnings(holder) }
+
+// What that will be at a time, if nothing else is reported first.
+internal spec fn Pool.earnings_at(self, holder: Holder, time: Moment) -> Int {
+  @ledger.banked(holder)
+    + @stake(holder) * ledger.share(@ledger.unbanked() + @flow_until(time), @total_stake())
+}
+
+internal spec fn Pool.left_at(self, time: Moment) -> Int { @streams.left_at(time) }
+
+// What the streams release between now and a time.
+spec fn Pool.flow_until(self, time: Moment) -> Int { @left_at(@now()) - @left_at(time) }
+
+spec fn Pool.can_take(self, amount: Int) -> Bool { 0 <= amount <= Int.max_value() - @paid_in }
+
+// Whether the time has moved on since `before`, and the streams will carry on as they would have.
+spec fn Pool.has_advanced(self, before: Pool<Holder>, time: Moment) -> Bool {
+  @now() == time and every later: Moment {
+    if later >= time { @left_at(later) == before.left_at(later) }
+  }
+}

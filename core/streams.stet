@@ -18,7 +18,11 @@ pub type Streams {
   claim @total_rate.value() == @running.items().sum(stream => stream.rate.value())
 
 // The grains that the streams will still have to release at a time.
-pub spec fn Streams.left_at(self, time: Moment) -> Int { left_in(@running.items(), time) }
+pub spec fn Streams.left_at(self, time: Moment) -> Int {
+  claim result >= 0
+
+  left_in(@running.items(), time)
+}
 
 spec fn left_in(streams: [Stream], time: Moment) -> Int {
   streams.sum(stream => stream.rate.value() * micros_left(time, stream.end))
