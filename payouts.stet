@@ -41,7 +41,7 @@ pub Refusal is Shown {
 
 // A Holder is whatever names one, such as a member's number.
 pub type Pool<Holder: Key + Copy + Owned> {
-  ledger: Ledger<Holder>,
+  internal readonly ledger: Ledger<Holder>,
   streams: Streams,
 
   // All the lump sums and streams so far, including what the streams have yet to release.
@@ -57,6 +57,7 @@ pub type Pool<Holder: Key + Copy + Owned> {
 // Returns a pool with no holders, which takes reports from `start` on.
 pub fn Pool.new(start: Moment) -> Pool<Holder> {
   claim result.now() == start and result.paid_in == 0 and result.released() == 0
+  claim result.ledger.unbanked() == 0
   claim every holder: Holder { result.stake(holder) == 0 and result.earnings(holder) == 0 }
 
   Pool { ledger: Ledger.new(), streams: Streams.new(start), paid_in: 0 }
@@ -80,6 +81,14 @@ pub fn Pool.set_stake(edit self, holder: Holder, stake: Int, at: Moment) fails R
         and @earnings(anyone) == (old self).earnings_at(anyone, at)
         and @claimed(anyone) == (old self).claimed(anyone)
     }
+  }
+
+  // It's set aside if there were none, and a new stretch of steady stakes begins.
+  claim if succeeds {
+    @ledger.unbanked() == 0
+      and @ledger.ownerless()
+        == (old @ledger).ownerless()
+          + if (old self).total_stake() == 0 { (old self).flow_until(at) } else { 0 }
   }
 
   if stake < 0 { fail :negative }

@@ -1,0 +1,115 @@
+// Laws about any number of reports. Each is a function that makes the reports on a real Pool, and
+// is only here for its proof.
+
+import ./core/ledger { share }
+import ./payouts { Pool, Refusal }
+
+pub data Report { at: Moment, action: Action }
+
+pub type Action = set_stake(Text, Int) | pay(Int) | stream(Int, Moment) | claim(Text) | advance
+
+fn send(edit pool: Pool<Text>, report: Report) fails Refusal {
+  match report.action {
+    :set_stake(holder, stake) => pool.set_stake(holder, stake, report.at)
+    :pay(amount) => pool.pay(amount, report.at)
+    :stream(amount, until) => pool.stream(amount, report.at, until)
+    :claim(holder) => _ = pool.claim(holder, report.at)
+    :advance => pool.advance_to(report.at)
+  }
+}
+
+// Whatever happens while a holder has no stake, they neither earn nor lose a grain by it. That
+// includes the report that gives them a stake, where this stops.
+pub fn wait_for_a_stake(edit pool: Pool<Text>, holder: Text, reports: [Report]) {
+  claim pool.earnings(holder) == (old pool).earnings(holder)
+
+  for report in reports {
+    invariant pool.earnings(holder) == (old pool).earnings(holder)
+
+    if pool.stake(holder) != 0 { return }
+    send(edit pool, report) catch _ {}
+  }
+}
+
+// From one stake change to the next, each holder earns their exact share of what's released in
+// between, rounded up by less than a grain for each unit of stake.
+pub fn hold_stakes_steady(edit pool: Pool<Text>, holder: Text, reports: [Report]) {
+  proved require pool.ledger.unbanked() == 0  // As it is in a new pool, and after a stake change.
+
+  claim is_fair_stretch(old pool, pool, holder)
+
+  for report in reports {
+    invariant pool.ledger.has_shared((old pool).ledger, pool.released() - (old pool).released())
+
+    if report.action is :set_stake(_, _) { break }
+    send(edit pool, report) catch _ {}
+  }
+
+  proof sharing_is_fair(old pool, pool, holder)
+}
+
+proof fn sharing_is_fair(before: Pool<Text>, after: Pool<Text>, holder: Text) {
+  require before.ledger.unbanked() == 0
+  require after.ledger.has_shared(before.ledger, after.released() - before.released())
+  claim is_fair_stretch(before, after, holder)
+
+  amount = after.ledger.unbanked()
+  prove after.earnings(holder) - before.earnings(holder)
+    == before.stake(holder) * share(amount, before.total_stake())
+  if before.total_stake() > 0 {
+    share_is_close(before.stake(holder), amount, before.total_stake())
+  }
+}
+
+proof fn share_is_close(stake: Int, amount: Int, total: Int) {
+  require stake >= 0, total > 0
+  claim stake * amount <= stake * share(amount, total) * total <= stake * (amount + total - 1)
+}
+
+spec fn is_fair_stretch(before: Pool<Text>, after: Pool<Text>, holder: Text) -> Bool {
+  stake = before.stake(holder)
+  total = before.total_stake()
+  released = after.released() - before.released()
+  earned = after.earnings(holder) - before.earnings(holder)
+  set_aside = after.ledger.ownerless() - before.ledger.ownerless()
+
+  if total == 0 {
+    earned == 0 and set_aside == released
+  } else {
+    stake * released <= earned * total <= stake * (released + total - 1) and set_aside == 0
+  }
+}
+
+// Two pools start out the same. One gets every report, and the other only the stake changes and the
+// payouts. Every holder's total is the same in both, down to the fraction.
+pub fn claim_often_or_never(pool: Pool<Text>, holder: Text, reports: [Report]) -> Bool {
+  claim result
+
+  var often = copy pool, seldom = copy pool
+  for report in reports {
+    invariant is_further_on(often, seldom)
+
+    send(edit often, report) catch _ { continue }
+    if report.action is :claim(_) | :advance { continue }
+    send(edit seldom, report) catch _ { return false }
+  }
+
+  seldom.advance_to(often.now()) catch _ { return false }
+  often.claimed(holder) + often.claimable(holder)
+      == seldom.claimed(holder) + seldom.claimable(holder)
+    and often.carried(holder) == seldom.carried(holder)
+}
+
+// Whether `ahead` is what `behind` will be when its time catches up, apart from what's been
+// claimed.
+spec fn is_further_on(ahead: Pool<Text>, behind: Pool<Text>) -> Bool {
+  behind.now() <= ahead.now()
+    and ahead.paid_in == behind.paid_in
+    and ahead.ledger.has_shared(
+      behind.ledger,
+      behind.left_at(behind.now()) - behind.left_at(ahead.now()),
+    )
+    and every later: Moment {
+      if later >= ahead.now() { ahead.left_at(later) == behind.left_at(later) }
+    }
+}
