@@ -129,3 +129,37 @@ test "a stretch after the last holder leaves is set aside, and the next one does
   expect pool.totals()
     == Totals { released: 67, claimed: 0, claimable: 30, carried: 0, set_aside: 37 }
 }
+
+test "the largest stakes and amounts are paid out to the unit" {
+  third = largest / 3
+  var pool = pool_of([("ann", third), ("bob", third), ("cy", third), ("dee", 1)])
+  expect pool.total_stake() == largest
+
+  pool.stream(largest - 1, at: day(0), until: day(7))
+  pool.set_stake("ann", third, at: day(3))
+  pool.pay(1, at: day(5))
+  for holder in pool.holders() { expect pool.claim(holder, at: day(7)) == pool.stake(holder) }
+  expect pool.totals()
+    == Totals { released: largest, claimed: largest, claimable: 0, carried: 0, set_aside: 0 }
+}
+
+// This is the one difference from exact fractions, which NOTES.md describes. It takes totals that
+// are chosen for it: Ann's exact share is 1 / (the product of all five) short of a whole number.
+test "a share that's all but whole counts as whole, and the pool still covers it" {
+  var pool = pool_of([("ann", 1)])
+  payments = [
+    (1_000_000_000_000_000_001, 677_083_333_333_333_334),
+    (1_000_000_000_000_000_002, 57_142_857_142_857_143),
+    (1_000_000_000_000_000_003, 895_833_333_333_333_336),
+    (1_000_000_000_000_000_007, 904_166_666_666_666_673),
+    (1_000_000_000_000_000_009, 465_773_809_523_809_528),
+  ]
+
+  for (total, amount) in payments {
+    pool.set_stake("bob", total - 1, at: day(0))
+    pool.pay(amount, at: day(0))
+  }
+
+  expect pool.claimable("ann") == 3 and pool.carried("ann") == 0
+  expect pool.claimable("ann") + pool.claimable("bob") == pool.paid_in
+}
