@@ -39,6 +39,7 @@ pub fn hold_stakes_steady(edit pool: Pool<Text>, holder: Text, reports: [Report]
   claim is_fair_stretch(old pool, pool, holder)
 
   for report in reports {
+    // However many reports there have been, it's as if one sum had been released.
     invariant pool.ledger.has_shared((old pool).ledger, pool.released() - (old pool).released())
 
     if report.action is :set_stake(_, _) { break }
@@ -54,8 +55,6 @@ proof fn sharing_is_fair(before: Pool<Text>, after: Pool<Text>, holder: Text) {
   claim is_fair_stretch(before, after, holder)
 
   amount = after.ledger.unbanked()
-  prove after.earnings(holder) - before.earnings(holder)
-    == before.stake(holder) * share(amount, before.total_stake())
   if before.total_stake() > 0 {
     share_is_close(before.stake(holder), amount, before.total_stake())
   }

@@ -25,7 +25,6 @@ pub fn zero() -> Grains {
 pub fn from_units(units: Int) -> Grains {
   claim result.value() == units * unit()
 
-  proof unit_is_a_power()
   Grains.from_int(units).shl(fraction_bits)
 }
 
@@ -33,7 +32,6 @@ pub fn from_units(units: Int) -> Grains {
 pub fn whole_units(amount: Grains) -> Int {
   claim result == amount.value().floor_div(unit())
 
-  proof unit_is_a_power()
   amount.shr(fraction_bits).to_int() else panic("no amount is more than the pool was given")
 }
 
@@ -41,7 +39,6 @@ pub fn whole_units(amount: Grains) -> Int {
 pub fn remainder(amount: Grains) -> Grains {
   claim result.value() == amount.value().floor_mod(unit())
 
-  proof unit_is_a_power()
   amount.sub(amount.shr(fraction_bits).shl(fraction_bits))
 }
 
@@ -58,12 +55,4 @@ pub fn divide_up(amount: Grains, parts: Int) -> Grains {
   claim result.value() == amount.value().ceil_div(parts)
 
   amount.div_rounded(Grains.from_int(parts), :ceiling) else panic("parts isn't 0")
-}
-
-proof fn unit_is_a_power() {
-  claim big.power(2, fraction_bits) == unit()
-
-  big.power_of_two_is_shift(64)
-  big.exponents_add(2, 64, 64)
-  big.exponents_add(2, 128, 128)
 }

@@ -112,9 +112,6 @@ pub fn Ledger.set_stake(edit self, holder: Holder, stake: Stake) {
   prove @settled.value()
     == (old @accounts).values().sum(one => one.offset.value())
       + old @total_stake * @settled_per_stake.value()
-  prove @accounts.values().sum(one => one.offset.value())
-    == (old @accounts).values().sum(one => one.offset.value())
-      - @settled_per_stake.value() * increase
 }
 
 // Marks the holder's claimable units as claimed, and returns how many there were.

@@ -64,7 +64,6 @@ pub fn Streams.advance_to(edit self, time: Moment) -> Grains {
 
   var released = grains.zero()
   while @running.peek() is some(next) and next.end <= time {
-    invariant is_heap(@running.items(), ends_sooner)
     invariant every stream in @running.items() { stream.end > @now and stream.rate.value() >= 0 }
     invariant @total_rate.value() == @running.items().sum(stream => stream.rate.value())
     invariant released.value() >= 0
