@@ -68,7 +68,7 @@ pub fn Ledger.new() -> Ledger<Holder> {
 
 // Shares an amount among those who hold a stake now, or sets it aside if nobody does.
 pub fn Ledger.release(edit self, amount: Grains) {
-  proved require amount.value() >= 0
+  require not amount.negative
   claim @has_shared(old self, amount.value()) and @has_same_claims(old self)
 
   if @total_stake == 0 {

@@ -39,7 +39,7 @@ pub fn Streams.new(now: Moment) -> Streams {
 // Starts to release an amount, evenly from now until `end`.
 pub fn Streams.start(edit self, amount: Grains, end: Moment) {
   require end > @now
-  proved require amount.value() >= 0
+  require not amount.negative
   claim @now == old @now
   claim every time: Moment {
     @left_at(time)
