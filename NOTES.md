@@ -17,3 +17,11 @@
 5. The pool never pays out more than it was given, and never pays the same unit twice.
 6. A report that's refused changes nothing.
 7. A payout takes no longer when there are more holders.
+
+## Other rules
+- A stream releases fractions of a unit, microsecond by microsecond, and can't be changed or canceled.
+- A stream of no length is refused, and isn't taken for a lump sum. An amount of 0 is accepted.
+- A holder who leaves is never forgotten, so that their fraction is there if they come back.
+- A holder that the pool has never heard of has 0 of everything. Their claim succeeds, and returns 0.
+- In the totals, `released` and `set_aside` are rounded down. The fraction that's set aside counts
+  toward `carried`.

@@ -1,2 +1,86 @@
 # payouts
-Shares a stream of payouts among holders whose stakes keep changing.
+A Stet package that shares a stream of payouts among holders whose stakes keep changing, such as the
+members of a cooperative. You report stake changes, lump sums and amounts that are released steadily
+over time. It tells you how many whole units each holder can claim, and carries their fractions
+forward. A payout never visits the holders.
+
+Add it with `stet add PATH/TO/THIS/FOLDER coop/payouts`, and then:
+
+```stet
+import coop/payouts { Pool }
+
+fn main() {
+  monday = Moment.from_seconds(1_799_020_800)
+  var pool = Pool<Text>.new(monday)
+  pool.set_stake("ann", 1, at: monday)
+  pool.set_stake("bob", 2, at: monday)
+  pool.pay(100, at: monday)
+  pool.stream(700, at: monday, until: monday + 24h * 7)
+
+  cents = pool.claim("ann", at: monday + 24h)
+  Console.print("Ann gets {cents}, and carries {pool.carried("ann")}")
+}
+```
+
+That prints `Ann gets 66, and carries 0.666666666`. demo/main.stet follows a cooperative through a
+week. To see it, run `stet build demo/main.stet -o tmp/demo && tmp/demo`.
+
+## Using it
+Amounts are whole units of your choosing, such as cents. A holder is any value that can be a Map's key.
+
+| Report | What it does |
+|-|-|
+| `set_stake(holder, stake, at)` | Replaces a stake. A holder leaves with 0, and keeps what they earned. |
+| `pay(amount, at)` | Releases a lump sum. |
+| `stream(amount, at, until)` | Starts to release an amount evenly. Streams may overlap. |
+| `claim(holder, at)` | Returns the holder's claimable units, and counts them as claimed. You hand them over. |
+| `advance_to(time)` | Moves the time on, so that what you read next includes the streams up to then. |
+
+**Report things in the order they happen.** Each report moves the pool's time to `at`, so report a
+stream when it starts, and not in advance. Reports with the same time count in the order they're made.
+
+| Read, as of `now()` | What it gives |
+|-|-|
+| `claimable(holder)`, `claimed(holder)` | Whole units. |
+| `carried(holder)` | The fraction toward the next unit, shown to nine places. |
+| `stake(holder)`, `total_stake()`, `holders()` | The stakes, and everyone whose stake has ever been set. |
+| `paid_in` | All lump sums and streams, whether released yet or not. |
+| `totals()` | `released`, and its parts: `claimed`, `claimable`, `carried` (the units that all the fractions add up to) and `set_aside` (what was released while nobody held a stake). |
+
+A report fails with a `Refusal`, and changes nothing, if it's `:out_of_order`, if a stake or an amount is
+`:negative`, if a stream `:ends_too_soon`, or if it's `:too_large`, which means that the total stake or
+`paid_in` would pass 2^63 - 1.
+
+A pool lives in memory, and reads no clock. To restore one, keep your reports, claims included, and
+make them again.
+
+**Precision.** The pool counts in *grains*, each 2^-256 of a unit, and rounds its divisions up. So three
+thirds make a whole unit, and nobody is ever short. All the rounding in a pool's life is under 2^-128
+of a unit, and an amount that close to the next whole unit may count as that unit.
+
+**Speed.** Only `totals()` and `holders()` visit every holder. A stream costs a heap operation when it
+starts and when it ends, and the rest takes constant time. A million reports, with 100,000 holders and
+40,000 streams running, took about a second and 20 MB.
+
+## What's proved
+These hold for every history of reports. The laws about many reports are in proved.stet.
+- A holder earns nothing while they have no stake, and gains nothing by getting one.
+- From one stake change to the next, each holder earns their exact share of what's released in
+  between, rounded up by less than a grain for each unit of stake. If nobody holds a stake, all of it
+  is set aside. A stake change leaves what everyone has earned as it was.
+- A lump sum is released at once, and a stream at one rate from its start to its end.
+- Claimed, claimable, carried and set-aside units add up exactly to the units released. Those are never
+  more than was paid in, and are all of it once the streams have ended.
+- A claim returns every whole unit that the holder has earned and not yet claimed.
+- Leaving out the claims changes no holder's claimed plus claimable units, nor their carried fraction.
+- A report is refused in just the cases above, and then changes nothing.
+
+The proofs are checked for holders that are Ints or Texts, rely on those of Stet's `big` package, and are
+about calls that return.
+
+## What's only tested
+- That every amount, over a whole history, equals that of a slow model in exact fractions
+  (tests/model.tests).
+- That no call panics. Overflow is checked at run time, and tested at the largest stakes, amounts
+  and times.
+- The speed (test/large.stet), `holders()`, and which `Refusal` a refused report gets.
