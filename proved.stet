@@ -88,15 +88,38 @@ pub fn claim_often_or_never(pool: Pool<Text>, holder: Text, reports: [Report]) -
   for report in reports {
     invariant is_further_on(often, seldom)
 
-    send(edit often, report) catch _ { continue }
-    if report.action is :claim(_) | :advance { continue }
-    send(edit seldom, report) catch _ { return false }
+    if not send_to_both(edit often, edit seldom, report) { return false }
   }
 
   seldom.advance_to(often.now()) catch _ { return false }
   often.claimed(holder) + often.claimable(holder)
       == seldom.claimed(holder) + seldom.claimable(holder)
     and often.carried(holder) == seldom.carried(holder)
+}
+
+// Returns false if `seldom` refuses a report that `often` took.
+fn send_to_both(edit often: Pool<Text>, edit seldom: Pool<Text>, report: Report) -> Bool {
+  proved require is_further_on(often, seldom)
+  claim result and is_further_on(often, seldom)
+
+  at = report.at
+  match report.action {
+    :set_stake(holder, stake) => {
+      often.set_stake(holder, stake, at) catch _ { return true }
+      seldom.set_stake(holder, stake, at) catch _ { return false }
+    }
+    :pay(amount) => {
+      often.pay(amount, at) catch _ { return true }
+      seldom.pay(amount, at) catch _ { return false }
+    }
+    :stream(amount, until) => {
+      often.stream(amount, at, until) catch _ { return true }
+      seldom.stream(amount, at, until) catch _ { return false }
+    }
+    :claim(_) | :advance => send(edit often, report) catch _ {}
+  }
+
+  true
 }
 
 // Whether `ahead` is what `behind` will be when its time catches up, apart from what's been
