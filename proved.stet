@@ -86,6 +86,7 @@ pub fn claim_often_or_never(pool: Pool<Text>, holder: Text, reports: [Report]) -
 
   var often = copy pool, seldom = copy pool
   for report in reports {
+    // Only the time and the claims ever differ between the two.
     invariant is_further_on(often, seldom)
 
     if not send_to_both(edit often, edit seldom, report) { return false }
