@@ -49,7 +49,7 @@ stream when it starts, and not in advance. Reports with the same time count in t
 
 A report fails with a `Refusal`, and changes nothing, if it's `:out_of_order`, if a stake or an amount is
 `:negative`, if a stream `:ends_too_soon`, or if it's `:too_large`, which means that the total stake or
-`paid_in` would pass 2^63 - 1.
+`paid_in` would pass 2^63 - 1. A report with several of those faults gets one of them.
 
 A pool lives in memory, and reads no clock. To restore one, keep your reports, claims included, and
 make them again.
@@ -73,7 +73,7 @@ These hold for every history of reports. The laws about many reports are in prov
   more than was paid in, and are all of it once the streams have ended.
 - A claim returns every whole unit that the holder has earned and not yet claimed.
 - Leaving out the claims changes no holder's claimed plus claimable units, nor their carried fraction.
-- A report is refused in just the cases above, and then changes nothing.
+- A report is refused in just the cases above, for a fault that it really has, and then changes nothing.
 
 The proofs are checked for holders that are Ints or Texts, rely on those of Stet's `big` package, and are
 about calls that return.
@@ -83,4 +83,4 @@ about calls that return.
   (tests/model.tests).
 - That no call panics. Overflow is checked at run time, and tested at the largest stakes, amounts
   and times.
-- The speed (test/large.stet), `holders()`, and which `Refusal` a refused report gets.
+- The speed (test/large.stet), `holders()`, and each `Refusal`'s message.

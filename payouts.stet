@@ -25,7 +25,8 @@ pub type Fraction = grains.Fraction
 // `released == claimed + claimable + carried + set_aside`.
 pub type Totals = ledger.Totals
 
-// Why a report was refused. A refused report changes nothing, not even the pool's time.
+// Why a report was refused. If it has several faults, this is one of them. A refused report changes
+// nothing, not even the pool's time.
 pub type Refusal = out_of_order | negative | too_large | ends_too_soon
 
 pub Refusal is Shown {
@@ -69,6 +70,10 @@ pub fn Pool.set_stake(edit self, holder: Holder, stake: Int, at: Moment) fails R
   spec total = (old self).total_stake() - (old self).stake(holder) + stake
 
   claim fails == (at < (old self).now() or stake < 0 or total > Int.max_value())
+  claim if fails :out_of_order { at < (old self).now() }
+  claim if fails :negative { stake < 0 }
+  claim if fails :too_large { total > Int.max_value() }
+  claim never fails :ends_too_soon
   claim if fails { identical(self, old self) }
   claim if succeeds {
     @has_advanced(old self, at) and @paid_in == old @paid_in and @total_stake() == total
@@ -100,6 +105,10 @@ pub fn Pool.set_stake(edit self, holder: Holder, stake: Int, at: Moment) fails R
 // Releases a lump sum to those who hold a stake at that time.
 pub fn Pool.pay(edit self, amount: Int, at: Moment) fails Refusal {
   claim fails == (at < (old self).now() or not (old self).can_take(amount))
+  claim if fails :out_of_order { at < (old self).now() }
+  claim if fails :negative { amount < 0 }
+  claim if fails :too_large { old @paid_in + amount > Int.max_value() }
+  claim never fails :ends_too_soon
   claim if fails { identical(self, old self) }
   claim if succeeds {
     @has_advanced(old self, at)
@@ -119,6 +128,10 @@ pub fn Pool.pay(edit self, amount: Int, at: Moment) fails Refusal {
 // Report one when it starts and no sooner, since `at` becomes the pool's time, as in any report.
 pub fn Pool.stream(edit self, amount: Int, at: Moment, until: Moment) fails Refusal {
   claim fails == (at < (old self).now() or until <= at or not (old self).can_take(amount))
+  claim if fails :out_of_order { at < (old self).now() }
+  claim if fails :negative { amount < 0 }
+  claim if fails :too_large { old @paid_in + amount > Int.max_value() }
+  claim if fails :ends_too_soon { until <= at }
   claim if fails { identical(self, old self) }
   claim if succeeds {
     @now() == at
@@ -149,7 +162,7 @@ pub fn Pool.stream(edit self, amount: Int, at: Moment, until: Moment) fails Refu
 // Returns the whole units that the holder can claim at that time, and counts them as claimed. It's
 // up to the caller to hand them over.
 pub fn Pool.claim(edit self, holder: Holder, at: Moment) -> Int fails Refusal {
-  claim fails == (at < (old self).now())
+  claim if at < (old self).now() { fails :out_of_order } else { succeeds }
   claim if fails { identical(self, old self) }
   claim if succeeds {
     @has_advanced(old self, at)
@@ -175,7 +188,7 @@ pub fn Pool.claim(edit self, holder: Holder, at: Moment) -> Int fails Refusal {
 // Reports that time has passed. Every other report does this for itself, so it's only needed to
 // read amounts that are up to date while a stream is running.
 pub fn Pool.advance_to(edit self, time: Moment) fails Refusal {
-  claim fails == (time < (old self).now())
+  claim if time < (old self).now() { fails :out_of_order } else { succeeds }
   claim if fails { identical(self, old self) }
   claim if succeeds {
     @has_advanced(old self, time)

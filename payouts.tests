@@ -107,6 +107,16 @@ test "a refused report changes nothing" {
   expect pool.claimable("ann") == 10
 }
 
+test "each refusal has its own message" {
+  refusal = each(Refusal.all)
+  expect "{refusal}" == match refusal {
+    :out_of_order => "the time is earlier than one that was already reported"
+    :negative => "a stake or an amount can't be negative"
+    :too_large => "the stakes, or the amounts paid in, would add up to more than 2^63 - 1"
+    :ends_too_soon => "a stream has to end after it starts"
+  }
+}
+
 test "the totals say where every released unit is" {
   var pool = pool_of([])
   pool.stream(100, at: day(0), until: day(8))
