@@ -73,6 +73,7 @@ These hold for every history of reports. The laws about many reports are in prov
   more than was paid in, and are all of it once the streams have ended.
 - A claim returns every whole unit that the holder has earned and not yet claimed.
 - Leaving out the claims changes no holder's claimed plus claimable units, nor their carried fraction.
+- `holders()` lists just those whose stake has been set, once each, in the order they first came.
 - A report is refused in just the cases above, for a fault that it really has, and then changes nothing.
 
 The proofs are checked for holders that are Ints or Texts, rely on those of Stet's `big` package, and are
@@ -83,4 +84,4 @@ about calls that return.
   (tests/model.tests).
 - That no call panics. Overflow is checked at run time, and tested at the largest stakes, amounts
   and times.
-- The speed (test/large.stet), `holders()`, and each `Refusal`'s message.
+- The speed (test/large.stet), and each `Refusal`'s message.

@@ -58,7 +58,7 @@ pub type Pool<Holder: Key + Copy + Owned> {
 // Returns a pool with no holders, which takes reports from `start` on.
 pub fn Pool.new(start: Moment) -> Pool<Holder> {
   claim result.now() == start and result.paid_in == 0 and result.released() == 0
-  claim result.ledger.unbanked() == 0
+  claim result.ledger.unbanked() == 0 and result.holders().is_empty()
   claim every holder: Holder { result.stake(holder) == 0 and result.earnings(holder) == 0 }
 
   Pool { ledger: Ledger.new(), streams: Streams.new(start), paid_in: 0 }
@@ -77,6 +77,11 @@ pub fn Pool.set_stake(edit self, holder: Holder, stake: Int, at: Moment) fails R
   claim if fails { identical(self, old self) }
   claim if succeeds {
     @has_advanced(old self, at) and @paid_in == old @paid_in and @total_stake() == total
+  }
+
+  // No other report adds a holder, and none removes one.
+  claim if succeeds {
+    @holders() == ledger.with_holder((old self).holders(), holder)
   }
 
   // What was released until then is shared by the old stakes.
@@ -234,7 +239,15 @@ pub fn Pool.carried(self, holder: Holder) -> Fraction {
 }
 
 // Returns everyone whose stake has ever been set, in the order they first came.
-pub fn Pool.holders(self) -> List<Holder> { @ledger.holders() }
+pub fn Pool.holders(self) -> List<Holder> {
+  // Nobody is listed twice, and nobody who's left out holds a stake or has earned anything.
+  claim every holder in result { result.count_of(holder) == 1 }
+  claim every holder: Holder {
+    result.has(holder) or (@stake(holder) == 0 and @earnings(holder) == 0)
+  }
+
+  @ledger.holders()
+}
 
 // Adds up the whole pool. Unlike a report, this visits every holder.
 pub fn Pool.totals(self) -> Totals {

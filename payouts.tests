@@ -75,11 +75,17 @@ test "the longest stream is released in full at its last microsecond, and no soo
   expect pool.claim("ann", at: last) == 1
 }
 
-test "a stranger has nothing" {
+test "a stranger has nothing, and doesn't become a holder by claiming" {
   var pool = pool_of([("ann", 1)])
   pool.pay(5, at: day(0))
   expect pool.claim("eve", at: day(0)) == 0
   expect pool.stake("eve") == 0 and pool.claimed("eve") == 0 and pool.carried("eve") == 0
+  expect pool.holders() == ["ann"]
+}
+
+test "each holder is listed once, in the order they first came, even with a stake of 0" {
+  pool = pool_of([("cy", 1), ("ann", 2), ("cy", 0), ("bob", 0), ("cy", 3)])
+  expect pool.holders() == ["cy", "ann", "bob"]
 }
 
 test "a refused report changes nothing" {

@@ -62,6 +62,7 @@ pub data Totals {
 
 pub fn Ledger.new() -> Ledger<Holder> {
   claim result.released() == 0 and result.total_stake == 0 and result.stake_changes == 0
+  claim result.holders().is_empty()
 
   Ledger {}
 }
@@ -90,6 +91,7 @@ pub fn Ledger.set_stake(edit self, holder: Holder, stake: Stake) {
   }
 
   claim @total_stake == old @total_stake - (old self).stake(holder) + stake
+  claim @holders() == with_holder((old self).holders(), holder)
 
   // Nobody's earnings move when a stake does.
   claim every anyone: Holder { @banked(anyone) == (old self).earnings(anyone) }
@@ -219,6 +221,11 @@ pub spec fn share(amount: Int, total_stake: Int) -> Int {
   if total_stake <= 0 { 0 } else { amount.ceil_div(total_stake) }
 }
 
+// The holders, once this one's stake has been set. A newcomer goes last.
+pub spec fn with_holder<Holder: Exact + Equal>(holders: [Holder], holder: Holder) -> [Holder] {
+  if holders.has(holder) { holders } else { holders + [holder] }
+}
+
 spec fn Account.earnings(self, per_stake: Int) -> Int { @stake * per_stake + @offset.value() }
 
 // What the holder had earned when a stake last changed.
@@ -251,7 +258,7 @@ pub spec fn Ledger.all_claimable(self) -> Int {
   @accounts.values().sum(account => account.earnings(per_stake).floor_div(unit()) - account.claimed)
 }
 
-// Whether `amount` has been released since `before`, with no change of stakes.
+// Whether `amount` has been released since `before`, with no change of holders or stakes.
 pub spec fn Ledger.has_shared(self, before: Ledger<Holder>, amount: Int) -> Bool {
   to_holders = if before.total_stake == 0 { 0 } else { amount }
   @released() == before.released() + amount
@@ -259,6 +266,7 @@ pub spec fn Ledger.has_shared(self, before: Ledger<Holder>, amount: Int) -> Bool
     and @ownerless() == before.ownerless() + amount - to_holders
     and @total_stake == before.total_stake
     and @stake_changes == before.stake_changes
+    and @holders() == before.holders()
     and every holder: Holder {
       @stake(holder) == before.stake(holder) and @banked(holder) == before.banked(holder)
     }
