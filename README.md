@@ -81,7 +81,7 @@ about calls that return.
 
 ## What's only tested
 - That every amount, over a whole history, equals that of a slow model in exact fractions
-  (tests/model.tests).
+  (tests/model.tests). Those histories include every kind of refused report.
 - That no call panics. Overflow is checked at run time, and tested at the largest stakes, amounts
   and times.
 - The speed (test/large.stet), and each `Refusal`'s message.

@@ -2,8 +2,10 @@
 // works in exact fractions.
 
 import big { Integer }
-import payouts { Pool, Totals }
+import payouts { Pool, Refusal, Totals }
 import random
+
+const largest = Int.max_value()
 
 data Ratio { top: Integer, bottom: Integer }
 
@@ -41,6 +43,8 @@ data Flow { amount: Int, start: Int, end: Int }
 // Its times are microseconds.
 type Model {
   now: Int = 0,
+  holders: List<Who> = [],
+  paid_in: Int = 0,
   members: List<Member> = Who.all.map(_ => Member {}),
   flows: List<Flow> = [],
   released: Ratio = whole(0),
@@ -91,41 +95,95 @@ fn Model.totals(self) -> Totals {
   }
 }
 
-// Waiting isn't reported to the pool, which only learns the time from the next report.
-type Step<N> = set_stake(Who, N) | pay(N) | stream(N, N) | claim(Who) | wait(N)
+// Waiting isn't reported to the pool, which only learns the time from the next report. A negative
+// wait turns the caller's clock back. A stream lasts a microsecond more than its second number.
+type Step<N> = set_stake(Who, N) | pay(N) | stream(N, N) | claim(Who) | advance | wait(N)
+
+// Returns all that's wrong with a report, as README.md has it.
+fn Model.faults(self, step: Step<Int>, time: Int) -> List<Refusal> {
+  var faults = List<Refusal>()
+  if time < @now { faults.push(:out_of_order) }
+  if step is :stream(_, length) and length < 0 { faults.push(:ends_too_soon) }
+
+  (number, others) = match step {
+    :set_stake(who, stake) => (stake, @members.sum(one => one.stake) - @members[Int(who)].stake)
+    :pay(amount) | :stream(amount, _) => (amount, @paid_in)
+    :claim(_) | :advance | :wait(_) => return faults
+  }
+
+  if number < 0 { faults.push(:negative) }
+  if i128(others) + i128(number) > largest { faults.push(:too_large) }
+  faults
+}
+
+// Takes a report that has no faults, and returns the units that it claimed.
+fn Model.report(edit self, step: Step<Int>, time: Int) -> Int {
+  @wait(time - @now)
+  match step {
+    :set_stake(who, stake) => {
+      @members[Int(who)].stake = stake
+      @holders.push_unique(who)
+    }
+    :pay(amount) => {
+      @share(whole(amount))
+      @paid_in += amount
+    }
+    :stream(amount, length) => {
+      @flows.push(Flow { amount, start: time, end: time + length + 1 })
+      @paid_in += amount
+    }
+    :claim(who) => return @claim(who)
+    :advance | :wait(_) => {}
+  }
+
+  0
+}
 
 fn moment(micros: Int) -> Moment { Moment.epoch() + micros * 1us }
 
-fn compare(steps: [Step<Int>]) {
-  var pool = Pool<Who>.new(moment(0)), model = Model {}
+// Makes the same report to a real pool.
+fn report(edit pool: Pool<Who>, step: Step<Int>, at: Moment) -> Int {
+  match step {
+    :set_stake(who, stake) => pool.set_stake(who, stake, at)
+    :pay(amount) => pool.pay(amount, at)
+    :stream(amount, length) => pool.stream(amount, at, until: at + (length + 1) * 1us)
+    :claim(who) => return pool.claim(who, at)
+    :advance => pool.advance_to(at)
+    :wait(_) => {}
+  }
+
+  0
+}
+
+// Returns the kinds of refusal that it met.
+fn compare(steps: [Step<Int>]) -> Set<Refusal> {
+  var pool = Pool<Who>.new(moment(0)), model = Model {}, time = 0, refusals = Set<Refusal>()
   for step in steps {
-    at = moment(model.now)
-    match step {
-      :set_stake(who, stake) => {
-        pool.set_stake(who, stake, at)
-        model.members[Int(who)].stake = stake
-      }
-      :pay(amount) => {
-        pool.pay(amount, at)
-        model.share(whole(amount))
-      }
-      :stream(amount, length) => {
-        end = model.now + length + 1
-        pool.stream(amount, at, until: moment(end))
-        model.flows.push(Flow { amount, start: model.now, end })
-      }
-      :claim(who) => expect pool.claim(who, at) == model.claim(who)
-      :wait(micros) => {
-        model.wait(micros)
-        continue
-      }
+    if step is :wait(micros) {
+      time += micros
+      continue
     }
 
+    faults = model.faults(step, time)
+    units = report(edit pool, step, moment(time)) catch refusal {
+      expect faults.has(refusal)
+      expect_same(pool, model)
+      refusals.add(refusal)
+      continue
+    }
+
+    expect faults.is_empty()
+    expect units == model.report(step, time)
     expect_same(pool, model)
   }
+
+  refusals
 }
 
 fn expect_same(pool: Pool<Who>, model: Model) {
+  expect pool.now() == moment(model.now) and pool.paid_in == model.paid_in
+  expect pool.holders() == model.holders
+  expect pool.total_stake() == model.members.sum(member => member.stake)
   for who in Who.all {
     member = model.members[Int(who)]
     expect pool.stake(who) == member.stake and pool.claimed(who) == member.claimed
@@ -147,12 +205,58 @@ fn widened(step: Step<Small>) -> Step<Int> {
     :pay(amount) => :pay(amount)
     :stream(amount, length) => :stream(amount, length)
     :claim(who) => :claim(who)
+    :advance => :advance
     :wait(micros) => :wait(micros)
   }
 }
 
 test "the pool agrees with exact fractions" (steps: List<Step<Small>>) {
-  compare(steps.map(step => widened(step)))
+  expect compare(steps.map(step => widened(step))).is_empty()
+}
+
+// A stake or an amount of 8 stands for the largest Int.
+type Careless = Int where -2 <= it <= 8
+
+fn stretched(number: Careless) -> Int {
+  if number == 8 { largest } else { number }
+}
+
+fn careless(step: Step<Careless>) -> Step<Int> {
+  match step {
+    :set_stake(who, stake) => :set_stake(who, stretched(stake))
+    :pay(amount) => :pay(stretched(amount))
+    :stream(amount, length) => :stream(stretched(amount), length)
+    :claim(who) => :claim(who)
+    :advance => :advance
+    :wait(micros) => :wait(micros)
+  }
+}
+
+test "it refuses what the model does, and carries on as if nothing was said" (
+  steps: List<Step<Careless>>,
+) {
+  _ = compare(steps.map(step => careless(step)))
+}
+
+test "it agrees over a long run that has every kind of refusal" {
+  var rng = random.new(each(0, 1, 2))
+
+  // A largest stake or amount that came first would leave no room for the rest.
+  var steps: List<Step<Int>> = [:set_stake(:dee, 1), :pay(1)]
+  for _ in 0..1000 {
+    who = Who.all[rng.below(3)]
+    number = rng.below(11) - 2
+    steps.push(careless(match rng.below(6) {
+      0 => :set_stake(who, number)
+      1 => :pay(number)
+      2 => :stream(number, rng.below(11) - 2)
+      3 => :claim(who)
+      4 => :advance
+      else => :wait(number)
+    }))
+  }
+
+  expect compare(steps) == Set.of(Refusal.all)
 }
 
 // Returns steps whose numbers have up to this many bits.
@@ -174,10 +278,12 @@ fn random_steps(seed: Int, count: Int, bits: Int) -> List<Step<Int>> {
   steps
 }
 
-test "it agrees over a long run" { compare(random_steps(each(0..3), 3000, bits: 3)) }
+test "it agrees over a long run" {
+  expect compare(random_steps(each(0..3), 3000, bits: 3)).is_empty()
+}
 
 test "it agrees on huge stakes, amounts and times" {
-  compare(random_steps(each(0..10), 60, bits: 54))
+  expect compare(random_steps(each(0..10), 60, bits: 54)).is_empty()
 }
 
 // Returns the units that each holder gets in all, and the fraction that they're left with.
@@ -185,11 +291,9 @@ fn earnings(steps: [Step<Int>], makes_claims: Bool) -> List<(Int, Int)> {
   var pool = Pool<Who>.new(moment(0)), at = moment(0), received = [0; 4]
   for step in steps {
     match step {
-      :set_stake(who, stake) => pool.set_stake(who, stake, at)
-      :pay(amount) => pool.pay(amount, at)
-      :stream(amount, length) => pool.stream(amount, at, until: at + (length + 1) * 1us)
       :claim(who) => if makes_claims { received[Int(who)] += pool.claim(who, at) }
       :wait(micros) => at += micros * 1us
+      else => _ = report(edit pool, step, at)
     }
   }
 
