@@ -2,28 +2,20 @@
 // is only here for its proof.
 
 import ./core/ledger { share }
-import ./payouts { Pool, Refusal }
-
-pub data Report { at: Moment, action: Action }
-
-pub type Action = set_stake(Text, Int) | pay(Int) | stream(Int, Moment) | claim(Text) | advance
-
-fn send(edit pool: Pool<Text>, report: Report) fails Refusal {
-  match report.action {
-    :set_stake(holder, stake) => pool.set_stake(holder, stake, report.at)
-    :pay(amount) => pool.pay(amount, report.at)
-    :stream(amount, until) => pool.stream(amount, report.at, until)
-    :claim(holder) => _ = pool.claim(holder, report.at)
-    :advance => pool.advance_to(report.at)
-  }
-}
+import ./laws/reports { Report, send }
+import ./payouts { Pool }
 
 // Whatever happens while a holder has no stake, they neither earn nor lose a grain by it. That
 // includes the report that gives them a stake, where this stops.
 pub fn wait_for_a_stake(edit pool: Pool<Text>, holder: Text, reports: [Report]) {
   claim pool.earnings(holder) == (old pool).earnings(holder)
 
-  for report in reports {
+  // It makes each report in turn, and doesn't stop early.
+  claim before send(_, report) { reports.get(send.calls.size) == report }
+  claim send.calls.size == reports.size or pool.stake(holder) != 0
+
+  for done, report in reports {
+    invariant send.calls.size == done
     invariant pool.earnings(holder) == (old pool).earnings(holder)
 
     if pool.stake(holder) != 0 { return }
@@ -38,7 +30,13 @@ pub fn hold_stakes_steady(edit pool: Pool<Text>, holder: Text, reports: [Report]
 
   claim is_fair_stretch(old pool, pool, holder)
 
-  for report in reports {
+  // It makes each report in turn, and doesn't stop early.
+  claim before send(_, report) { reports.get(send.calls.size) == report }
+  claim if reports.get(send.calls.size) is some(next) { next.action is :set_stake(_, _) }
+
+  for done, report in reports {
+    invariant send.calls.size == done
+
     // However many reports there have been, it's as if one sum had been released.
     invariant pool.ledger.has_shared((old pool).ledger, pool.released() - (old pool).released())
 

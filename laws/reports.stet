@@ -1,0 +1,82 @@
+// A report as a value, so that a law can be about any list of them.
+
+import ../core/grains { unit }
+import ../core/streams { micros_left }
+import ../payouts { Pool, Refusal }
+
+pub data Report { at: Moment, action: Action }
+
+pub type Action = set_stake(Text, Int) | pay(Int) | stream(Int, Moment) | claim(Text) | advance
+
+// Makes the report to a real pool. Every law goes through here, so if this dropped or changed some
+// kind of report, they'd all say nothing about that kind. Its claims rule that out.
+pub fn send(edit pool: Pool<Text>, report: Report) fails Refusal {
+  claim succeeds == is_acceptable(old pool, report)
+  claim if fails { identical(pool, old pool) }
+  claim if succeeds {
+    pool.now() == report.at and pool.paid_in == (old pool).paid_in + report.amount()
+  }
+
+  claim if succeeds {
+    every holder: Text {
+      pool.stake(holder) == match report.action {
+        :set_stake(named, stake) if named == holder => stake
+        else => (old pool).stake(holder)
+      }
+    }
+  }
+
+  claim if succeeds {
+    every holder: Text {
+      pool.claimed(holder) == match report.action {
+        :claim(named) if named == holder => pool.earnings(holder).floor_div(unit())
+        else => (old pool).claimed(holder)
+      }
+    }
+  }
+
+  // Only a stream leaves anything to be released later.
+  claim if succeeds {
+    every later: Moment {
+      if later >= report.at {
+        pool.left_at(later) == (old pool).left_at(later) + report.left_at(later)
+      }
+    }
+  }
+
+  match report.action {
+    :set_stake(holder, stake) => pool.set_stake(holder, stake, report.at)
+    :pay(amount) => pool.pay(amount, report.at)
+    :stream(amount, until) => pool.stream(amount, report.at, until)
+    :claim(holder) => _ = pool.claim(holder, report.at)
+    :advance => pool.advance_to(report.at)
+  }
+}
+
+spec fn is_acceptable(pool: Pool<Text>, report: Report) -> Bool {
+  report.at >= pool.now()
+    and 0 <= report.amount() <= Int.max_value() - pool.paid_in
+    and match report.action {
+      :set_stake(holder, stake) =>
+        0 <= stake <= Int.max_value() - pool.total_stake() + pool.stake(holder)
+      :stream(_, until) => until > report.at
+      :pay(_) | :claim(_) | :advance => true
+    }
+}
+
+// The units that the report pays in.
+pub spec fn Report.amount(self) -> Int {
+  match @action {
+    :pay(amount) | :stream(amount, _) => amount
+    :set_stake(_, _) | :claim(_) | :advance => 0
+  }
+}
+
+// The grains of that which a pool has yet to release at a later time.
+pub spec fn Report.left_at(self, later: Moment) -> Int {
+  match @action {
+    :stream(amount, until) if until > @at =>
+      (amount * unit()).ceil_div(micros_left(@at, until)) * micros_left(later, until)
+    else => 0
+  }
+}
