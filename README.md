@@ -37,7 +37,8 @@ Amounts are whole units of your choosing, such as cents. A holder is any value t
 | `advance_to(time)` | Moves the time on, so that what you read next includes the streams up to then. |
 
 **Report things in the order they happen.** Each report moves the pool's time to `at`, so report a
-stream when it starts, and not in advance. Reports with the same time count in the order they're made.
+stream when it starts, and not in advance. A claim is a report too: after a claim on Friday, a payment
+that's dated Wednesday is refused. Reports with the same time count in the order they're made.
 
 | Read, as of `now()` | What it gives |
 |-|-|
@@ -72,7 +73,10 @@ These hold for every history of reports. The laws about many reports are in prov
 - Claimed, claimable, carried and set-aside units add up exactly to the units released. Those are never
   more than was paid in, and are all of it once the streams have ended.
 - A claim returns every whole unit that the holder has earned and not yet claimed.
-- Leaving out the claims changes no holder's claimed plus claimable units, nor their carried fraction.
+- A claim does no more to anyone's total than `advance_to` at the same time would. A total is the
+  holder's claimed plus claimable units, and their carried fraction.
+- If no report is dated before an earlier claim or `advance_to`, then leaving those out changes nobody's
+  total. Otherwise it can, since the late report is only refused when they're there.
 - `holders()` lists just those whose stake has been set, once each, in the order they first came.
 - A report is refused in just the cases above, for a fault that it really has, and then changes nothing.
 

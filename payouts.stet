@@ -165,7 +165,8 @@ pub fn Pool.stream(edit self, amount: Int, at: Moment, until: Moment) fails Refu
 }
 
 // Returns the whole units that the holder can claim at that time, and counts them as claimed. It's
-// up to the caller to hand them over.
+// up to the caller to hand them over. A claim moves the pool's time like any report, so first
+// report all that happened before it.
 pub fn Pool.claim(edit self, holder: Holder, at: Moment) -> Int fails Refusal {
   claim if at < (old self).now() { fails :out_of_order } else { succeeds }
   claim if fails { identical(self, old self) }

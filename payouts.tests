@@ -113,6 +113,16 @@ test "a refused report changes nothing" {
   expect pool.claimable("ann") == 10
 }
 
+test "a payment that's dated before a claim is refused, and can be made again at the pool's time" {
+  var pool = pool_of([("ann", 1)])
+  expect pool.claim("ann", at: day(5)) == 0
+  expect pool.pay(100, at: day(3)) fails :out_of_order
+  expect pool.claimable("ann") == 0
+
+  pool.pay(100, at: pool.now())
+  expect pool.claimable("ann") == 100
+}
+
 test "each refusal has its own message" {
   refusal = each(Refusal.all)
   expect "{refusal}" == match refusal {

@@ -78,47 +78,87 @@ spec fn is_fair_stretch(before: Pool<Text>, after: Pool<Text>, holder: Text) -> 
 }
 
 // Two pools start out the same. One gets every report, and the other only the stake changes and the
-// payouts. Every holder's total is the same in both, down to the fraction.
+// payouts. They accept the same ones, and every holder's total is the same in both, down to the
+// fraction. But a claim moves a pool's time, so no report may be dated before an earlier claim.
 pub fn claim_often_or_never(pool: Pool<Text>, holder: Text, reports: [Report]) -> Bool {
-  claim result
+  claim if never_goes_behind_a_claim(reports) { result }
 
   var often = copy pool, seldom = copy pool
-  for report in reports {
+  for done, report in reports {
     // Only the time and the claims ever differ between the two.
     invariant is_further_on(often, seldom)
+    invariant often.now() == seldom.now()
+      or any earlier in reports[..done] { is_left_out(earlier) and earlier.at == often.now() }
 
-    if not send_to_both(edit often, edit seldom, report) { return false }
+    if is_left_out(report) {
+      _ = is_taken(edit often, report)
+    } else if not send_to_both(edit often, edit seldom, report, report) {
+      return false
+    }
   }
 
   seldom.advance_to(often.now()) catch _ { return false }
-  often.claimed(holder) + often.claimable(holder)
-      == seldom.claimed(holder) + seldom.claimable(holder)
-    and often.carried(holder) == seldom.carried(holder)
+  have_same_total(often, seldom, holder)
 }
 
-// Returns false if `seldom` refuses a report that `often` took.
-fn send_to_both(edit often: Pool<Text>, edit seldom: Pool<Text>, report: Report) -> Bool {
-  proved require is_further_on(often, seldom)
-  claim result and is_further_on(often, seldom)
+// In any history at all, a claim does no more to anyone's total than `advance_to` would have.
+pub fn claim_or_only_advance(pool: Pool<Text>, holder: Text, reports: [Report]) -> Bool {
+  claim result
 
-  at = report.at
-  match report.action {
-    :set_stake(holder, stake) => {
-      often.set_stake(holder, stake, at) catch _ { return true }
-      seldom.set_stake(holder, stake, at) catch _ { return false }
+  var claiming = copy pool, advancing = copy pool
+  for report in reports {
+    invariant is_further_on(claiming, advancing) and claiming.now() == advancing.now()
+
+    other = if report.action is :claim(_) {
+      Report { at: report.at, action: :advance }
+    } else {
+      report
     }
-    :pay(amount) => {
-      often.pay(amount, at) catch _ { return true }
-      seldom.pay(amount, at) catch _ { return false }
-    }
-    :stream(amount, until) => {
-      often.stream(amount, at, until) catch _ { return true }
-      seldom.stream(amount, at, until) catch _ { return false }
-    }
-    :claim(_) | :advance => send(edit often, report) catch _ {}
+
+    if not send_to_both(edit claiming, edit advancing, report, other) { return false }
   }
 
+  have_same_total(claiming, advancing, holder)
+}
+
+fn is_left_out(report: Report) -> Bool { report.action is :claim(_) | :advance }
+
+spec fn never_goes_behind_a_claim(reports: [Report]) -> Bool {
+  every later in 0..reports.size {
+    every earlier in 0..later {
+      if is_left_out(reports[earlier]) { reports[earlier].at <= reports[later].at }
+    }
+  }
+}
+
+fn have_same_total(a: Pool<Text>, b: Pool<Text>, holder: Text) -> Bool {
+  a.claimed(holder) + a.claimable(holder) == b.claimed(holder) + b.claimable(holder)
+    and a.carried(holder) == b.carried(holder)
+}
+
+fn is_taken(edit pool: Pool<Text>, report: Report) -> Bool {
+  send(edit pool, report) catch _ { return false }
   true
+}
+
+// Gives each pool its report, whatever the other does. Returns false if just one of them refuses.
+fn send_to_both(
+  edit ahead: Pool<Text>,
+  edit behind: Pool<Text>,
+  report: Report,
+  other: Report,
+) -> Bool {
+  proved require is_further_on(ahead, behind)
+  proved require other == report
+    or (report.action is :claim(_) and other == Report { at: report.at, action: :advance })
+  claim result or (old behind).now() <= report.at < (old ahead).now()
+  claim if result { is_further_on(ahead, behind) } by { cases report.action }
+  claim if result {
+    ahead.now() == behind.now()
+      or (ahead.now() == (old ahead).now() and behind.now() == (old behind).now())
+  }
+
+  is_taken(edit ahead, report) == is_taken(edit behind, other)
 }
 
 // Whether `ahead` is what `behind` will be when its time catches up, apart from what's been
