@@ -285,7 +285,7 @@ internal spec fn Pool.earnings_at(self, holder: Holder, time: Moment) -> Int {
 internal spec fn Pool.left_at(self, time: Moment) -> Int { @streams.left_at(time) }
 
 // What the streams release between now and a time.
-spec fn Pool.flow_until(self, time: Moment) -> Int { @left_at(@now()) - @left_at(time) }
+internal spec fn Pool.flow_until(self, time: Moment) -> Int { @left_at(@now()) - @left_at(time) }
 
 spec fn Pool.can_take(self, amount: Int) -> Bool { 0 <= amount <= Int.max_value() - @paid_in }
 

@@ -2,8 +2,45 @@
 // is only here for its proof.
 
 import ./core/ledger { share }
-import ./laws/reports { Report, send }
+import ./core/grains { unit }
+import ./laws/agreement { agrees }
+import ./laws/books { exact_books, exact_share }
+import ./laws/ratio { is_all_but_exact, is_whole_part }
+import ./laws/reports { Report, is_acceptable, send }
 import ./payouts { Pool }
+
+// Returns a new pool after any history of reports, of which it may refuse some.
+pub fn replay(start: Moment, reports: [Report], holder: Text) -> Pool<Text> {
+  spec exact = exact_books(start, reports)
+  spec due = exact_share(exact.releases, holder)
+
+  claim result.now() == exact.now and result.paid_in == exact.paid_in
+  claim result.stake(holder) == exact.stake(holder) and result.total_stake() == exact.total_stake()
+
+  // The holder is never short of their exact share, and is less than 2^-128 of a unit over it.
+  claim is_all_but_exact(result.earnings(holder), due)
+  claim if result.claimable(holder) returns units {
+    is_whole_part(result.claimed(holder) + units, due)
+  }
+
+  var pool = Pool<Text>.new(start)
+  proof agreement.new_pool_agrees(pool, holder)
+  for done, report in reports {
+    invariant agrees(pool, exact_books(start, reports[..done]), holder)
+
+    spec before = pool
+    spec so_far = exact_books(start, reports[..done])
+    prove reports[..done + 1][..done] == reports[..done]
+    prove so_far.accepts(report) == is_acceptable(pool, report)
+    if is_taken(edit pool, report) {
+      proof agreement.report_keeps_agreement(before, pool, report, so_far, holder)
+    }
+  }
+
+  proof agreement.earnings_are_close(pool, exact, holder)
+  proof ratio.closeness_in_units(pool.earnings(holder), due)
+  pool
+}
 
 // Whatever happens while a holder has no stake, they neither earn nor lose a grain by it. That
 // includes the report that gives them a stake, where this stops.

@@ -131,7 +131,11 @@ pub fn Ledger.claim(edit self, holder: Holder) -> Int {
   units
 }
 
-pub fn Ledger.stake(self, holder: Holder) -> Int { @accounts.get(holder)?.stake else 0 }
+pub fn Ledger.stake(self, holder: Holder) -> Int {
+  claim 0 <= result <= @total_stake
+
+  @accounts.get(holder)?.stake else 0
+}
 
 pub fn Ledger.claimed(self, holder: Holder) -> Int { @accounts.get(holder)?.claimed else 0 }
 

@@ -13,33 +13,13 @@ pub type Action = set_stake(Text, Int) | pay(Int) | stream(Int, Moment) | claim(
 pub fn send(edit pool: Pool<Text>, report: Report) fails Refusal {
   claim succeeds == is_acceptable(old pool, report)
   claim if fails { identical(pool, old pool) }
-  claim if succeeds {
-    pool.now() == report.at and pool.paid_in == (old pool).paid_in + report.amount()
-  }
-
-  claim if succeeds {
-    every holder: Text {
-      pool.stake(holder) == match report.action {
-        :set_stake(named, stake) if named == holder => stake
-        else => (old pool).stake(holder)
-      }
-    }
-  }
-
+  claim if succeeds { has_recorded(old pool, pool, report) }
+  claim if succeeds { has_released(old pool, pool, report) }
   claim if succeeds {
     every holder: Text {
       pool.claimed(holder) == match report.action {
         :claim(named) if named == holder => pool.earnings(holder).floor_div(unit())
         else => (old pool).claimed(holder)
-      }
-    }
-  }
-
-  // Only a stream leaves anything to be released later.
-  claim if succeeds {
-    every later: Moment {
-      if later >= report.at {
-        pool.left_at(later) == (old pool).left_at(later) + report.left_at(later)
       }
     }
   }
@@ -53,7 +33,7 @@ pub fn send(edit pool: Pool<Text>, report: Report) fails Refusal {
   }
 }
 
-spec fn is_acceptable(pool: Pool<Text>, report: Report) -> Bool {
+pub spec fn is_acceptable(pool: Pool<Text>, report: Report) -> Bool {
   report.at >= pool.now()
     and 0 <= report.amount() <= Int.max_value() - pool.paid_in
     and match report.action {
@@ -62,6 +42,42 @@ spec fn is_acceptable(pool: Pool<Text>, report: Report) -> Bool {
       :stream(_, until) => until > report.at
       :pay(_) | :claim(_) | :advance => true
     }
+}
+
+// Whether the pool has the report's time, and any stake, payment or stream that's in it.
+pub spec fn has_recorded(before: Pool<Text>, after: Pool<Text>, report: Report) -> Bool {
+  after.now() == report.at
+    and after.paid_in == before.paid_in + report.amount()
+    and after.total_stake() == match report.action {
+      :set_stake(holder, stake) => before.total_stake() - before.stake(holder) + stake
+      else => before.total_stake()
+    }
+    and every holder: Text {
+      after.stake(holder) == match report.action {
+        :set_stake(named, stake) if named == holder => stake
+        else => before.stake(holder)
+      }
+    }
+    and every later: Moment {
+      if later >= report.at {
+        after.left_at(later) == before.left_at(later) + report.left_at(later)
+      }
+    }
+}
+
+// Whether the stakes before the report have shared what the streams released until then, and any
+// lump sum.
+pub spec fn has_released(before: Pool<Text>, after: Pool<Text>, report: Report) -> Bool {
+  flow = before.flow_until(report.at)
+  match report.action {
+    :set_stake(_, _) => after.ledger.unbanked() == 0
+      and after.ledger.stake_changes == before.ledger.stake_changes + 1
+      and every holder: Text {
+        after.earnings(holder) == before.earnings_at(holder, report.at)
+      }
+    :pay(amount) => after.ledger.has_shared(before.ledger, flow + amount * unit())
+    :stream(_, _) | :claim(_) | :advance => after.ledger.has_shared(before.ledger, flow)
+  }
 }
 
 // The units that the report pays in.

@@ -1,0 +1,294 @@
+// Shows that a pool stays in step with the exact books, one report at a time.
+
+import ../core/grains { unit }
+import ../core/ledger { share }
+import ../core/streams { micros_left }
+import ../payouts { Pool }
+import ./books { Books, Flow, exact_share, flowed }
+import ./reports { Report, has_recorded, has_released, is_acceptable }
+import ./ratio { Ratio, is_close, whole }
+
+// Whether the pool has the books' time, stakes and streams.
+pub spec fn has_same_facts(pool: Pool<Text>, books: Books) -> Bool {
+  pool.now() == books.now
+    and pool.paid_in == books.paid_in
+    and pool.total_stake() == books.total_stake()
+    and every holder: Text { pool.stake(holder) == books.stake(holder) }
+    and every flow in books.flows { flow.amount >= 0 and flow.length() > 0 }
+    and books.flows.sum(flow => flow.amount) <= books.paid_in
+    and every later: Moment {
+      if later >= books.now { pool.left_at(later) == left_in(books.flows, later) }
+    }
+}
+
+spec fn left_in(flows: [Flow], time: Moment) -> Int {
+  flows.sum(flow => rate(flow) * micros_left(time, flow.end))
+}
+
+spec fn rate(flow: Flow) -> Int { (flow.amount * unit()).ceil_div(max(flow.length(), 1)) }
+
+// The most that the pool's rounding can come to, in grains.
+pub spec fn slack(pool: Pool<Text>) -> Int {
+  pool.paid_in * (pool.now().micros() + (1 << 59)) + pool.ledger.stake_changes * (1 << 63)
+}
+
+spec fn parts(pool: Pool<Text>) -> Int { max(pool.total_stake(), 1) }
+
+// The holder's earnings times `parts`, before the rounding since the last stake change.
+spec fn unrounded(pool: Pool<Text>, holder: Text) -> Int {
+  pool.ledger.banked(holder) * parts(pool) + pool.stake(holder) * pool.ledger.unbanked()
+}
+
+pub spec fn agrees(pool: Pool<Text>, books: Books, holder: Text) -> Bool {
+  has_same_facts(pool, books)
+    and is_close(
+      unrounded(pool, holder),
+      parts(pool),
+      exact_share(books.releases, holder),
+      slack(pool),
+    )
+}
+
+pub proof fn new_pool_agrees(pool: Pool<Text>, holder: Text) {
+  require pool.paid_in == 0,
+    pool.total_stake() == 0,
+    pool.ledger.stake_changes == 0,
+    pool.earnings(holder) == 0
+  require every time: Moment { pool.left_at(time) == 0 }
+  claim agrees(pool, Books { now: pool.now() }, holder)
+
+  ratio.whole_is_close(0)
+}
+
+pub proof fn report_keeps_agreement(
+  before: Pool<Text>,
+  after: Pool<Text>,
+  report: Report,
+  books: Books,
+  holder: Text,
+) {
+  require agrees(before, books, holder), is_acceptable(before, report)
+  require has_recorded(before, after, report), has_released(before, after, report)
+  claim agrees(after, books.after(report), holder)
+
+  facts_stay_the_same(before, after, report, books)
+  share_stays_close(before, after, report, books, holder)
+}
+
+proof fn facts_stay_the_same(before: Pool<Text>, after: Pool<Text>, report: Report, books: Books) {
+  require has_same_facts(before, books),
+    is_acceptable(before, report),
+    has_recorded(before, after, report)
+  claim has_same_facts(after, books.after(report)) by { cases report.action }
+}
+
+proof fn share_stays_close(
+  before: Pool<Text>,
+  after: Pool<Text>,
+  report: Report,
+  books: Books,
+  holder: Text,
+) {
+  require agrees(before, books, holder), is_acceptable(before, report)
+  require has_recorded(before, after, report), has_released(before, after, report)
+  claim is_close(
+    unrounded(after, holder),
+    parts(after),
+    exact_share(books.after(report).releases, holder),
+    slack(after),
+  )
+
+  stake = before.stake(holder)
+  flow = before.flow_until(report.at)
+  exact_flow = flowed(books.flows, books.now, report.at)
+  elapsed = micros_left(books.now, report.at)
+  flow_is_close(books.flows, books.now, report.at)
+  ratio.more_slack(
+    flow,
+    1,
+    exact_flow,
+    books.flows.sum(one => one.amount) * elapsed,
+    before.paid_in * elapsed,
+  )
+  sharing_is_close(
+    books,
+    holder,
+    unrounded(before, holder),
+    slack(before),
+    flow,
+    exact_flow,
+    before.paid_in * elapsed,
+  )
+
+  // That's how things stand at the report's time, before the report itself.
+  waited = books.releasing(exact_flow)
+  sum = unrounded(before, holder) + stake * flow
+  so_far = slack(before) + before.paid_in * elapsed
+  prove is_close(sum, parts(before), exact_share(waited.releases, holder), so_far)
+
+  match report.action {
+    :set_stake(_, _) => {
+      earnings = before.earnings_at(holder, report.at)
+      rounding_is_small(
+        before.ledger.banked(holder),
+        stake,
+        before.ledger.unbanked() + flow,
+        before.total_stake(),
+      )
+      ratio.rounded_is_close(
+        sum,
+        parts(before),
+        exact_share(waited.releases, holder),
+        so_far,
+        earnings,
+        1 << 63,
+        parts(after),
+      )
+      prove after.earnings(holder) == earnings
+      prove unrounded(after, holder) == earnings * parts(after)
+      prove slack(after) == so_far + (1 << 63)
+    }
+    :pay(amount) => {
+      ratio.whole_is_close(amount)
+      sharing_is_close(
+        Books { ..waited, now: report.at },
+        holder,
+        sum,
+        so_far,
+        amount * unit(),
+        whole(amount),
+        0,
+      )
+      prove unrounded(after, holder) == sum + stake * (amount * unit())
+      ratio.more_slack(
+        unrounded(after, holder),
+        parts(after),
+        exact_share(books.after(report).releases, holder),
+        so_far,
+        slack(after),
+      )
+    }
+    :stream(_, _) | :claim(_) | :advance => {
+      prove unrounded(after, holder) == sum
+      ratio.more_slack(
+        sum,
+        parts(after),
+        exact_share(waited.releases, holder),
+        so_far,
+        slack(after),
+      )
+    }
+  }
+}
+
+proof fn sharing_is_close(
+  books: Books,
+  holder: Text,
+  sum: Int,
+  so_far: Int,
+  grains: Int,
+  exact: Ratio,
+  more: Int,
+) {
+  spec stake = books.stake(holder)
+  spec total = books.total_stake()
+
+  require 0 <= stake <= total, more >= 0
+  require is_close(sum, max(total, 1), exact_share(books.releases, holder), so_far),
+    is_close(grains, 1, exact, more)
+
+  claim is_close(
+    sum + stake * grains,
+    max(total, 1),
+    exact_share(books.releasing(exact).releases, holder),
+    so_far + more,
+  )
+
+  prove books.releasing(exact).releases[..books.releases.size] == books.releases
+  if total == 0 {
+    ratio.more_slack(sum, 1, exact_share(books.releases, holder), so_far, so_far + more)
+  } else {
+    ratio.part_is_close(grains, exact, more, stake, total)
+    ratio.sum_is_close(
+      sum,
+      stake * grains,
+      total,
+      exact_share(books.releases, holder),
+      exact.times(stake, total),
+      so_far,
+      more,
+    )
+  }
+}
+
+proof fn rounding_is_small(banked: Int, stake: Int, amount: Int, total: Int) {
+  require 0 <= stake <= total < 1 << 63
+  claim banked * max(total, 1) + stake * amount
+    <= (banked + stake * share(amount, total)) * max(total, 1)
+    <= banked * max(total, 1) + stake * amount + (1 << 63) * max(total, 1)
+}
+
+// What the agreement means for the holder's earnings.
+pub proof fn earnings_are_close(pool: Pool<Text>, books: Books, holder: Text) {
+  require agrees(pool, books, holder)
+  claim is_close(pool.earnings(holder), 1, exact_share(books.releases, holder), (1 << 128) - 1)
+
+  rounding_is_small(
+    pool.ledger.banked(holder),
+    pool.stake(holder),
+    pool.ledger.unbanked(),
+    pool.total_stake(),
+  )
+  ratio.rounded_is_close(
+    unrounded(pool, holder),
+    parts(pool),
+    exact_share(books.releases, holder),
+    slack(pool),
+    pool.earnings(holder),
+    1 << 63,
+    1,
+  )
+  ratio.more_slack(
+    pool.earnings(holder),
+    1,
+    exact_share(books.releases, holder),
+    slack(pool) + (1 << 63),
+    (1 << 128) - 1,
+  )
+}
+
+proof fn flow_is_close(flows: [Flow], from: Moment, to: Moment) {
+  require from <= to, every flow in flows { flow.amount >= 0 and flow.length() > 0 }
+  claim is_close(
+    left_in(flows, from) - left_in(flows, to),
+    1,
+    flowed(flows, from, to),
+    flows.sum(flow => flow.amount) * micros_left(from, to),
+  )
+
+  if flows.last() is some(flow) {
+    earlier = flows[..flows.size - 1]
+    overlap = micros_left(from, flow.end) - micros_left(to, flow.end)
+    elapsed = micros_left(from, to)
+    flow_is_close(earlier, from, to)
+    ratio.rate_is_close(flow.amount, flow.length(), overlap)
+    exact = whole(flow.amount).times(overlap, flow.length())
+    ratio.more_slack(rate(flow) * overlap, 1, exact, flow.amount * overlap, flow.amount * elapsed)
+    ratio.sum_is_close(
+      left_in(earlier, from) - left_in(earlier, to),
+      rate(flow) * overlap,
+      1,
+      flowed(earlier, from, to),
+      exact,
+      earlier.sum(one => one.amount) * elapsed,
+      flow.amount * elapsed,
+    )
+    prove left_in(flows, from) - left_in(flows, to)
+      == left_in(earlier, from) - left_in(earlier, to) + rate(flow) * overlap
+    prove flows.sum(one => one.amount) * elapsed
+      == earlier.sum(one => one.amount) * elapsed + flow.amount * elapsed
+    prove flowed(flows, from, to) == flowed(earlier, from, to).plus(exact)
+  } else {
+    ratio.whole_is_close(0)
+  }
+}

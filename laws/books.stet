@@ -1,0 +1,81 @@
+// What SPEC.md says a history of reports comes to, in exact fractions. It uses nothing of the
+// pool's, so that a slip there can't change this too.
+
+import ./ratio { Ratio, whole }
+import ./reports { Report }
+
+pub spec data Flow { amount: Int, start: Moment, end: Moment }
+
+// An amount, and the stakes that were held when it was released.
+pub spec data Release { amount: Ratio, stakes: SpecMap<Text, Int> }
+
+pub spec data Books {
+  now: Moment,
+  stakes: SpecMap<Text, Int> = SpecMap<Text, Int>(),
+  flows: [Flow] = [],
+  releases: [Release] = [],
+  paid_in: Int = 0,
+}
+
+pub spec fn exact_books(start: Moment, reports: [Report]) -> Books {
+  last = reports.last() else return Books { now: start }
+  books = exact_books(start, reports[..reports.size - 1])
+  if books.accepts(last) { books.after(last) } else { books }
+}
+
+pub spec fn Books.accepts(self, report: Report) -> Bool {
+  largest = (1 << 63) - 1
+  report.at >= @now and match report.action {
+    :set_stake(holder, stake) => stake >= 0 and @total_stake() - @stake(holder) + stake <= largest
+    :pay(amount) => amount >= 0 and @paid_in + amount <= largest
+    :stream(amount, until) => amount >= 0 and @paid_in + amount <= largest and until > report.at
+    :claim(_) | :advance => true
+  }
+}
+
+pub spec fn Books.after(self, report: Report) -> Books {
+  books = Books { ..@releasing(flowed(@flows, @now, report.at)), now: report.at }
+  match report.action {
+    :set_stake(holder, stake) => Books { ..books, stakes: @stakes.with_entry(holder, stake) }
+    :pay(amount) => Books { ..books.releasing(whole(amount)), paid_in: @paid_in + amount }
+    :stream(amount, end) => Books {
+      ..books,
+      flows: @flows + [Flow { amount, start: report.at, end }],
+      paid_in: @paid_in + amount,
+    }
+    :claim(_) | :advance => books
+  }
+}
+
+pub spec fn Books.releasing(self, amount: Ratio) -> Books {
+  Books { ..self, releases: @releases + [Release { amount, stakes: @stakes }] }
+}
+
+pub spec fn Books.stake(self, holder: Text) -> Int { @stakes.get(holder) else 0 }
+
+pub spec fn Books.total_stake(self) -> Int { total_of(@stakes) }
+
+spec fn total_of(stakes: SpecMap<Text, Int>) -> Int {
+  stakes.entry_list().sum(entry => entry.value)
+}
+
+// The holder's part of each release, by the stakes at the time.
+pub spec fn exact_share(releases: [Release], holder: Text) -> Ratio {
+  last = releases.last() else return whole(0)
+  earlier = exact_share(releases[..releases.size - 1], holder)
+  total = total_of(last.stakes)
+  if total == 0 {
+    earlier
+  } else {
+    earlier.plus(last.amount.times(last.stakes.get(holder) else 0, total))
+  }
+}
+
+// What streams that have started release between two times.
+pub spec fn flowed(flows: [Flow], from: Moment, to: Moment) -> Ratio {
+  flow = flows.last() else return whole(0)
+  overlap = max(min(flow.end.micros(), to.micros()) - from.micros(), 0)
+  flowed(flows[..flows.size - 1], from, to).plus(whole(flow.amount).times(overlap, flow.length()))
+}
+
+pub spec fn Flow.length(self) -> Int { @end.micros() - @start.micros() }
