@@ -67,6 +67,7 @@ starts and when it ends, and the rest takes constant time. A million reports, wi
 These hold for every history of reports. The laws about many reports are in proved.stet.
 - Over a pool's whole life, no holder is short of their exact share, or is as much as 2^-128 of a unit
   over it. The exact share is worked out from the reports alone, in fractions (laws/books.stet).
+- The units released and the units set aside are the exact amounts too, to the same precision.
 - A holder earns nothing while they have no stake, and gains nothing by getting one.
 - From one stake change to the next, each holder earns their exact share of what's released in
   between, rounded up by less than a grain for each unit of stake. If nobody holds a stake, all of it

@@ -4,9 +4,10 @@
 import ./core/ledger { share }
 import ./core/grains { unit }
 import ./laws/agreement { agrees }
-import ./laws/books { exact_books, exact_share }
+import ./laws/books { exact_books, exact_released, exact_set_aside, exact_share }
 import ./laws/ratio { is_all_but_exact, is_whole_part }
 import ./laws/reports { Report, is_acceptable, send }
+import ./laws/totals { totals_agree }
 import ./payouts { Pool }
 
 // Returns a new pool after any history of reports, of which it may refuse some.
@@ -23,10 +24,17 @@ pub fn replay(start: Moment, reports: [Report], holder: Text) -> Pool<Text> {
     is_whole_part(result.claimed(holder) + units, due)
   }
 
+  // The same goes for what's been released in all, and what's been set aside.
+  claim if result.totals() returns sums {
+    is_whole_part(sums.released, exact_released(exact.releases))
+      and is_whole_part(sums.set_aside, exact_set_aside(exact.releases))
+  }
+
   var pool = Pool<Text>.new(start)
   proof agreement.new_pool_agrees(pool, holder)
   for done, report in reports {
     invariant agrees(pool, exact_books(start, reports[..done]), holder)
+    invariant totals_agree(pool, exact_books(start, reports[..done]))
 
     spec before = pool
     spec so_far = exact_books(start, reports[..done])
@@ -34,11 +42,13 @@ pub fn replay(start: Moment, reports: [Report], holder: Text) -> Pool<Text> {
     prove so_far.accepts(report) == is_acceptable(pool, report)
     if is_taken(edit pool, report) {
       proof agreement.report_keeps_agreement(before, pool, report, so_far, holder)
+      proof totals.report_keeps_totals(before, pool, report, so_far)
     }
   }
 
   proof agreement.earnings_are_close(pool, exact, holder)
   proof ratio.closeness_in_units(pool.earnings(holder), due)
+  proof totals.totals_are_close(pool, exact)
   pool
 }
 

@@ -102,14 +102,7 @@ proof fn share_stays_close(
   flow = before.flow_until(report.at)
   exact_flow = flowed(books.flows, books.now, report.at)
   elapsed = micros_left(books.now, report.at)
-  flow_is_close(books.flows, books.now, report.at)
-  ratio.more_slack(
-    flow,
-    1,
-    exact_flow,
-    books.flows.sum(one => one.amount) * elapsed,
-    before.paid_in * elapsed,
-  )
+  streams_are_close(before, books, report.at)
   sharing_is_close(
     books,
     holder,
@@ -255,6 +248,20 @@ pub proof fn earnings_are_close(pool: Pool<Text>, books: Books, holder: Text) {
     slack(pool) + (1 << 63),
     (1 << 128) - 1,
   )
+}
+
+// What the pool's streams will release until a time is close to the exact amount.
+pub proof fn streams_are_close(pool: Pool<Text>, books: Books, time: Moment) {
+  spec exact = flowed(books.flows, books.now, time)
+  spec elapsed = micros_left(books.now, time)
+
+  require has_same_facts(pool, books), time >= books.now
+
+  claim is_close(pool.flow_until(time), 1, exact, pool.paid_in * elapsed)
+
+  flow_is_close(books.flows, books.now, time)
+  in_streams = books.flows.sum(flow => flow.amount)
+  ratio.more_slack(pool.flow_until(time), 1, exact, in_streams * elapsed, pool.paid_in * elapsed)
 }
 
 proof fn flow_is_close(flows: [Flow], from: Moment, to: Moment) {

@@ -71,6 +71,17 @@ pub spec fn exact_share(releases: [Release], holder: Text) -> Ratio {
   }
 }
 
+pub spec fn exact_released(releases: [Release]) -> Ratio {
+  last = releases.last() else return whole(0)
+  exact_released(releases[..releases.size - 1]).plus(last.amount)
+}
+
+pub spec fn exact_set_aside(releases: [Release]) -> Ratio {
+  last = releases.last() else return whole(0)
+  earlier = exact_set_aside(releases[..releases.size - 1])
+  if total_of(last.stakes) == 0 { earlier.plus(last.amount) } else { earlier }
+}
+
 // What streams that have started release between two times.
 pub spec fn flowed(flows: [Flow], from: Moment, to: Moment) -> Ratio {
   flow = flows.last() else return whole(0)

@@ -72,6 +72,9 @@ pub spec fn has_released(before: Pool<Text>, after: Pool<Text>, report: Report) 
   match report.action {
     :set_stake(_, _) => after.ledger.unbanked() == 0
       and after.ledger.stake_changes == before.ledger.stake_changes + 1
+      and 0 <= after.released() - before.released() - flow < 1 << 63
+      and after.ledger.ownerless()
+        == before.ledger.ownerless() + (if before.total_stake() == 0 { flow } else { 0 })
       and every holder: Text {
         after.earnings(holder) == before.earnings_at(holder, report.at)
       }
