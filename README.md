@@ -75,6 +75,7 @@ These hold for every history of reports. The laws about many reports are in prov
 - A lump sum is released at once, and a stream at one rate from its start to its end.
 - Claimed, claimable, carried and set-aside units add up exactly to the units released. Those are never
   more than was paid in, and are all of it once the streams have ended.
+- The total stake, and the totals of claimed and claimable units, are the sums of each holder's own.
 - A claim returns every whole unit that the holder has earned and not yet claimed.
 - A claim does no more to anyone's total than `advance_to` at the same time would. A total is the
   holder's claimed plus claimable units, and their carried fraction.

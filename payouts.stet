@@ -219,7 +219,11 @@ pub fn Pool.now(self) -> Moment { @streams.now }
 
 pub fn Pool.stake(self, holder: Holder) -> Int { @ledger.stake(holder) }
 
-pub fn Pool.total_stake(self) -> Int { @ledger.total_stake }
+pub fn Pool.total_stake(self) -> Int {
+  claim result == @holders().sum(holder => @stake(holder))
+
+  @ledger.total_stake
+}
 
 // Returns the whole units that the holder has earned and not yet claimed.
 pub fn Pool.claimable(self, holder: Holder) -> Int {

@@ -167,6 +167,7 @@ pub fn Ledger.totals(self) -> Totals {
   per_stake = @per_stake()
   spec rate = per_stake.value()
   proof earnings_add_up(@accounts.values(), rate)
+  proof holders_add_up(self, rate)
   prove @credited() == @accounts.values().sum(account => account.earnings(rate)) + @ownerless()
   var claimed = 0, claimable = 0, carried = grains.remainder(@set_aside)
   for _, account in @accounts {
@@ -255,11 +256,11 @@ pub spec fn Ledger.credited(self) -> Int {
   @settled.value() + @total_stake * share(@unbanked(), @total_stake) + @ownerless()
 }
 
-pub spec fn Ledger.all_claimed(self) -> Int { @accounts.values().sum(account => account.claimed) }
+// These add up what each holder would be told, one by one.
+pub spec fn Ledger.all_claimed(self) -> Int { @accounts.keys().sum(holder => @claimed(holder)) }
 
 pub spec fn Ledger.all_claimable(self) -> Int {
-  per_stake = @settled_per_stake.value() + share(@unbanked(), @total_stake)
-  @accounts.values().sum(account => account.earnings(per_stake).floor_div(unit()) - account.claimed)
+  @accounts.keys().sum(holder => @earnings(holder).floor_div(unit()) - @claimed(holder))
 }
 
 // Whether `amount` has been released since `before`, with no change of holders or stakes.
@@ -286,6 +287,27 @@ proof fn earnings_add_up(accounts: [Account], per_stake: Int) {
       + accounts.sum(account => account.offset.value())
 
   if accounts.size > 0 { earnings_add_up(accounts[..accounts.size - 1], per_stake) }
+}
+
+proof fn holders_add_up<Holder: Key + Copy + Owned>(ledger: Ledger<Holder>, rate: Int) {
+  spec entries = ledger.accounts.entry_list()
+
+  require rate == ledger.settled_per_stake.value() + share(ledger.unbanked(), ledger.total_stake)
+
+  claim ledger.all_claimed() == entries.sum(entry => entry.value.claimed)
+  claim ledger.all_claimable()
+    == entries.sum(entry => entry.value.earnings(rate).floor_div(unit()) - entry.value.claimed)
+
+  prove every entry in entries {
+    ledger.earnings(entry.key) == entry.value.earnings(rate)
+      and ledger.claimed(entry.key) == entry.value.claimed
+  }
+
+  sum_same(
+    entries,
+    entry => ledger.earnings(entry.key).floor_div(unit()) - ledger.claimed(entry.key),
+    entry => entry.value.earnings(rate).floor_div(unit()) - entry.value.claimed,
+  )
 }
 
 proof fn whole_units_add(amount: Int, units: Int) {
