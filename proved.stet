@@ -6,7 +6,7 @@ import ./core/grains { unit }
 import ./laws/agreement { agrees }
 import ./laws/books { exact_books, exact_released, exact_set_aside, exact_share }
 import ./laws/ratio { is_all_but_exact, is_whole_part }
-import ./laws/reports { Report, is_acceptable, send }
+import ./laws/reports { Report, has_recorded, has_released, is_acceptable, send }
 import ./laws/totals { totals_agree }
 import ./payouts { Pool }
 
@@ -199,13 +199,32 @@ fn send_to_both(
   proved require other == report
     or (report.action is :claim(_) and other == Report { at: report.at, action: :advance })
   claim result or (old behind).now() <= report.at < (old ahead).now()
-  claim if result { is_further_on(ahead, behind) } by { cases report.action }
+  claim if result { is_further_on(ahead, behind) }
   claim if result {
     ahead.now() == behind.now()
       or (ahead.now() == (old ahead).now() and behind.now() == (old behind).now())
   }
 
-  is_taken(edit ahead, report) == is_taken(edit behind, other)
+  taken_ahead = is_taken(edit ahead, report)
+  taken_behind = is_taken(edit behind, other)
+  if taken_ahead and taken_behind {
+    proof both_end_up_level(old ahead, ahead, old behind, behind, other)
+  }
+
+  taken_ahead == taken_behind
+}
+
+proof fn both_end_up_level(
+  ahead: Pool<Text>,
+  ahead_after: Pool<Text>,
+  behind: Pool<Text>,
+  behind_after: Pool<Text>,
+  report: Report,
+) {
+  require is_further_on(ahead, behind), report.at >= ahead.now()
+  require has_recorded(ahead, ahead_after, report), has_released(ahead, ahead_after, report)
+  require has_recorded(behind, behind_after, report), has_released(behind, behind_after, report)
+  claim is_further_on(ahead_after, behind_after) by { cases report.action }
 }
 
 // Whether `ahead` is what `behind` will be when its time catches up, apart from what's been

@@ -79,7 +79,40 @@ proof fn facts_stay_the_same(before: Pool<Text>, after: Pool<Text>, report: Repo
   require has_same_facts(before, books),
     is_acceptable(before, report),
     has_recorded(before, after, report)
-  claim has_same_facts(after, books.after(report)) by { cases report.action }
+  claim has_same_facts(after, books.after(report))
+
+  next = books.after(report)
+  prove next.now == report.at and next.paid_in == after.paid_in
+  match report.action {
+    :set_stake(holder, stake) => {
+      prove identical(next.stakes, books.stakes.with_entry(holder, stake))
+        and next.flows == books.flows
+      prove next.total_stake() == books.total_stake() - books.stake(holder) + stake
+    }
+    :stream(amount, end) => {
+      flow = Flow { amount, start: report.at, end }
+      prove identical(next.stakes, books.stakes) and next.flows == books.flows + [flow]
+      prove rate(flow) == (amount * unit()).ceil_div(micros_left(report.at, end))
+      prove every later: Moment {
+        left_in(next.flows, later) == left_in(books.flows, later) + report.left_at(later)
+      }
+    }
+    :pay(_) | :claim(_) | :advance => prove identical(next.stakes, books.stakes) and next.flows == books.flows
+  }
+}
+
+pub proof fn slack_grows(before: Pool<Text>, after: Pool<Text>, report: Report) {
+  spec so_far = slack(before) + before.paid_in * micros_left(before.now(), report.at)
+
+  require is_acceptable(before, report),
+    has_recorded(before, after, report),
+    has_released(before, after, report)
+
+  claim if report.action is :set_stake(_, _) {
+    slack(after) == so_far + (1 << 63)
+  } else {
+    slack(after) >= so_far
+  }
 }
 
 proof fn share_stays_close(
@@ -103,6 +136,7 @@ proof fn share_stays_close(
   exact_flow = flowed(books.flows, books.now, report.at)
   elapsed = micros_left(books.now, report.at)
   streams_are_close(before, books, report.at)
+  slack_grows(before, after, report)
   sharing_is_close(
     books,
     holder,
@@ -139,7 +173,6 @@ proof fn share_stays_close(
       )
       prove after.earnings(holder) == earnings
       prove unrounded(after, holder) == earnings * parts(after)
-      prove slack(after) == so_far + (1 << 63)
     }
     :pay(amount) => {
       ratio.whole_is_close(amount)

@@ -1,6 +1,7 @@
 // A report as a value, so that a law can be about any list of them.
 
 import ../core/grains { unit }
+import ../core/ledger
 import ../core/streams { micros_left }
 import ../payouts { Pool, Refusal }
 
@@ -70,9 +71,13 @@ pub spec fn has_recorded(before: Pool<Text>, after: Pool<Text>, report: Report) 
 pub spec fn has_released(before: Pool<Text>, after: Pool<Text>, report: Report) -> Bool {
   flow = before.flow_until(report.at)
   match report.action {
-    :set_stake(_, _) => after.ledger.unbanked() == 0
+    :set_stake(named, _) => after.ledger.unbanked() == 0
+      and after.ledger.holders() == ledger.with_holder(before.ledger.holders(), named)
       and after.ledger.stake_changes == before.ledger.stake_changes + 1
-      and 0 <= after.released() - before.released() - flow < 1 << 63
+      and after.released()
+        == before.released()
+          + flow
+          + rounding(before.ledger.unbanked() + flow, before.total_stake())
       and after.ledger.ownerless()
         == before.ledger.ownerless() + (if before.total_stake() == 0 { flow } else { 0 })
       and every holder: Text {
@@ -81,6 +86,13 @@ pub spec fn has_released(before: Pool<Text>, after: Pool<Text>, report: Report) 
     :pay(amount) => after.ledger.has_shared(before.ledger, flow + amount * unit())
     :stream(_, _) | :claim(_) | :advance => after.ledger.has_shared(before.ledger, flow)
   }
+}
+
+// What sharing an amount adds to it.
+spec fn rounding(amount: Int, total_stake: Int) -> Int {
+  claim if total_stake > 0 { 0 <= result < total_stake }
+
+  if total_stake > 0 { total_stake * ledger.share(amount, total_stake) - amount } else { 0 }
 }
 
 // The units that the report pays in.

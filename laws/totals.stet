@@ -31,6 +31,7 @@ pub proof fn report_keeps_totals(
   exact_flow = flowed(books.flows, books.now, report.at)
   more = before.paid_in * micros_left(books.now, report.at)
   agreement.streams_are_close(before, books, report.at)
+  agreement.slack_grows(before, after, report)
   releasing_is_close(
     books,
     before.released(),
