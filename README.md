@@ -83,6 +83,7 @@ These hold for every history of reports. The laws about many reports are in prov
   total. Otherwise it can, since the late report is only refused when they're there.
 - `holders()` lists just those whose stake has been set, once each, in the order they first came.
 - A report is refused in just the cases above, for a fault that it really has, and then changes nothing.
+- No call panics or overflows, short of 2^63 stake changes or running out of memory or stack.
 
 The proofs are checked for holders that are Ints or Texts, rely on those of Stet's `big` package, and are
 about calls that return.
@@ -90,6 +91,4 @@ about calls that return.
 ## What's only tested
 - That every amount, over a whole history, equals that of a slow model in exact fractions
   (tests/model.tests). Those histories include every kind of refused report.
-- That no call panics. Overflow is checked at run time, and tested at the largest stakes, amounts
-  and times.
 - The speed (test/large.stet), and each `Refusal`'s message.

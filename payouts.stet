@@ -40,7 +40,8 @@ pub Refusal is Shown {
   }
 }
 
-// A Holder is whatever names one, such as a member's number.
+// A Holder is whatever names one, such as a member's number. A method that divides has to allow for
+// "deep recursion", since `big` is recursive for numbers that are far longer than a pool's.
 pub type Pool<Holder: Key + Copy + Owned> {
   internal readonly ledger: Ledger<Holder>,
   streams: Streams,
@@ -57,6 +58,7 @@ pub type Pool<Holder: Key + Copy + Owned> {
 
 // Returns a pool with no holders, which takes reports from `start` on.
 pub fn Pool.new(start: Moment) -> Pool<Holder> {
+  claim never panics
   claim result.now() == start and result.paid_in == 0 and result.released() == 0
   claim result.ledger.unbanked() == 0 and result.holders().is_empty()
   claim every holder: Holder { result.stake(holder) == 0 and result.earnings(holder) == 0 }
@@ -69,6 +71,7 @@ pub fn Pool.new(start: Moment) -> Pool<Holder> {
 pub fn Pool.set_stake(edit self, holder: Holder, stake: Int, at: Moment) fails Refusal {
   spec total = (old self).total_stake() - (old self).stake(holder) + stake
 
+  claim never panics except [ledger.too_many_stake_changes, "deep recursion"]
   claim fails == (at < (old self).now() or stake < 0 or total > Int.max_value())
   claim if fails :out_of_order { at < (old self).now() }
   claim if fails :negative { stake < 0 }
@@ -109,6 +112,7 @@ pub fn Pool.set_stake(edit self, holder: Holder, stake: Int, at: Moment) fails R
 
 // Releases a lump sum to those who hold a stake at that time.
 pub fn Pool.pay(edit self, amount: Int, at: Moment) fails Refusal {
+  claim never panics
   claim fails == (at < (old self).now() or not (old self).can_take(amount))
   claim if fails :out_of_order { at < (old self).now() }
   claim if fails :negative { amount < 0 }
@@ -132,6 +136,7 @@ pub fn Pool.pay(edit self, amount: Int, at: Moment) fails Refusal {
 // Starts a stream, which releases an amount evenly between `at` and `until`. Streams may overlap.
 // Report one when it starts and no sooner, since `at` becomes the pool's time, as in any report.
 pub fn Pool.stream(edit self, amount: Int, at: Moment, until: Moment) fails Refusal {
+  claim never panics except ["deep recursion"]
   claim fails == (at < (old self).now() or until <= at or not (old self).can_take(amount))
   claim if fails :out_of_order { at < (old self).now() }
   claim if fails :negative { amount < 0 }
@@ -168,6 +173,7 @@ pub fn Pool.stream(edit self, amount: Int, at: Moment, until: Moment) fails Refu
 // up to the caller to hand them over. A claim moves the pool's time like any report, so first
 // report all that happened before it.
 pub fn Pool.claim(edit self, holder: Holder, at: Moment) -> Int fails Refusal {
+  claim never panics except ["deep recursion"]
   claim if at < (old self).now() { fails :out_of_order } else { succeeds }
   claim if fails { identical(self, old self) }
   claim if succeeds {
@@ -188,12 +194,14 @@ pub fn Pool.claim(edit self, holder: Holder, at: Moment) -> Int fails Refusal {
   }
 
   @advance_to(at)
+  proof owes_no_more_than_paid_in(self)
   @ledger.claim(holder)
 }
 
 // Reports that time has passed. Every other report does this for itself, so it's only needed to
 // read amounts that are up to date while a stream is running.
 pub fn Pool.advance_to(edit self, time: Moment) fails Refusal {
+  claim never panics
   claim if time < (old self).now() { fails :out_of_order } else { succeeds }
   claim if fails { identical(self, old self) }
   claim if succeeds {
@@ -215,11 +223,20 @@ fn Pool.check_amount(self, amount: Int) fails Refusal {
 
 // Returns the latest time that was reported. The methods below answer as of that time, and give 0
 // for a holder that the pool has never heard of.
-pub fn Pool.now(self) -> Moment { @streams.now }
+pub fn Pool.now(self) -> Moment {
+  claim never panics
 
-pub fn Pool.stake(self, holder: Holder) -> Int { @ledger.stake(holder) }
+  @streams.now
+}
+
+pub fn Pool.stake(self, holder: Holder) -> Int {
+  claim never panics
+
+  @ledger.stake(holder)
+}
 
 pub fn Pool.total_stake(self) -> Int {
+  claim never panics
   claim result == @holders().sum(holder => @stake(holder))
 
   @ledger.total_stake
@@ -227,17 +244,24 @@ pub fn Pool.total_stake(self) -> Int {
 
 // Returns the whole units that the holder has earned and not yet claimed.
 pub fn Pool.claimable(self, holder: Holder) -> Int {
+  claim never panics except ["deep recursion"]
   claim result >= 0 and result + @claimed(holder) == @earnings(holder).floor_div(unit())
 
+  proof owes_no_more_than_paid_in(self)
   @ledger.claimable(holder)
 }
 
 // Returns the sum of the holder's claims so far.
-pub fn Pool.claimed(self, holder: Holder) -> Int { @ledger.claimed(holder) }
+pub fn Pool.claimed(self, holder: Holder) -> Int {
+  claim never panics
+
+  @ledger.claimed(holder)
+}
 
 // Returns the fraction that the holder has earned toward their next unit. It's rounded down for
 // showing, and the pool itself keeps all of it.
 pub fn Pool.carried(self, holder: Holder) -> Fraction {
+  claim never panics except ["deep recursion"]
   claim result.units == (@earnings(holder).floor_mod(unit()) * 1_000_000_000).floor_div(unit())
 
   grains.fraction(@ledger.earned(holder))
@@ -245,6 +269,8 @@ pub fn Pool.carried(self, holder: Holder) -> Fraction {
 
 // Returns everyone whose stake has ever been set, in the order they first came.
 pub fn Pool.holders(self) -> List<Holder> {
+  claim never panics
+
   // Nobody is listed twice, and nobody who's left out holds a stake or has earned anything.
   claim every holder in result { result.count_of(holder) == 1 }
   claim every holder: Holder {
@@ -258,6 +284,7 @@ pub fn Pool.holders(self) -> List<Holder> {
 pub fn Pool.totals(self) -> Totals {
   spec due = @paid_in * unit() - @left_at(@now())
 
+  claim never panics except ["deep recursion"]
   claim result.released == result.claimed + result.claimable + result.carried + result.set_aside
   claim result.claimed == @ledger.all_claimed() and result.claimable == @ledger.all_claimable()
   claim result.set_aside == @ledger.ownerless().floor_div(unit())
@@ -269,6 +296,7 @@ pub fn Pool.totals(self) -> Totals {
   claim result.claimed + result.claimable + result.set_aside <= result.released <= @paid_in
   claim if @left_at(@now()) == 0 { result.released == @paid_in }
 
+  proof owes_no_more_than_paid_in(self)
   @ledger.totals()
 }
 
@@ -298,4 +326,9 @@ spec fn Pool.has_advanced(self, before: Pool<Holder>, time: Moment) -> Bool {
   @now() == time and every later: Moment {
     if later >= time { @left_at(later) == before.left_at(later) }
   }
+}
+
+// This is why every amount's whole units fit in an Int.
+proof fn owes_no_more_than_paid_in<Holder: Key + Copy + Owned>(pool: Pool<Holder>) {
+  claim 0 <= pool.ledger.credited().floor_div(unit()) <= pool.paid_in
 }

@@ -32,7 +32,18 @@ pub fn from_units(units: Int) -> Grains {
 pub fn whole_units(amount: Grains) -> Int {
   claim result == amount.value().floor_div(unit())
 
-  amount.shr(fraction_bits).to_int() else panic("no amount is more than the pool was given")
+  checked_whole_units(amount) else panic("no amount is more than the pool was given")
+}
+
+// The same, or none if they don't fit in an Int.
+pub fn checked_whole_units(amount: Grains) -> Int? {
+  spec units = amount.value().floor_div(unit())
+
+  claim never panics
+  claim (result is not none) == (Int.min_value() <= units <= Int.max_value())
+  claim if result is some(found) { found == units }
+
+  amount.shr(fraction_bits).to_int()
 }
 
 // Returns what's left of an amount without its whole units.
@@ -46,7 +57,9 @@ pub fn remainder(amount: Grains) -> Grains {
 pub fn fraction(amount: Grains) -> Fraction {
   claim result.units == (amount.value().floor_mod(unit()) * 1_000_000_000).floor_div(unit())
 
-  Fraction.units(whole_units(remainder(amount).mul_int(1_000_000_000)))
+  billionths = remainder(amount).mul_int(1_000_000_000)
+  prove 0 <= billionths.value().floor_div(unit()) < 1_000_000_000
+  Fraction.units(whole_units(billionths))
 }
 
 // Divides an amount into equal parts, and returns one of them, rounded up.

@@ -108,13 +108,16 @@ pub fn Ledger.set_stake(edit self, holder: Holder, stake: Stake) {
   @total_stake += increase
   @settled_per_stake = per_stake
   @pending = grains.zero()
-  @stake_changes += 1
+  @stake_changes = @stake_changes.checked_add(1) else too_many_stake_changes()
   prove @settled_per_stake.value()
     == (old @settled_per_stake).value() + share((old @pending).value(), old @total_stake)
   prove @settled.value()
     == (old @accounts).values().sum(one => one.offset.value())
       + old @total_stake * @settled_per_stake.value()
 }
+
+// It would take centuries, at a billion changes a second.
+pub fn too_many_stake_changes() -> never { panic("stakes have changed 2^63 times") }
 
 // Marks the holder's claimable units as claimed, and returns how many there were.
 pub fn Ledger.claim(edit self, holder: Holder) -> Int {
@@ -148,7 +151,11 @@ pub fn Ledger.claimable(self, holder: Holder) -> Int {
 // Returns all that the holder has ever earned, whether or not they've claimed it.
 pub fn Ledger.earned(self, holder: Holder) -> Grains {
   claim result.value() == @earnings(holder)
+  claim 0 <= result.value() <= @credited()
 
+  spec rate = @settled_per_stake.value() + share(@unbanked(), @total_stake)
+  proof earnings_add_up(@accounts.values(), rate)
+  prove @credited() == @accounts.values().sum(one => one.earnings(rate)) + @ownerless()
   account = @accounts.get(holder) else return grains.zero()
   account.earned(@per_stake())
 }
@@ -157,6 +164,8 @@ pub fn Ledger.holders(self) -> List<Holder> { @accounts.keys() }
 
 // `released` comes from the running sums, and the holders' parts from their own accounts.
 pub fn Ledger.totals(self) -> Totals {
+  require @fits_an_int()
+  claim never panics except ["deep recursion"]
   claim result.released == @credited().floor_div(unit())
   claim result.set_aside == @ownerless().floor_div(unit())
   claim result.released == result.claimed + result.claimable + result.carried + result.set_aside
@@ -169,6 +178,7 @@ pub fn Ledger.totals(self) -> Totals {
   proof earnings_add_up(@accounts.values(), rate)
   proof holders_add_up(self, rate)
   prove @credited() == @accounts.values().sum(account => account.earnings(rate)) + @ownerless()
+  prove 0 <= @ownerless().floor_div(unit()) * unit() <= @ownerless()
   var claimed = 0, claimable = 0, carried = grains.remainder(@set_aside)
   for _, account in @accounts {
     invariant (claimed + claimable) * unit()
@@ -180,26 +190,45 @@ pub fn Ledger.totals(self) -> Totals {
         .sum(rest => rest.value.earnings(rate).floor_div(unit()) - rest.value.claimed)
       == @all_claimable()
     invariant claimed >= 0 and claimable >= 0
+    invariant every rest in _rest.entry_list() { rest.value.earnings(rate) >= 0 }
     invariant 0 <= carried.value() < (@accounts.size - _rest.size() + 1) * unit()
 
     earned = account.earned(per_stake)
     prove earned.value() == account.earnings(rate)
     prove account.claimed * unit() <= earned.value()
+    prove (claimed + claimable) * unit() + earned.value() <= @credited()
+    proof fits_under(claimed + claimable, earned.value(), @credited())
+    prove 0 <= account.claimed <= earned.value().floor_div(unit())
     claimed += account.claimed
     claimable += grains.whole_units(earned) - account.claimed
     carried = carried.add(grains.remainder(earned))
   }
 
-  prove carried.value() + (claimed + claimable + @ownerless().floor_div(unit())) * unit()
-    == @credited()
-  proof whole_units_add(carried.value(), claimed + claimable + @ownerless().floor_div(unit()))
+  spec aside = @ownerless().floor_div(unit())
+  prove carried.value() + (claimed + claimable + aside) * unit() == @credited()
+  proof whole_units_add(carried.value(), claimed + claimable + aside)
+  released = @earned_by_all().add(@set_aside)
+  prove released.value() == @credited()
+  prove aside >= 0 and carried.value().floor_div(unit()) >= 0
+  prove carried.value().floor_div(unit()) + claimed + claimable + aside
+    == released.value().floor_div(unit())
+  prove 0 <= released.value().floor_div(unit()) <= Int.max_value()
+  prove 0 <= carried.value().floor_div(unit()) <= Int.max_value()
+  prove 0 <= @set_aside.value().floor_div(unit()) <= Int.max_value()
   Totals {
-    released: grains.whole_units(@earned_by_all().add(@set_aside)),
+    released: grains.whole_units(released),
     claimed,
     claimable,
     carried: grains.whole_units(carried),
     set_aside: grains.whole_units(@set_aside),
   }
+}
+
+// Whether the units that have been released fit in an Int. No total is more than those.
+pub fn Ledger.fits_an_int(self) -> Bool {
+  claim result == (Int.min_value() <= @credited().floor_div(unit()) <= Int.max_value())
+
+  grains.checked_whole_units(@earned_by_all().add(@set_aside)) is not none
 }
 
 fn Account.earned(self, per_stake: Grains) -> Grains { per_stake.mul_int(@stake).add(@offset) }
@@ -253,6 +282,13 @@ pub spec fn Ledger.released(self) -> Int { @settled.value() + @unbanked() + @own
 
 // The same, with the rounding since then too.
 pub spec fn Ledger.credited(self) -> Int {
+  claim result >= 0 by {
+    earnings_add_up(
+      @accounts.values(),
+      @settled_per_stake.value() + share(@unbanked(), @total_stake),
+    )
+  }
+
   @settled.value() + @total_stake * share(@unbanked(), @total_stake) + @ownerless()
 }
 
@@ -312,4 +348,9 @@ proof fn holders_add_up<Holder: Key + Copy + Owned>(ledger: Ledger<Holder>, rate
 
 proof fn whole_units_add(amount: Int, units: Int) {
   claim (amount + units * unit()).floor_div(unit()) == amount.floor_div(unit()) + units
+}
+
+proof fn fits_under(units: Int, more: Int, limit: Int) {
+  require units * unit() + more <= limit, limit.floor_div(unit()) <= Int.max_value()
+  claim units + more.floor_div(unit()) <= Int.max_value()
 }

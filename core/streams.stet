@@ -57,7 +57,7 @@ pub fn Streams.advance_to(edit self, time: Moment) -> Grains {
   require time >= @now
   claim @now == time
   claim result.value() == (old self).left_at(old @now) - (old self).left_at(time)
-  claim result.value() >= 0
+  claim result.value() >= 0 and not result.negative
   claim every later: Moment {
     if later >= time { @left_at(later) == (old self).left_at(later) }
   }
@@ -86,6 +86,7 @@ pub fn Streams.advance_to(edit self, time: Moment) -> Grains {
   proof unbroken_stretch(@running.items(), @now, time)
   released = released.add(@total_rate.mul_int((time - @now).micros()))
   @now = time
+  proof released.equals_by_value(released.abs())
   released
 }
 
