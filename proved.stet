@@ -1,8 +1,8 @@
 // Laws about any number of reports. Each is a function that makes the reports on a real Pool, and
 // is only here for its proof.
 
-import ./core/ledger { share }
 import ./core/grains { unit }
+import ./core/ledger { share }
 import ./laws/agreement { agrees }
 import ./laws/books { exact_books, exact_released, exact_set_aside, exact_share }
 import ./laws/ratio { is_all_but_exact, is_whole_part }
@@ -61,8 +61,8 @@ pub fn wait_for_a_stake(edit pool: Pool<Text>, holder: Text, reports: [Report]) 
   claim before send(_, report) { reports.get(send.calls.size) == report }
   claim send.calls.size == reports.size or pool.stake(holder) != 0
 
-  for done, report in reports {
-    invariant send.calls.size == done
+  for report in reports {
+    // It holds after each report, and not just in the end.
     invariant pool.earnings(holder) == (old pool).earnings(holder)
 
     if pool.stake(holder) != 0 { return }
@@ -81,9 +81,7 @@ pub fn hold_stakes_steady(edit pool: Pool<Text>, holder: Text, reports: [Report]
   claim before send(_, report) { reports.get(send.calls.size) == report }
   claim if reports.get(send.calls.size) is some(next) { next.action is :set_stake(_, _) }
 
-  for done, report in reports {
-    invariant send.calls.size == done
-
+  for report in reports {
     // However many reports there have been, it's as if one sum had been released.
     invariant pool.ledger.has_shared((old pool).ledger, pool.released() - (old pool).released())
 

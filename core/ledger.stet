@@ -191,6 +191,10 @@ pub fn Ledger.totals(self) -> Totals {
       == @all_claimable()
     invariant claimed >= 0 and claimable >= 0
     invariant every rest in _rest.entry_list() { rest.value.earnings(rate) >= 0 }
+    invariant if _rest.size() > 0 {
+      _rest.entry_list()[1..].sum(rest => rest.value.earnings(rate)) >= 0
+    }
+
     invariant 0 <= carried.value() < (@accounts.size - _rest.size() + 1) * unit()
 
     earned = account.earned(per_stake)

@@ -86,6 +86,8 @@ pub fn Streams.advance_to(edit self, time: Moment) -> Grains {
   proof unbroken_stretch(@running.items(), @now, time)
   released = released.add(@total_rate.mul_int((time - @now).micros()))
   @now = time
+
+  // It equals its absolute value, so it has no minus sign.
   proof released.equals_by_value(released.abs())
   released
 }

@@ -5,8 +5,8 @@ import ../core/ledger { share }
 import ../core/streams { micros_left }
 import ../payouts { Pool }
 import ./books { Books, Flow, exact_share, flowed }
-import ./reports { Report, has_recorded, has_released, is_acceptable }
 import ./ratio { Ratio, is_close, whole }
+import ./reports { Report, has_recorded, has_released, is_acceptable }
 
 // Whether the pool has the books' time, stakes and streams.
 pub spec fn has_same_facts(pool: Pool<Text>, books: Books) -> Bool {
@@ -27,7 +27,9 @@ spec fn left_in(flows: [Flow], time: Moment) -> Int {
 
 spec fn rate(flow: Flow) -> Int { (flow.amount * unit()).ceil_div(max(flow.length(), 1)) }
 
-// The most that the pool's rounding can come to, in grains.
+// The most that the pool's rounding can come to, in grains. Each unit that's paid in may be a
+// stream of its own, which gains less than a grain each microsecond, and no Moment is before -2^59.
+// A stake change adds less than a grain for each unit of stake.
 pub spec fn slack(pool: Pool<Text>) -> Int {
   pool.paid_in * (pool.now().micros() + (1 << 59)) + pool.ledger.stake_changes * (1 << 63)
 }
@@ -56,8 +58,6 @@ pub proof fn new_pool_agrees(pool: Pool<Text>, holder: Text) {
     pool.earnings(holder) == 0
   require every time: Moment { pool.left_at(time) == 0 }
   claim agrees(pool, Books { now: pool.now() }, holder)
-
-  ratio.whole_is_close(0)
 }
 
 pub proof fn report_keeps_agreement(
@@ -101,6 +101,7 @@ proof fn facts_stay_the_same(before: Pool<Text>, after: Pool<Text>, report: Repo
   }
 }
 
+// The slack grows enough to cover the streams' rounding until the report, and a stake change's.
 pub proof fn slack_grows(before: Pool<Text>, after: Pool<Text>, report: Report) {
   spec so_far = slack(before) + before.paid_in * micros_left(before.now(), report.at)
 
@@ -207,6 +208,7 @@ proof fn share_stays_close(
   }
 }
 
+// A release keeps the holder's unrounded `sum` close to their exact share, with `more` slack.
 proof fn sharing_is_close(
   books: Books,
   holder: Text,
@@ -230,10 +232,7 @@ proof fn sharing_is_close(
     so_far + more,
   )
 
-  prove books.releasing(exact).releases[..books.releases.size] == books.releases
-  if total == 0 {
-    ratio.more_slack(sum, 1, exact_share(books.releases, holder), so_far, so_far + more)
-  } else {
+  if total > 0 {
     ratio.part_is_close(grains, exact, more, stake, total)
     ratio.sum_is_close(
       sum,
@@ -293,8 +292,6 @@ pub proof fn streams_are_close(pool: Pool<Text>, books: Books, time: Moment) {
   claim is_close(pool.flow_until(time), 1, exact, pool.paid_in * elapsed)
 
   flow_is_close(books.flows, books.now, time)
-  in_streams = books.flows.sum(flow => flow.amount)
-  ratio.more_slack(pool.flow_until(time), 1, exact, in_streams * elapsed, pool.paid_in * elapsed)
 }
 
 proof fn flow_is_close(flows: [Flow], from: Moment, to: Moment) {
@@ -323,12 +320,5 @@ proof fn flow_is_close(flows: [Flow], from: Moment, to: Moment) {
       earlier.sum(one => one.amount) * elapsed,
       flow.amount * elapsed,
     )
-    prove left_in(flows, from) - left_in(flows, to)
-      == left_in(earlier, from) - left_in(earlier, to) + rate(flow) * overlap
-    prove flows.sum(one => one.amount) * elapsed
-      == earlier.sum(one => one.amount) * elapsed + flow.amount * elapsed
-    prove flowed(flows, from, to) == flowed(earlier, from, to).plus(exact)
-  } else {
-    ratio.whole_is_close(0)
   }
 }

@@ -47,7 +47,6 @@ pub proof fn report_keeps_totals(
   released = before.released() + flow
   set_aside = before.ledger.ownerless() + if books.total_stake() == 0 { flow } else { 0 }
   so_far = slack(before) + more
-  prove are_close(waited, released, set_aside, so_far)
 
   match report.action {
     :set_stake(_, _) => {
@@ -63,8 +62,6 @@ pub proof fn report_keeps_totals(
       ratio.more_slack(set_aside, 1, exact_set_aside(waited.releases), so_far, slack(after))
     }
     :pay(amount) => {
-      ratio.whole_is_close(amount)
-      ratio.more_slack(amount * unit(), 1, whole(amount), 0, slack(after) - so_far)
       releasing_is_close(
         waited,
         released,
@@ -99,7 +96,6 @@ proof fn releasing_is_close(
 
   ratio.sum_is_close(released, grains, 1, exact_released(books.releases), exact, so_far, more)
   ratio.sum_is_close(set_aside, grains, 1, exact_set_aside(books.releases), exact, so_far, more)
-  ratio.more_slack(set_aside, 1, exact_set_aside(books.releases), so_far, so_far + more)
 }
 
 // What the agreement means for the amounts that `totals()` rounds down.
@@ -114,8 +110,6 @@ pub proof fn totals_are_close(pool: Pool<Text>, books: Books) {
 
   credited = pool.ledger.credited()
   ratio.rounded_is_close(pool.released(), 1, released, slack(pool), credited, 1 << 63, 1)
-  ratio.more_slack(credited, 1, released, slack(pool) + (1 << 63), (1 << 128) - 1)
   ratio.more_slack(pool.ledger.ownerless(), 1, set_aside, slack(pool), (1 << 128) - 1)
   ratio.closeness_in_units(credited, released)
-  ratio.closeness_in_units(pool.ledger.ownerless(), set_aside)
 }
