@@ -128,14 +128,22 @@ spec fn is_fair_stretch(before: Pool<Text>, after: Pool<Text>, holder: Text) -> 
 pub fn claim_often_or_never(pool: Pool<Text>, holder: Text, reports: [Report]) -> Bool {
   claim if never_goes_behind_a_claim(reports) { result }
 
+  // The second pool is never asked for a claim, and gets every stake change and payout.
+  claim before send_to_both(_, _, _, other) { not is_claim_or_advance(other) }
+  claim if result {
+    send_to_both.calls.size == reports.count(report => not is_claim_or_advance(report))
+  }
+
   var often = copy pool, seldom = copy pool
   for done, report in reports {
     // Only the time and the claims ever differ between the two.
     invariant is_further_on(often, seldom)
-    invariant often.now() == seldom.now()
-      or any earlier in reports[..done] { is_left_out(earlier) and earlier.at == often.now() }
+    invariant send_to_both.calls.size == reports[..done].count(one => not is_claim_or_advance(one))
+    invariant often.now() == seldom.now() or any earlier in reports[..done] {
+      is_claim_or_advance(earlier) and earlier.at == often.now()
+    }
 
-    if is_left_out(report) {
+    if report.action is :claim(_) | :advance {
       _ = is_taken(edit often, report)
     } else if not send_to_both(edit often, edit seldom, report, report) {
       return false
@@ -149,6 +157,13 @@ pub fn claim_often_or_never(pool: Pool<Text>, holder: Text, reports: [Report]) -
 // In any history at all, a claim does no more to anyone's total than `advance_to` would have.
 pub fn claim_or_only_advance(pool: Pool<Text>, holder: Text, reports: [Report]) -> Bool {
   claim result
+
+  // It makes each report in turn, and the second pool is never asked for a claim.
+  claim before send_to_both(_, _, report, other) {
+    reports.get(send_to_both.calls.size) == report and other.action is not :claim(_)
+  }
+
+  claim send_to_both.calls.size == reports.size
 
   var claiming = copy pool, advancing = copy pool
   for report in reports {
@@ -166,12 +181,12 @@ pub fn claim_or_only_advance(pool: Pool<Text>, holder: Text, reports: [Report]) 
   have_same_total(claiming, advancing, holder)
 }
 
-fn is_left_out(report: Report) -> Bool { report.action is :claim(_) | :advance }
+spec fn is_claim_or_advance(report: Report) -> Bool { report.action is :claim(_) | :advance }
 
 spec fn never_goes_behind_a_claim(reports: [Report]) -> Bool {
   every later in 0..reports.size {
     every earlier in 0..later {
-      if is_left_out(reports[earlier]) { reports[earlier].at <= reports[later].at }
+      if is_claim_or_advance(reports[earlier]) { reports[earlier].at <= reports[later].at }
     }
   }
 }

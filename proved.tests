@@ -7,7 +7,8 @@ fn at(seconds: Int, action: Action) -> Report {
 test "leaving out a claim only matters if a report goes behind it" {
   pool = Pool<Text>.new(Moment.epoch())
   paid_at = each(3, 5, 7)
-  history = [at(0, :set_stake("ann", 1)), at(5, :claim("ann")), at(paid_at, :pay(100))]
+  left_out: Action = each(:claim("ann"), :advance)
+  history = [at(0, :set_stake("ann", 1)), at(5, left_out), at(paid_at, :pay(100))]
   expect claim_often_or_never(pool, "ann", history) == (paid_at >= 5)
   expect claim_or_only_advance(pool, "ann", history)
 }
