@@ -91,6 +91,6 @@ about calls that return.
 ## What's only tested
 - That every amount, over a whole history, equals that of a slow model in exact fractions
   (tests/model.tests). Those histories include every kind of refused report.
-- The speed: a million reports (test/large.stet), and that a report takes about as long with 100,000
+- The speed: a million reports (test/large.stet), and that a report takes about as long with 10,000
   holders as with 10 (test/scaling.stet).
 - Each `Refusal`'s message.

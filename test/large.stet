@@ -7,13 +7,22 @@ import random
 const holder_count = 100_000
 const round_count = 250_000
 
+// The run takes about a second. This turns one that would take hours into a failure.
+fn check_time(began: MonotonicTime) {
+  if Clock.monotonic() - began > 60s { panic("the reports have become far too slow") }
+}
+
 fn main() {
   began = Clock.monotonic()
   var rng = random.new(1), at = Moment.epoch(), pool = Pool<Int>.new(at), received = 0
-  for holder in 0..holder_count { pool.set_stake(holder, rng.below(1 << 40), at) }
+  for holder in 0..holder_count {
+    check_time(began)
+    pool.set_stake(holder, rng.below(1 << 40), at)
+  }
 
   // About 40,000 streams are running at a time.
   for _ in 0..round_count {
+    check_time(began)
     at += 1s
     pool.set_stake(rng.below(holder_count), rng.below(1 << 40), at)
     pool.pay(rng.below(1000), at)

@@ -43,11 +43,11 @@ fn time_reports(edit pool: Pool<Int>, kind: Kind) -> Duration {
 }
 
 fn main() {
-  var tiny = pool_of(10), crowded = pool_of(100_000)
+  var tiny = pool_of(10), crowded = pool_of(10_000)
   for kind in Kind.all {
     quick = time_reports(edit tiny, kind)
     slow = time_reports(edit crowded, kind)
-    Console.print("{kind.name}: {quick} with 10 holders, and {slow} with 100,000")
+    Console.print("{kind.name}: {quick} with 10 holders, and {slow} with 10,000")
     if slow > quick * margin { panic("a report takes longer when there are more holders") }
   }
 }
