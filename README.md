@@ -64,33 +64,46 @@ starts and when it ends, and the rest takes constant time. A million reports, wi
 40,000 streams running, took about a second and 20 MB.
 
 ## What's proved
-These hold for every history of reports. The laws about many reports are in proved.stet.
-- Over a pool's whole life, no holder is short of their exact share, or is as much as 2^-128 of a unit
-  over it. The exact share is worked out from the reports alone, in fractions (laws/books.stet).
-- The units released and the units set aside are the exact amounts too, to the same precision.
-- A holder earns nothing while they have no stake, and gains nothing by getting one.
-- From one stake change to the next, each holder earns their exact share of what's released in
-  between, rounded up by less than a grain for each unit of stake. If nobody holds a stake, all of it
-  is set aside. A stake change leaves what everyone has earned as it was.
+These hold for every history of reports, refused ones included. The laws about many reports are in
+proved.stet. An *exact* amount is the one that laws/books.stet works out from the reports alone, in
+fractions, with nothing rounded.
+
+**Shares**
+- Over a pool's whole life, no holder is short of their exact share, or as much as 2^-128 of a unit
+  over it. Their claimed plus claimable units are what they've earned, rounded down.
+- A holder earns nothing while they have no stake, and gains nothing by getting one. A stake change
+  leaves what everyone has earned as it was.
+- From one stake change to the next, each holder earns their share of what's released in between,
+  rounded up by less than a grain for each unit of stake. If nobody holds a stake, all of it is set aside.
 - A lump sum is released at once, and a stream at one rate from its start to its end.
+
+**Totals**
 - Claimed, claimable, carried and set-aside units add up exactly to the units released. Those are never
-  more than was paid in, and are all of it once the streams have ended.
+  more than was paid in, and are all of it once the streams have nothing left.
+- The units released and the units set aside are the exact amounts, rounded down. One that's within
+  2^-128 of the next unit may count as that unit.
 - The total stake, and the totals of claimed and claimable units, are the sums of each holder's own.
+
+**Claims**
 - A claim returns every whole unit that the holder has earned and not yet claimed.
 - A claim does no more to anyone's total than `advance_to` at the same time would. A total is the
   holder's claimed plus claimable units, and their carried fraction.
 - If no report is dated before an earlier claim or `advance_to`, then leaving those out changes nobody's
-  total. Otherwise it can, since the late report is only refused when they're there.
+  total. Otherwise it can, since they're what gets the late report refused.
+
+**The rest**
 - `holders()` lists just those whose stake has been set, once each, in the order they first came.
 - A report is refused in just the cases above, for a fault that it really has, and then changes nothing.
-- No call panics or overflows, short of 2^63 stake changes or running out of memory or stack.
+- No method of a pool panics or overflows, short of 2^63 stake changes or running out of memory or stack.
 
-The proofs are checked for holders that are Ints or Texts, rely on those of Stet's `big` package, and are
-about calls that return.
+**Where the proofs stop.** What one call does is proved for holders that are Ints or Texts, and the laws
+about many reports for Texts. The proofs rely on those of Stet's `big` package and standard library, and
+don't show that a call ends or how long it takes. They take the reports as true, and handing over what a
+claim returns is up to you.
 
 ## What's only tested
-- That every amount, over a whole history, equals that of a slow model in exact fractions
-  (tests/model.tests). Those histories include every kind of refused report.
+- That every amount you can read equals that of a slow model in exact fractions, with no allowance for
+  rounding (tests/model.tests). Its holders are a variant, and it meets every kind of refusal.
 - The speed: a million reports (test/large.stet), and that a report takes about as long with 10,000
-  holders as with 10 (test/scaling.stet).
+  holders as with 10 (test/scaling.stet). The memory was only measured by hand.
 - Each `Refusal`'s message.
