@@ -134,11 +134,15 @@ pub fn claim_often_or_never(pool: Pool<Text>, holder: Text, reports: [Report]) -
     send_to_both.calls.size == reports.count(report => not is_claim_or_advance(report))
   }
 
+  // The first pool is asked for every claim.
+  claim if result { Pool.claim.calls.size == count_claims(reports) }
+
   var often = copy pool, seldom = copy pool
   for done, report in reports {
     // Only the time and the claims ever differ between the two.
     invariant is_further_on(often, seldom)
     invariant send_to_both.calls.size == reports[..done].count(one => not is_claim_or_advance(one))
+    invariant Pool.claim.calls.size == count_claims(reports[..done])
     invariant often.now() == seldom.now() or any earlier in reports[..done] {
       is_claim_or_advance(earlier) and earlier.at == often.now()
     }
@@ -165,9 +169,13 @@ pub fn claim_or_only_advance(pool: Pool<Text>, holder: Text, reports: [Report]) 
 
   claim send_to_both.calls.size == reports.size
 
+  // The first pool is asked for every claim.
+  claim Pool.claim.calls.size == count_claims(reports)
+
   var claiming = copy pool, advancing = copy pool
-  for report in reports {
+  for done, report in reports {
     invariant is_further_on(claiming, advancing) and claiming.now() == advancing.now()
+    invariant Pool.claim.calls.size == count_claims(reports[..done])
 
     other = if report.action is :claim(_) {
       Report { at: report.at, action: :advance }
@@ -182,6 +190,10 @@ pub fn claim_or_only_advance(pool: Pool<Text>, holder: Text, reports: [Report]) 
 }
 
 spec fn is_claim_or_advance(report: Report) -> Bool { report.action is :claim(_) | :advance }
+
+spec fn count_claims(reports: [Report]) -> Int {
+  reports.count(report => report.action is :claim(_))
+}
 
 spec fn never_goes_behind_a_claim(reports: [Report]) -> Bool {
   every later in 0..reports.size {
