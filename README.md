@@ -104,6 +104,7 @@ claim returns is up to you.
 ## What's only tested
 - That every amount you can read equals that of a slow model in exact fractions, with no allowance for
   rounding (tests/model.tests). Its holders are a variant, and it meets every kind of refusal.
-- The speed: a million reports (test/large.stet), and that a report takes about as long with 10,000
-  holders as with 10 (test/scaling.stet). The memory was only measured by hand.
+- The speed: a million reports (test/large.stet), and that a report, or any read but `totals()` and
+  `holders()`, takes about as long with 10,000 holders as with 10 (test/scaling.stet). The memory was
+  only measured by hand.
 - Each `Refusal`'s message.

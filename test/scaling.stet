@@ -1,12 +1,12 @@
-// Checks that a report takes no longer in a crowded pool than in a tiny one. The margin is wide,
-// for the sake of busy machines, but a report that visited every holder or stream would be far over
-// it.
+// Checks that a report or a read takes no longer in a crowded pool than in a tiny one. The margin
+// is wide, for the sake of busy machines, but a call that visited every holder or stream would be
+// far over it.
 
 import payouts { Pool }
 
 const margin = 10
 
-type Kind = set_stake | pay | stream | claim | advance_to
+type Kind = set_stake | pay | stream | claim | advance_to | reads
 
 // Returns a pool with this many holders, and as many streams that are still running.
 fn pool_of(size: Int) -> Pool<Int> {
@@ -20,8 +20,21 @@ fn pool_of(size: Int) -> Pool<Int> {
   pool
 }
 
+// Reads the stakes and a holder's amounts. It uses each answer, so that none is optimized away.
+fn read_all(pool: Pool<Int>, holder: Int) {
+  amounts = [
+    pool.stake(holder),
+    pool.total_stake(),
+    pool.claimable(holder),
+    pool.claimed(holder),
+    pool.carried(holder).units,
+  ]
+
+  if amounts.any(amount => amount < 0) { panic("a stake or an amount is negative") }
+}
+
 // Returns the best of several tries, since other programs can only slow one down.
-fn time_reports(edit pool: Pool<Int>, kind: Kind) -> Duration {
+fn time_calls(edit pool: Pool<Int>, kind: Kind) -> Duration {
   var best = 24h
   for _ in 0..9 {
     began = Clock.monotonic()
@@ -33,6 +46,7 @@ fn time_reports(edit pool: Pool<Int>, kind: Kind) -> Duration {
         :stream => pool.stream(round, at, until: at + 1ms)
         :claim => _ = pool.claim(0, at)
         :advance_to => pool.advance_to(at)
+        :reads => read_all(pool, round % 10)
       }
     }
 
@@ -45,9 +59,9 @@ fn time_reports(edit pool: Pool<Int>, kind: Kind) -> Duration {
 fn main() {
   var tiny = pool_of(10), crowded = pool_of(10_000)
   for kind in Kind.all {
-    quick = time_reports(edit tiny, kind)
-    slow = time_reports(edit crowded, kind)
+    quick = time_calls(edit tiny, kind)
+    slow = time_calls(edit crowded, kind)
     Console.print("{kind.name}: {quick} with 10 holders, and {slow} with 10,000")
-    if slow > quick * margin { panic("a report takes longer when there are more holders") }
+    if slow > quick * margin { panic("a call takes longer when there are more holders") }
   }
 }
