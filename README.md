@@ -26,7 +26,8 @@ That prints `Ann gets 66, and carries 0.666666666`. demo/main.stet follows a coo
 week. To see it, run `stet build demo/main.stet -o tmp/demo && tmp/demo`.
 
 ## Using it
-Amounts are whole units of your choosing, such as cents. A holder is any value that can be a Map's key.
+Amounts are whole units of your choosing, such as cents. A holder is any value that can be a Map's key
+and owns its data, such as an Int or a Text, but not a Str.
 
 | Report | What it does |
 |-|-|
@@ -40,13 +41,17 @@ Amounts are whole units of your choosing, such as cents. A holder is any value t
 stream when it starts, and not in advance. A claim is a report too: after a claim on Friday, a payment
 that's dated Wednesday is refused. Reports with the same time count in the order they're made.
 
+**Take `at` from your own clock, and never from a member's request.** The pool believes any time that
+it's given, even in a stranger's claim. A date far ahead releases the running streams to today's holders,
+and gets every report before that date refused.
+
 | Read, as of `now()` | What it gives |
 |-|-|
 | `claimable(holder)`, `claimed(holder)` | Whole units. |
 | `carried(holder)` | The fraction toward the next unit, shown to nine places. |
 | `stake(holder)`, `total_stake()`, `holders()` | The stakes, and everyone whose stake has ever been set. |
 | `paid_in` | All lump sums and streams, whether released yet or not. |
-| `totals()` | `released`, and its parts: `claimed`, `claimable`, `carried` (the units that all the fractions add up to) and `set_aside` (what was released while nobody held a stake). |
+| `totals()` | `released`, and its parts: `claimed`, `claimable`, `carried` (the whole units that the holders' fractions and the set-aside one add up to) and `set_aside` (what was released while nobody held a stake). |
 
 A report fails with a `Refusal`, and changes nothing, if it's `:out_of_order`, if a stake or an amount is
 `:negative`, if a stream `:ends_too_soon`, or if it's `:too_large`, which means that the total stake or
@@ -54,6 +59,10 @@ A report fails with a `Refusal`, and changes nothing, if it's `:out_of_order`, i
 
 A pool lives in memory, and reads no clock. To restore one, keep your reports, claims included, and
 make them again.
+
+**Claim from the pool that you keep, and not from a copy.** `var pool = pools.get(id) else …` makes a
+copy, with no warning. The pool that you keep never hears of that claim, and pays the same units again.
+Write `edit pool = pools.get(id) else …`.
 
 **Precision.** The pool counts in *grains*, each 2^-256 of a unit, and rounds its divisions up. So three
 thirds make a whole unit, and nobody is ever short. All the rounding in a pool's life is under 2^-128

@@ -171,7 +171,7 @@ pub fn Pool.stream(edit self, amount: Int, at: Moment, until: Moment) fails Refu
 
 // Returns the whole units that the holder can claim at that time, and counts them as claimed. It's
 // up to the caller to hand them over. A claim moves the pool's time like any report, so first
-// report all that happened before it.
+// report all that happened before it. Only this pool records it, so don't claim from a copy.
 pub fn Pool.claim(edit self, holder: Holder, at: Moment) -> Int fails Refusal {
   claim never panics except ["deep recursion"]
   claim if at < (old self).now() { fails :out_of_order } else { succeeds }
