@@ -1,17 +1,34 @@
 # Notes
 
 ## Open questions
+- **Should a report that's dated before an earlier claim be accepted?** It's refused as out of order,
+  so for a caller who reports late, a claim does change the totals, which SPEC.md says it mustn't. Say
+  that Ann alone holds a stream of 1,000 over ten days, and Bob joins with the same stake on day 2. He
+  gets 400. If anyone claims on day 5 before that's reported, he can only join from day 5, and gets 250.
+  That's so even for a stranger's claim, which pays nothing. We kept the refusal, since Ann's own claim
+  would have paid her 150 of Bob's units. The alternatives are to accept what can't touch a paid unit,
+  such as a late lump sum, or to have a claim take no time and pay only up to the latest report.
+- **Should a date in the future be refused?** The pool reads no clock, so it believes one. A claim with
+  the wrong year pays out the running streams in full, and every report before that year is then refused.
+  A stream that's reported a month in advance moves the time in the same way. The only way back is to
+  make the reports again without it. The alternatives are a limit on how far one report may move the
+  time, and a way to schedule a stream.
+- **Should it be possible to copy a pool?** It is, so a caller can look ahead or undo a report. But one
+  who claims from a copy by mistake pays the same units again from the original. A `unique type` would
+  stop that from compiling, and break every caller that copies a pool today.
 - **Must a share be an exact fraction, whatever that costs?** The common denominator of exact shares
   grows with nearly every stake change, so a busy pool would get slower and larger without end. We
   count in 2^-256 of a unit and round every division up instead. No holder is ever short, thirds add
   up to whole units, and the pool never pays more than it was given. The one difference from exact
   fractions is that an amount within 2^-128 of the next whole unit may count as that unit.
-- **Should a report that's dated before an earlier claim be accepted?** It's refused as out of order,
-  though without that claim it might have been taken. So a caller who reports late, and drops what's
-  refused, gets totals that depend on the claims. We kept the refusal, since a stake change that went
-  in behind a claim could give someone else the units that the claim has already paid out.
 - **What becomes of the amount that's set aside?** SPEC.md doesn't say. The pool reports it and never
   gives it to a holder. Spending it is up to the caller.
+- **Should the fraction that's set aside be shown?** It counts toward the total that's `carried`, and
+  can't be read by itself. If half a unit has no owner and Ann earns the other half, the totals say 1
+  carried and 0 set aside, though Ann carries only 0.5. The alternative is to give it to nine places.
+- **Is 2^63 - 1 units enough for a pool's whole life?** Claims don't make room for more. That's ample
+  for cents, but a coin with 18 decimal places is refused at the tenth coin. The alternative is to take
+  and return big integers.
 
 ## Rules that must always hold
 1. I earn nothing from what was released before I held a stake, or after I left.
@@ -26,7 +43,7 @@
 ## Other rules
 - A stream releases fractions of a unit, microsecond by microsecond, and can't be changed or canceled.
 - A stream of no length is refused, and isn't taken for a lump sum. An amount of 0 is accepted.
-- A holder who leaves is never forgotten, so that their fraction is there if they come back.
+- A holder who leaves is never forgotten, so that their fraction is there if they come back. A million
+  of them take about 120 MB.
 - A holder that the pool has never heard of has 0 of everything. Their claim succeeds, and returns 0.
-- In the totals, `released` and `set_aside` are rounded down. The fraction that's set aside counts
-  toward `carried`.
+- In the totals, `released` and `set_aside` are rounded down.
