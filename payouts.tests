@@ -123,6 +123,16 @@ test "a payment that's dated before a claim is refused, and can be made again at
   expect pool.claimable("ann") == 100
 }
 
+test "a claim doesn't cost someone their share, if their joining is reported late" {
+  var pool = pool_of([("ann", 1)])
+  pool.stream(1000, at: day(0), until: day(10))
+  expect pool.claim("eve", at: day(5)) == 0
+
+  pool.set_stake("bob", 1, at: day(2))
+  pool.advance_to(day(10))
+  expect pool.claimable("ann") == 600 and pool.claimable("bob") == 400
+}
+
 test "each refusal has its own message" {
   refusal = each(Refusal.all)
   expect "{refusal}" == match refusal {
