@@ -122,6 +122,36 @@ spec fn is_fair_stretch(before: Pool<Text>, after: Pool<Text>, holder: Text) -> 
   }
 }
 
+// Two pools start out the same, and get the same reports, but only the first gets any claims. In
+// any history at all, they refuse the same reports, and every holder's total is the same in both,
+// down to the fraction.
+pub fn leave_out_claims(pool: Pool<Text>, holder: Text, reports: [Report]) -> Bool {
+  claim result
+
+  // Both pools get each report in turn, and the first is asked for every claim.
+  claim before send_to_both(_, _, report, other) {
+    reports.get(send_to_both.calls.size + Pool.claim.calls.size) == report and other == report
+  }
+
+  claim send_to_both.calls.size + Pool.claim.calls.size == reports.size
+  claim Pool.claim.calls.size == count_claims(reports)
+
+  var claiming = copy pool, waiting = copy pool
+  for done, report in reports {
+    invariant is_further_on(claiming, waiting) and claiming.now() == waiting.now()
+    invariant Pool.claim.calls.size == count_claims(reports[..done])
+    invariant send_to_both.calls.size + Pool.claim.calls.size == done
+
+    if report.action is :claim(_) {
+      _ = is_taken(edit claiming, report)
+    } else if not send_to_both(edit claiming, edit waiting, report, report) {
+      return false
+    }
+  }
+
+  have_same_total(claiming, waiting, holder)
+}
+
 // Two pools start out the same. One gets every report, and the other only the stake changes and the
 // payouts. They accept the same ones, and every holder's total is the same in both, down to the
 // fraction. But a claim moves a pool's time, so no report may be dated before an earlier claim.

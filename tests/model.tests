@@ -286,21 +286,40 @@ test "it agrees on huge stakes, amounts and times" {
   expect compare(random_steps(each(0..10), 60, bits: 54)).is_empty()
 }
 
-// Returns the units that each holder gets in all, and the fraction that they're left with.
-fn earnings(steps: [Step<Int>], makes_claims: Bool) -> List<(Int, Int)> {
+// How a history ends: each refusal with its step's position, and for each holder, the units that
+// they get in all and the fraction that they're left with.
+data Outcome { refusals: List<(Int, Refusal)>, totals: List<(Int, Int)> }
+
+fn outcome(steps: [Step<Int>], makes_claims: Bool) -> Outcome {
   var pool = Pool<Who>.new(moment(0)), at = moment(0), received = [0; 4]
-  for step in steps {
+  var refusals = List<(Int, Refusal)>()
+  for position, step in steps {
     match step {
-      :claim(who) => if makes_claims { received[Int(who)] += pool.claim(who, at) }
+      :claim(who) => if makes_claims {
+        received[Int(who)] += pool.claim(who, at) catch _ { 0 }
+      }
       :wait(micros) => at += micros * 1us
-      else => _ = report(edit pool, step, at)
+      else => _ = report(edit pool, step, at) catch refusal { refusals.push((position, refusal)) }
     }
   }
 
-  Who.all.map(who => (received[Int(who)] + pool.claim(who, at), pool.carried(who).units))
+  pool.advance_to(max(at, pool.now()))
+  totals = Who.all.map(who => {
+    (received[Int(who)] + pool.claim(who, pool.now()), pool.carried(who).units)
+  })
+
+  Outcome { refusals, totals }
 }
 
 test "claiming often or only at the end gives everyone the same" {
   steps = random_steps(each(0..10), 500, bits: each(3, 20, 50))
-  expect earnings(steps, makes_claims: true) == earnings(steps, makes_claims: false)
+  often = outcome(steps, makes_claims: true)
+  expect often.refusals.is_empty() and often == outcome(steps, makes_claims: false)
+}
+
+test "claims change no total and no refusal, even among late and faulty reports" (
+  drawn: List<Step<Careless>>,
+) {
+  steps = drawn.map(step => careless(step))
+  expect outcome(steps, makes_claims: true) == outcome(steps, makes_claims: false)
 }
