@@ -1,15 +1,8 @@
 # Notes
 
 ## Open questions
-- **Should a report that's dated before an earlier claim be accepted?** It's refused as out of order,
-  so for a caller who reports late, a claim does change the totals, which SPEC.md says it mustn't. Say
-  that Ann alone holds a stream of 1,000 over ten days, and Bob joins with the same stake on day 2. He
-  gets 400. If anyone claims on day 5 before that's reported, he can only join from day 5, and gets 250.
-  That's so even for a stranger's claim, which pays nothing. We kept the refusal, since Ann's own claim
-  would have paid her 150 of Bob's units. The alternatives are to accept what can't touch a paid unit,
-  such as a late lump sum, or to have a claim take no time and pay only up to the latest report.
-- **Should a date in the future be refused?** The pool reads no clock, so it believes one. A claim with
-  the wrong year pays out the running streams in full, and every report before that year is then refused.
+- **Should a date in the future be refused?** The pool reads no clock, so it believes one. A report with
+  the wrong year releases the running streams in full, and every report before that year is then refused.
   A stream that's reported a month in advance moves the time in the same way. The only way back is to
   make the reports again without it. The alternatives are a limit on how far one report may move the
   time, and a way to schedule a stream.
@@ -34,8 +27,8 @@
 1. I earn nothing from what was released before I held a stake, or after I left.
 2. I get my full share of everything released while I hold a stake, and no fraction of it is lost.
 3. Claimed, claimable, carried and set-aside amounts add up exactly to everything released.
-4. Claiming often or rarely makes no difference to my total, or to anyone else's. A claim moves the
-   pool's time, so a report that's dated before it is refused, and never counted differently.
+4. Adding or leaving out claims, anywhere in any history, changes nobody's total, and doesn't change
+   which reports are refused.
 5. The pool never pays out more than it was given, and never pays the same unit twice.
 6. A report that's refused changes nothing.
 7. A payout takes no longer when there are more holders.
@@ -45,5 +38,5 @@
 - A stream of no length is refused, and isn't taken for a lump sum. An amount of 0 is accepted.
 - A holder who leaves is never forgotten, so that their fraction is there if they come back. A million
   of them take about 120 MB.
-- A holder that the pool has never heard of has 0 of everything. Their claim succeeds, and returns 0.
+- A holder that the pool has never heard of has 0 of everything. Their claim returns 0.
 - In the totals, `released` and `set_aside` are rounded down.

@@ -17,7 +17,8 @@ fn main() {
   pool.pay(100, at: monday)
   pool.stream(700, at: monday, until: monday + 24h * 7)
 
-  cents = pool.claim("ann", at: monday + 24h)
+  pool.advance_to(monday + 24h)
+  cents = pool.claim("ann")
   Console.print("Ann gets {cents}, and carries {pool.carried("ann")}")
 }
 ```
@@ -34,16 +35,19 @@ and owns its data, such as an Int or a Text, but not a Str.
 | `set_stake(holder, stake, at)` | Replaces a stake. A holder leaves with 0, and keeps what they earned. |
 | `pay(amount, at)` | Releases a lump sum. |
 | `stream(amount, at, until)` | Starts to release an amount evenly. Streams may overlap. |
-| `claim(holder, at)` | Returns the holder's claimable units, and counts them as claimed. You hand them over. |
-| `advance_to(time)` | Moves the time on, so that what you read next includes the streams up to then. |
+| `advance_to(time)` | Moves the time on, so that what you read or claim next includes the streams up to then. |
 
 **Report things in the order they happen.** Each report moves the pool's time to `at`, so report a
-stream when it starts, and not in advance. A claim is a report too: after a claim on Friday, a payment
-that's dated Wednesday is refused. Reports with the same time count in the order they're made.
+stream when it starts, and not in advance. Reports with the same time count in the order they're made.
 
-**Take `at` from your own clock, and never from a member's request.** The pool believes any time that
-it's given, even in a stranger's claim. A date far ahead releases the running streams to today's holders,
-and gets every report before that date refused.
+**`claim(holder)` returns what `claimable(holder)` shows,** and counts it as claimed. You hand it over.
+A claim isn't a report: it has no time, never moves the pool's, and is never refused. To pay up to
+Friday, first call `advance_to(friday)`. That's your word that all before Friday has been reported, so
+a payment that's dated Wednesday is then refused.
+
+**Take times from your own clock, and never from a member's request.** The pool believes any time that
+it's given. A date far ahead releases the running streams to today's holders, and gets every report
+before that date refused.
 
 | Read, as of `now()` | What it gives |
 |-|-|
@@ -57,8 +61,8 @@ A report fails with a `Refusal`, and changes nothing, if it's `:out_of_order`, i
 `:negative`, if a stream `:ends_too_soon`, or if it's `:too_large`, which means that the total stake or
 `paid_in` would pass 2^63 - 1. A report with several of those faults gets one of them.
 
-A pool lives in memory, and reads no clock. To restore one, keep your reports, claims included, and
-make them again.
+A pool lives in memory, and reads no clock. To restore one, keep your reports and claims, and make
+them again in the same order.
 
 **Claim from the pool that you keep, and not from a copy.** `var pool = pools.get(id) else …` makes a
 copy, with no warning. The pool that you keep never hears of that claim, and pays the same units again.
@@ -73,8 +77,8 @@ starts and when it ends, and the rest takes constant time. A million reports, wi
 40,000 streams running, took about a second and 20 MB.
 
 ## What's proved
-These hold for every history of reports, refused ones included. The laws about many reports are in
-proved.stet. An *exact* amount is the one that laws/books.stet works out from the reports alone, in
+These hold for every history of claims and reports, refused ones included. The laws about many of
+them are in proved.stet. An *exact* amount is the one that laws/books.stet works out from the reports alone, in
 fractions, with nothing rounded.
 
 **Shares**
@@ -94,11 +98,12 @@ fractions, with nothing rounded.
 - The total stake, and the totals of claimed and claimable units, are the sums of each holder's own.
 
 **Claims**
-- A claim returns every whole unit that the holder has earned and not yet claimed.
-- A claim does no more to anyone's total than `advance_to` at the same time would. A total is the
-  holder's claimed plus claimable units, and their carried fraction.
-- If no report is dated before an earlier claim or `advance_to`, then leaving those out changes nobody's
-  total. Otherwise it can, since they're what gets the late report refused.
+- A claim returns just what `claimable` showed, which is every whole unit that the holder has earned and
+  not yet claimed. It changes nothing but what that holder has claimed and can claim.
+- Adding or leaving out claims, anywhere in any history, changes nobody's total, and doesn't change which
+  reports are refused. A total is the holder's claimed plus claimable units, and their carried fraction.
+- If no report is dated before an earlier `advance_to`, then leaving those out changes nobody's total at
+  the same final time. Otherwise it can, since they're what gets the late report refused.
 
 **The rest**
 - `holders()` lists just those whose stake has been set, once each, in the order they first came.

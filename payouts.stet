@@ -6,11 +6,12 @@
 //     pool.set_stake("bob", 2, at: monday)
 //     pool.pay(100, at: monday)
 //     pool.stream(700, at: monday, until: monday + 168h)
-//     units = pool.claim("ann", at: monday + 24h)   // 66, and two thirds are carried forward
+//     pool.advance_to(monday + 24h)
+//     units = pool.claim("ann")   // 66, and two thirds are carried forward
 //
 // Amounts are whole units of the caller's choosing, such as cents. Each report says when it
 // happened, and reports have to come in that order. Those with the same time count in the order in
-// which they're made.
+// which they're made. A claim isn't a report, and has no time of its own.
 
 pub module
 
@@ -169,37 +170,33 @@ pub fn Pool.stream(edit self, amount: Int, at: Moment, until: Moment) fails Refu
   @paid_in += amount
 }
 
-// Returns the whole units that the holder can claim at that time, and counts them as claimed. It's
-// up to the caller to hand them over. A claim moves the pool's time like any report, so first
-// report all that happened before it. Only this pool records it, so don't claim from a copy.
-pub fn Pool.claim(edit self, holder: Holder, at: Moment) -> Int fails Refusal {
+// Returns the whole units that `claimable` shows, and counts them as claimed. It's up to the caller
+// to hand them over. To pay up to a later time than `now()`, call `advance_to` first. Only this
+// pool records a claim, so don't claim from a copy.
+pub fn Pool.claim(edit self, holder: Holder) -> Int {
   claim never panics except ["deep recursion"]
-  claim if at < (old self).now() { fails :out_of_order } else { succeeds }
-  claim if fails { identical(self, old self) }
-  claim if succeeds {
-    @has_advanced(old self, at)
-      and @ledger.has_shared(old @ledger, (old self).flow_until(at))
-      and @paid_in == old @paid_in
-  }
+  claim result == (old self).claimable(holder)
 
   // The holder has now had every whole unit that they've earned, and has had it once.
-  claim if succeeds {
-    result >= 0 and @claimed(holder) == @earnings(holder).floor_div(unit())
+  claim result >= 0 and @claimed(holder) == @earnings(holder).floor_div(unit())
+  claim every anyone: Holder {
+    @claimed(anyone) == (old self).claimed(anyone) + if anyone == holder { result } else { 0 }
   }
 
-  claim if succeeds {
-    every anyone: Holder {
-      @claimed(anyone) == (old self).claimed(anyone) + if anyone == holder { result } else { 0 }
-    }
-  }
+  // Nobody has earned any more or less for it.
+  claim every anyone: Holder { @earnings(anyone) == (old self).earnings(anyone) }
 
-  @advance_to(at)
+  // Nothing else changes. If the time moved, a report that's still on its way would be refused.
+  claim @now() == (old self).now() and identical(@streams, old @streams)
+  claim @ledger.has_shared(old @ledger, 0) and @paid_in == old @paid_in
+
   proof owes_no_more_than_paid_in(self)
   @ledger.claim(holder)
 }
 
-// Reports that time has passed. Every other report does this for itself, so it's only needed to
-// read amounts that are up to date while a stream is running.
+// Reports that time has passed, and that all that happened before then has been reported. Every
+// other report does this for itself, so it's only needed to read or claim what the streams have
+// released since the last one.
 pub fn Pool.advance_to(edit self, time: Moment) fails Refusal {
   claim never panics
   claim if time < (old self).now() { fails :out_of_order } else { succeeds }

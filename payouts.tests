@@ -12,7 +12,8 @@ test "a lump sum and a stream are shared by stake, and the fraction is carried" 
   var pool = pool_of([("ann", 1), ("bob", 2)])
   pool.pay(100, at: day(0))
   pool.stream(700, at: day(0), until: day(7))
-  expect pool.claim("ann", at: day(1)) == 66
+  pool.advance_to(day(1))
+  expect pool.claim("ann") == 66
   expect pool.claimed("ann") == 66 and pool.claimable("ann") == 0
   expect pool.carried("ann") == 0.666666666
   expect pool.claimable("bob") == 133 and pool.carried("bob") == 0.333333333
@@ -32,7 +33,8 @@ test "a huge stake that's held for no time takes nothing from a stream" {
   pool.stream(1, at: day(0), until: day(2))
   pool.set_stake("raider", largest - 1, at: day(1))
   pool.set_stake("raider", 0, at: day(1))
-  expect pool.claim("ann", at: day(2)) == 1
+  pool.advance_to(day(2))
+  expect pool.claim("ann") == 1
   expect pool.claimable("raider") == 0 and pool.carried("raider") == 0
 }
 
@@ -49,7 +51,7 @@ test "a sole holder gets all of a payout, whatever their stake" {
   amount = each(1, 10, largest)
   pool.pay(amount, at: day(0))
   pool.set_stake("ann", 0, at: day(0))
-  expect pool.claim("ann", at: day(0)) == amount
+  expect pool.claim("ann") == amount
 }
 
 test "a half, a third and a sixth make a whole unit, even after leaving and coming back" {
@@ -71,14 +73,16 @@ test "the longest stream is released in full at its last microsecond, and no soo
   var pool = Pool<Text>.new(first)
   pool.set_stake("ann", largest, at: first)
   pool.stream(1, at: first, until: last)
-  expect pool.claim("ann", at: last - 1us) == 0
-  expect pool.claim("ann", at: last) == 1
+  pool.advance_to(last - 1us)
+  expect pool.claim("ann") == 0
+  pool.advance_to(last)
+  expect pool.claim("ann") == 1
 }
 
 test "a stranger has nothing, and doesn't become a holder by claiming" {
   var pool = pool_of([("ann", 1)])
   pool.pay(5, at: day(0))
-  expect pool.claim("eve", at: day(0)) == 0
+  expect pool.claim("eve") == 0
   expect pool.stake("eve") == 0 and pool.claimed("eve") == 0 and pool.carried("eve") == 0
   expect pool.holders() == ["ann"]
 }
@@ -95,7 +99,6 @@ test "a refused report changes nothing" {
   expect pool.set_stake("bob", 1, at: day(0)) fails :out_of_order
   expect pool.pay(1, at: day(0)) fails :out_of_order
   expect pool.stream(1, at: day(0), until: day(3)) fails :out_of_order
-  expect pool.claim("ann", at: day(0)) fails :out_of_order
   expect pool.advance_to(day(1) - 1us) fails :out_of_order
 
   expect pool.set_stake("ann", -1, at: day(2)) fails :negative
@@ -113,9 +116,9 @@ test "a refused report changes nothing" {
   expect pool.claimable("ann") == 10
 }
 
-test "a payment that's dated before a claim is refused, and can be made again at the pool's time" {
+test "a payment that's dated before an advance is refused, and can be made at the pool's time" {
   var pool = pool_of([("ann", 1)])
-  expect pool.claim("ann", at: day(5)) == 0
+  pool.advance_to(day(5))
   expect pool.pay(100, at: day(3)) fails :out_of_order
   expect pool.claimable("ann") == 0
 
@@ -126,11 +129,36 @@ test "a payment that's dated before a claim is refused, and can be made again at
 test "a claim doesn't cost someone their share, if their joining is reported late" {
   var pool = pool_of([("ann", 1)])
   pool.stream(1000, at: day(0), until: day(10))
-  expect pool.claim("eve", at: day(5)) == 0
+  expect pool.claim("eve") == 0 and pool.claim("ann") == 0 and pool.now() == day(0)
 
   pool.set_stake("bob", 1, at: day(2))
   pool.advance_to(day(10))
   expect pool.claimable("ann") == 600 and pool.claimable("bob") == 400
+}
+
+test "a claim pays up to the last advance, and nobody can join before that" {
+  var pool = pool_of([("ann", 1)])
+  pool.stream(1000, at: day(0), until: day(10))
+  pool.advance_to(day(5))
+  expect pool.claim("ann") == 500
+  expect pool.claim("ann") == 0
+
+  expect pool.set_stake("bob", 1, at: day(2)) fails :out_of_order
+  pool.set_stake("bob", 1, at: day(5))
+  pool.advance_to(day(10))
+  expect pool.claimed("ann") == 500 and pool.claimable("ann") == 250
+  expect pool.claimable("bob") == 250
+}
+
+test "a claim leaves the fraction for the next one" {
+  var pool = pool_of([("ann", 1), ("bob", 2)])
+  pool.pay(100, at: day(0))
+  pool.stream(700, at: day(0), until: day(7))
+  expect pool.claim("ann") == 33 and pool.carried("ann") == 0.333333333
+
+  pool.advance_to(day(1))
+  expect pool.claim("ann") == 33
+  expect pool.claimed("ann") == 66 and pool.carried("ann") == 0.666666666
 }
 
 test "each refusal has its own message" {
@@ -147,7 +175,8 @@ test "the totals say where every released unit is" {
   var pool = pool_of([])
   pool.stream(100, at: day(0), until: day(8))
   for holder in ["ann", "bob", "cy"] { pool.set_stake(holder, 1, at: day(1)) }
-  _ = pool.claim("ann", at: day(8))
+  pool.advance_to(day(8))
+  _ = pool.claim("ann")
 
   // The first day's 12.5 units had no owner, and each holder has earned 29 and a sixth.
   expect pool.totals()
@@ -174,7 +203,8 @@ test "the largest stakes and amounts are paid out to the unit" {
   pool.stream(largest - 1, at: day(0), until: day(7))
   pool.set_stake("ann", third, at: day(3))
   pool.pay(1, at: day(5))
-  for holder in pool.holders() { expect pool.claim(holder, at: day(7)) == pool.stake(holder) }
+  pool.advance_to(day(7))
+  for holder in pool.holders() { expect pool.claim(holder) == pool.stake(holder) }
   expect pool.totals()
     == Totals { released: largest, claimed: largest, claimable: 0, carried: 0, set_aside: 0 }
 }

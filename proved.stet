@@ -1,18 +1,18 @@
-// Laws about any number of reports. Each is a function that makes the reports on a real Pool, and
-// is only here for its proof.
+// Laws about any number of reports and claims. Each is a function that makes them on a real Pool,
+// and is only here for its proof.
 
 import ./core/grains { unit }
 import ./core/ledger { share }
 import ./laws/agreement { agrees }
 import ./laws/books { exact_books, exact_released, exact_set_aside, exact_share }
 import ./laws/ratio { is_all_but_exact, is_whole_part }
-import ./laws/reports { Report, has_recorded, has_released, is_acceptable, send }
+import ./laws/reports { Report, Step, has_recorded, has_released, is_acceptable, send, take_step }
 import ./laws/totals { totals_agree }
 import ./payouts { Pool }
 
-// Returns a new pool after any history of reports, of which it may refuse some.
-pub fn replay(start: Moment, reports: [Report], holder: Text) -> Pool<Text> {
-  spec exact = exact_books(start, reports)
+// Returns a new pool after any history of claims and reports, of which it may refuse some.
+pub fn replay(start: Moment, steps: [Step], holder: Text) -> Pool<Text> {
+  spec exact = exact_books(start, steps)
   spec due = exact_share(exact.releases, holder)
 
   claim result.now() == exact.now and result.paid_in == exact.paid_in
@@ -32,17 +32,25 @@ pub fn replay(start: Moment, reports: [Report], holder: Text) -> Pool<Text> {
 
   var pool = Pool<Text>.new(start)
   proof agreement.new_pool_agrees(pool, holder)
-  for done, report in reports {
-    invariant agrees(pool, exact_books(start, reports[..done]), holder)
-    invariant totals_agree(pool, exact_books(start, reports[..done]))
+  for done, step in steps {
+    invariant agrees(pool, exact_books(start, steps[..done]), holder)
+    invariant totals_agree(pool, exact_books(start, steps[..done]))
 
     spec before = pool
-    spec so_far = exact_books(start, reports[..done])
-    prove reports[..done + 1][..done] == reports[..done]
-    prove so_far.accepts(report) == is_acceptable(pool, report)
-    if is_taken(edit pool, report) {
-      proof agreement.report_keeps_agreement(before, pool, report, so_far, holder)
-      proof totals.report_keeps_totals(before, pool, report, so_far)
+    spec so_far = exact_books(start, steps[..done])
+    prove steps[..done + 1][..done] == steps[..done]
+    match step {
+      :claim(claimant) => {
+        _ = pool.claim(claimant)
+        proof agreement.claim_keeps_agreement(before, pool, so_far, holder)
+      }
+      :report(report) => {
+        prove so_far.accepts(report) == is_acceptable(pool, report)
+        if is_taken(edit pool, report) {
+          proof agreement.report_keeps_agreement(before, pool, report, so_far, holder)
+          proof totals.report_keeps_totals(before, pool, report, so_far)
+        }
+      }
     }
   }
 
@@ -54,42 +62,46 @@ pub fn replay(start: Moment, reports: [Report], holder: Text) -> Pool<Text> {
 
 // Whatever happens while a holder has no stake, they neither earn nor lose a grain by it. That
 // includes the report that gives them a stake, where this stops.
-pub fn wait_for_a_stake(edit pool: Pool<Text>, holder: Text, reports: [Report]) {
+pub fn wait_for_a_stake(edit pool: Pool<Text>, holder: Text, steps: [Step]) {
   claim pool.earnings(holder) == (old pool).earnings(holder)
 
-  // It makes each report in turn, and doesn't stop early.
-  claim before send(_, report) { reports.get(send.calls.size) == report }
-  claim send.calls.size == reports.size or pool.stake(holder) != 0
+  // It takes each step in turn, and doesn't stop early.
+  claim before take_step(_, step) { steps.get(take_step.calls.size) == step }
+  claim take_step.calls.size == steps.size or pool.stake(holder) != 0
 
-  for report in reports {
-    // It holds after each report, and not just in the end.
+  for step in steps {
+    // It holds after each step, and not just in the end.
     invariant pool.earnings(holder) == (old pool).earnings(holder)
 
     if pool.stake(holder) != 0 { return }
-    send(edit pool, report) catch _ {}
+    take_step(edit pool, step)
   }
 }
 
 // From one stake change to the next, each holder earns their exact share of what's released in
 // between, rounded up by less than a grain for each unit of stake.
-pub fn hold_stakes_steady(edit pool: Pool<Text>, holder: Text, reports: [Report]) {
+pub fn hold_stakes_steady(edit pool: Pool<Text>, holder: Text, steps: [Step]) {
   proved require pool.ledger.unbanked() == 0  // As it is in a new pool, and after a stake change.
 
   claim is_fair_stretch(old pool, pool, holder)
 
-  // It makes each report in turn, and doesn't stop early.
-  claim before send(_, report) { reports.get(send.calls.size) == report }
-  claim if reports.get(send.calls.size) is some(next) { next.action is :set_stake(_, _) }
+  // It takes each step in turn, and doesn't stop early.
+  claim before take_step(_, step) { steps.get(take_step.calls.size) == step }
+  claim if steps.get(take_step.calls.size) is some(next) { sets_a_stake(next) }
 
-  for report in reports {
-    // However many reports there have been, it's as if one sum had been released.
+  for step in steps {
+    // However many steps there have been, it's as if one sum had been released.
     invariant pool.ledger.has_shared((old pool).ledger, pool.released() - (old pool).released())
 
-    if report.action is :set_stake(_, _) { break }
-    send(edit pool, report) catch _ {}
+    if sets_a_stake(step) { break }
+    take_step(edit pool, step)
   }
 
   proof sharing_is_fair(old pool, pool, holder)
+}
+
+fn sets_a_stake(step: Step) -> Bool {
+  step is :report(report) and report.action is :set_stake(_, _)
 }
 
 proof fn sharing_is_fair(before: Pool<Text>, after: Pool<Text>, holder: Text) {
@@ -125,61 +137,57 @@ spec fn is_fair_stretch(before: Pool<Text>, after: Pool<Text>, holder: Text) -> 
 // Two pools start out the same, and get the same reports, but only the first gets any claims. In
 // any history at all, they refuse the same reports, and every holder's total is the same in both,
 // down to the fraction.
-pub fn leave_out_claims(pool: Pool<Text>, holder: Text, reports: [Report]) -> Bool {
+pub fn leave_out_claims(pool: Pool<Text>, holder: Text, steps: [Step]) -> Bool {
   claim result
 
-  // Both pools get each report in turn, and the first is asked for every claim.
-  claim before send_to_both(_, _, report, other) {
-    reports.get(send_to_both.calls.size + Pool.claim.calls.size) == report and other == report
+  // It takes each step in turn, so both pools get every report, and the first gets every claim.
+  claim send_to_both.calls.size + Pool.claim.calls.size == steps.size
+  claim before send_to_both(_, _, report) {
+    steps.get(send_to_both.calls.size + Pool.claim.calls.size) == Step.report(report)
   }
 
-  claim send_to_both.calls.size + Pool.claim.calls.size == reports.size
-  claim Pool.claim.calls.size == count_claims(reports)
+  claim before Pool<Text>.claim(_, claimant) {
+    steps.get(send_to_both.calls.size + Pool.claim.calls.size) == Step.claim(claimant)
+  }
 
   var claiming = copy pool, waiting = copy pool
-  for done, report in reports {
+  for done, step in steps {
+    // Only what's been claimed ever differs between the two.
     invariant is_further_on(claiming, waiting) and claiming.now() == waiting.now()
-    invariant Pool.claim.calls.size == count_claims(reports[..done])
+    invariant waiting.ledger.has_same_claims(pool.ledger)
     invariant send_to_both.calls.size + Pool.claim.calls.size == done
 
-    if report.action is :claim(_) {
-      _ = is_taken(edit claiming, report)
-    } else if not send_to_both(edit claiming, edit waiting, report, report) {
-      return false
+    match step {
+      :claim(claimant) => _ = claiming.claim(claimant)
+      :report(report) => if not send_to_both(edit claiming, edit waiting, report) { return false }
     }
   }
 
   have_same_total(claiming, waiting, holder)
 }
 
-// Two pools start out the same. One gets every report, and the other only the stake changes and the
-// payouts. They accept the same ones, and every holder's total is the same in both, down to the
-// fraction. But a claim moves a pool's time, so no report may be dated before an earlier claim.
-pub fn claim_often_or_never(pool: Pool<Text>, holder: Text, reports: [Report]) -> Bool {
-  claim if never_goes_behind_a_claim(reports) { result }
+// The same goes for leaving out `advance_to`, but that moves a pool's time, so no report may be
+// dated before an earlier one of those.
+pub fn leave_out_advances(pool: Pool<Text>, holder: Text, reports: [Report]) -> Bool {
+  claim if never_goes_behind_an_advance(reports) { result }
 
-  // The second pool is never asked for a claim, and gets every stake change and payout.
-  claim before send_to_both(_, _, _, other) { not is_claim_or_advance(other) }
+  // Both pools get every stake change and payout, and the second gets nothing else until the end.
+  claim before send_to_both(_, _, report) { report.action is not :advance }
   claim if result {
-    send_to_both.calls.size == reports.count(report => not is_claim_or_advance(report))
+    send_to_both.calls.size == reports.count(report => report.action is not :advance)
   }
-
-  // The first pool is asked for every claim.
-  claim if result { Pool.claim.calls.size == count_claims(reports) }
 
   var often = copy pool, seldom = copy pool
   for done, report in reports {
-    // Only the time and the claims ever differ between the two.
+    // Only the time ever differs between the two.
     invariant is_further_on(often, seldom)
-    invariant send_to_both.calls.size == reports[..done].count(one => not is_claim_or_advance(one))
-    invariant Pool.claim.calls.size == count_claims(reports[..done])
-    invariant often.now() == seldom.now() or any earlier in reports[..done] {
-      is_claim_or_advance(earlier) and earlier.at == often.now()
-    }
+    invariant send_to_both.calls.size == reports[..done].count(one => one.action is not :advance)
+    invariant often.now() == seldom.now()
+      or any earlier in reports[..done] { earlier.action is :advance and earlier.at == often.now() }
 
-    if report.action is :claim(_) | :advance {
+    if report.action is :advance {
       _ = is_taken(edit often, report)
-    } else if not send_to_both(edit often, edit seldom, report, report) {
+    } else if not send_to_both(edit often, edit seldom, report) {
       return false
     }
   }
@@ -188,47 +196,10 @@ pub fn claim_often_or_never(pool: Pool<Text>, holder: Text, reports: [Report]) -
   have_same_total(often, seldom, holder)
 }
 
-// In any history at all, a claim does no more to anyone's total than `advance_to` would have.
-pub fn claim_or_only_advance(pool: Pool<Text>, holder: Text, reports: [Report]) -> Bool {
-  claim result
-
-  // It makes each report in turn, and the second pool is never asked for a claim.
-  claim before send_to_both(_, _, report, other) {
-    reports.get(send_to_both.calls.size) == report and other.action is not :claim(_)
-  }
-
-  claim send_to_both.calls.size == reports.size
-
-  // The first pool is asked for every claim.
-  claim Pool.claim.calls.size == count_claims(reports)
-
-  var claiming = copy pool, advancing = copy pool
-  for done, report in reports {
-    invariant is_further_on(claiming, advancing) and claiming.now() == advancing.now()
-    invariant Pool.claim.calls.size == count_claims(reports[..done])
-
-    other = if report.action is :claim(_) {
-      Report { at: report.at, action: :advance }
-    } else {
-      report
-    }
-
-    if not send_to_both(edit claiming, edit advancing, report, other) { return false }
-  }
-
-  have_same_total(claiming, advancing, holder)
-}
-
-spec fn is_claim_or_advance(report: Report) -> Bool { report.action is :claim(_) | :advance }
-
-spec fn count_claims(reports: [Report]) -> Int {
-  reports.count(report => report.action is :claim(_))
-}
-
-spec fn never_goes_behind_a_claim(reports: [Report]) -> Bool {
+spec fn never_goes_behind_an_advance(reports: [Report]) -> Bool {
   every later in 0..reports.size {
     every earlier in 0..later {
-      if is_claim_or_advance(reports[earlier]) { reports[earlier].at <= reports[later].at }
+      if reports[earlier].action is :advance { reports[earlier].at <= reports[later].at }
     }
   }
 }
@@ -243,16 +214,9 @@ fn is_taken(edit pool: Pool<Text>, report: Report) -> Bool {
   true
 }
 
-// Gives each pool its report, whatever the other does. Returns false if just one of them refuses.
-fn send_to_both(
-  edit ahead: Pool<Text>,
-  edit behind: Pool<Text>,
-  report: Report,
-  other: Report,
-) -> Bool {
+// Gives each pool the report, whatever the other does. Returns false if just one of them refuses.
+fn send_to_both(edit ahead: Pool<Text>, edit behind: Pool<Text>, report: Report) -> Bool {
   proved require is_further_on(ahead, behind)
-  proved require other == report
-    or (report.action is :claim(_) and other == Report { at: report.at, action: :advance })
   claim result or (old behind).now() <= report.at < (old ahead).now()
   claim if result { is_further_on(ahead, behind) }
   claim if result {
@@ -261,9 +225,9 @@ fn send_to_both(
   }
 
   taken_ahead = is_taken(edit ahead, report)
-  taken_behind = is_taken(edit behind, other)
+  taken_behind = is_taken(edit behind, report)
   if taken_ahead and taken_behind {
-    proof both_end_up_level(old ahead, ahead, old behind, behind, other)
+    proof both_end_up_level(old ahead, ahead, old behind, behind, report)
   }
 
   taken_ahead == taken_behind

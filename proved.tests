@@ -4,13 +4,23 @@ fn at(seconds: Int, action: Action) -> Report {
   Report { at: Moment.from_seconds(seconds), action }
 }
 
-test "leaving out a claim only matters if a report goes behind it" {
-  pool = Pool<Text>.new(Moment.epoch())
+test "leaving out a claim doesn't matter, even if a late report follows it" {
+  steps: List<Step> = [
+    :report(at(0, :set_stake("ann", 1))),
+    :report(at(0, :stream(1000, Moment.from_seconds(10)))),
+    :report(at(5, :advance)),
+    :claim("ann"),
+    :report(at(each(3, 5, 7), :set_stake("bob", 1))),
+    :report(at(10, :advance)),
+  ]
+
+  expect leave_out_claims(Pool<Text>.new(Moment.epoch()), each("ann", "bob"), steps)
+}
+
+test "leaving out an advance only matters if a report goes behind it" {
   paid_at = each(3, 5, 7)
-  left_out: Action = each(:claim("ann"), :advance)
-  history = [at(0, :set_stake("ann", 1)), at(5, left_out), at(paid_at, :pay(100))]
-  expect claim_often_or_never(pool, "ann", history) == (paid_at >= 5)
-  expect claim_or_only_advance(pool, "ann", history)
+  history = [at(0, :set_stake("ann", 1)), at(5, :advance), at(paid_at, :pay(100))]
+  expect leave_out_advances(Pool<Text>.new(Moment.epoch()), "ann", history) == (paid_at >= 5)
 }
 
 test "totals differ if their whole units or their fractions do" {

@@ -35,7 +35,7 @@ fn main() {
 
   // Ann leaves with her whole cents. Her fraction stays on the books, in case she comes back.
   pool.set_stake("Ann", 0, at: monday + day * 3)
-  cents = pool.claim("Ann", at: monday + day * 3)
+  cents = pool.claim("Ann")
   Console.print("On Thursday, Ann leaves with {cents}.")
 
   pool.advance_to(monday + day * 7)

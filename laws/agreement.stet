@@ -75,6 +75,18 @@ pub proof fn report_keeps_agreement(
   share_stays_close(before, after, report, books, holder)
 }
 
+pub proof fn claim_keeps_agreement(
+  before: Pool<Text>,
+  after: Pool<Text>,
+  books: Books,
+  holder: Text,
+) {
+  require agrees(before, books, holder), after.ledger.has_shared(before.ledger, 0)
+  require after.now() == before.now(), after.paid_in == before.paid_in
+  require every time: Moment { after.left_at(time) == before.left_at(time) }
+  claim agrees(after, books, holder)
+}
+
 proof fn facts_stay_the_same(before: Pool<Text>, after: Pool<Text>, report: Report, books: Books) {
   require has_same_facts(before, books),
     is_acceptable(before, report),
@@ -97,7 +109,7 @@ proof fn facts_stay_the_same(before: Pool<Text>, after: Pool<Text>, report: Repo
         left_in(next.flows, later) == left_in(books.flows, later) + report.left_at(later)
       }
     }
-    :pay(_) | :claim(_) | :advance => prove identical(next.stakes, books.stakes) and next.flows == books.flows
+    :pay(_) | :advance => prove identical(next.stakes, books.stakes) and next.flows == books.flows
   }
 }
 
@@ -195,7 +207,7 @@ proof fn share_stays_close(
         slack(after),
       )
     }
-    :stream(_, _) | :claim(_) | :advance => {
+    :stream(_, _) | :advance => {
       prove unrounded(after, holder) == sum
       ratio.more_slack(
         sum,

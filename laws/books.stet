@@ -2,7 +2,7 @@
 // pool's, so that a slip there can't change this too.
 
 import ./ratio { Ratio, whole }
-import ./reports { Report }
+import ./reports { Report, Step }
 
 pub spec data Flow { amount: Int, start: Moment, end: Moment }
 
@@ -17,10 +17,11 @@ pub spec data Books {
   paid_in: Int = 0,
 }
 
-pub spec fn exact_books(start: Moment, reports: [Report]) -> Books {
-  last = reports.last() else return Books { now: start }
-  books = exact_books(start, reports[..reports.size - 1])
-  if books.accepts(last) { books.after(last) } else { books }
+// Claims have no part in the books.
+pub spec fn exact_books(start: Moment, steps: [Step]) -> Books {
+  last = steps.last() else return Books { now: start }
+  books = exact_books(start, steps[..steps.size - 1])
+  if last is :report(report) and books.accepts(report) { books.after(report) } else { books }
 }
 
 pub spec fn Books.accepts(self, report: Report) -> Bool {
@@ -29,7 +30,7 @@ pub spec fn Books.accepts(self, report: Report) -> Bool {
     :set_stake(holder, stake) => stake >= 0 and @total_stake() - @stake(holder) + stake <= largest
     :pay(amount) => amount >= 0 and @paid_in + amount <= largest
     :stream(amount, until) => amount >= 0 and @paid_in + amount <= largest and until > report.at
-    :claim(_) | :advance => true
+    :advance => true
   }
 }
 
@@ -43,7 +44,7 @@ pub spec fn Books.after(self, report: Report) -> Books {
       flows: @flows + [Flow { amount, start: report.at, end }],
       paid_in: @paid_in + amount,
     }
-    :claim(_) | :advance => books
+    :advance => books
   }
 }
 

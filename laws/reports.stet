@@ -1,4 +1,4 @@
-// A report as a value, so that a law can be about any list of them.
+// Reports and claims as values, so that a law can be about any list of them.
 
 import ../core/grains { unit }
 import ../core/ledger
@@ -7,7 +7,21 @@ import ../payouts { Pool, Refusal }
 
 pub data Report { at: Moment, action: Action }
 
-pub type Action = set_stake(Text, Int) | pay(Int) | stream(Int, Moment) | claim(Text) | advance
+pub type Action = set_stake(Text, Int) | pay(Int) | stream(Int, Moment) | advance
+
+// One step of a pool's history.
+pub type Step = report(Report) | claim(Text)
+
+// Takes the step on a real pool, which may refuse it if it's a report.
+pub fn take_step(edit pool: Pool<Text>, step: Step) {
+  claim if step is :report(report) { send(_, report) called }
+  claim if step is :claim(holder) { Pool<Text>.claim(_, holder) called }
+
+  match step {
+    :report(report) => send(edit pool, report) catch _ {}
+    :claim(holder) => _ = pool.claim(holder)
+  }
+}
 
 // Makes the report to a real pool. Every law goes through here, so if this dropped or changed some
 // kind of report, they'd all say nothing about that kind. Its claims rule that out.
@@ -16,20 +30,12 @@ pub fn send(edit pool: Pool<Text>, report: Report) fails Refusal {
   claim if fails { identical(pool, old pool) }
   claim if succeeds { has_recorded(old pool, pool, report) }
   claim if succeeds { has_released(old pool, pool, report) }
-  claim if succeeds {
-    every holder: Text {
-      pool.claimed(holder) == match report.action {
-        :claim(named) if named == holder => pool.earnings(holder).floor_div(unit())
-        else => (old pool).claimed(holder)
-      }
-    }
-  }
+  claim pool.ledger.has_same_claims((old pool).ledger)
 
   match report.action {
     :set_stake(holder, stake) => pool.set_stake(holder, stake, report.at)
     :pay(amount) => pool.pay(amount, report.at)
     :stream(amount, until) => pool.stream(amount, report.at, until)
-    :claim(holder) => _ = pool.claim(holder, report.at)
     :advance => pool.advance_to(report.at)
   }
 }
@@ -41,7 +47,7 @@ pub spec fn is_acceptable(pool: Pool<Text>, report: Report) -> Bool {
       :set_stake(holder, stake) =>
         0 <= stake <= Int.max_value() - pool.total_stake() + pool.stake(holder)
       :stream(_, until) => until > report.at
-      :pay(_) | :claim(_) | :advance => true
+      :pay(_) | :advance => true
     }
 }
 
@@ -84,7 +90,7 @@ pub spec fn has_released(before: Pool<Text>, after: Pool<Text>, report: Report) 
         after.earnings(holder) == before.earnings_at(holder, report.at)
       }
     :pay(amount) => after.ledger.has_shared(before.ledger, flow + amount * unit())
-    :stream(_, _) | :claim(_) | :advance => after.ledger.has_shared(before.ledger, flow)
+    :stream(_, _) | :advance => after.ledger.has_shared(before.ledger, flow)
   }
 }
 
@@ -99,7 +105,7 @@ spec fn rounding(amount: Int, total_stake: Int) -> Int {
 pub spec fn Report.amount(self) -> Int {
   match @action {
     :pay(amount) | :stream(amount, _) => amount
-    :set_stake(_, _) | :claim(_) | :advance => 0
+    :set_stake(_, _) | :advance => 0
   }
 }
 

@@ -72,7 +72,7 @@ pub proof fn report_keeps_totals(
         slack(after) - so_far,
       )
     }
-    :stream(_, _) | :claim(_) | :advance => {
+    :stream(_, _) | :advance => {
       ratio.more_slack(released, 1, exact_released(waited.releases), so_far, slack(after))
       ratio.more_slack(set_aside, 1, exact_set_aside(waited.releases), so_far, slack(after))
     }

@@ -27,11 +27,11 @@ fn main() {
     pool.set_stake(rng.below(holder_count), rng.below(1 << 40), at)
     pool.pay(rng.below(1000), at)
     pool.stream(rng.below(1000), at, until: at + (1 + rng.below(80_000)) * 1s)
-    received += pool.claim(rng.below(holder_count), at)
+    received += pool.claim(rng.below(holder_count))
   }
 
-  at += 24h
-  for holder in pool.holders() { received += pool.claim(holder, at) }
+  pool.advance_to(at + 24h)
+  for holder in pool.holders() { received += pool.claim(holder) }
 
   totals = pool.totals()
   Console.print("{totals}, in {Clock.monotonic() - began}")

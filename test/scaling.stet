@@ -44,7 +44,10 @@ fn time_calls(edit pool: Pool<Int>, kind: Kind) -> Duration {
         :set_stake => pool.set_stake(0, 1 + round, at)
         :pay => pool.pay(round, at)
         :stream => pool.stream(round, at, until: at + 1ms)
-        :claim => _ = pool.claim(0, at)
+        :claim => {
+          pool.advance_to(at)
+          _ = pool.claim(0)
+        }
         :advance_to => pool.advance_to(at)
         :reads => read_all(pool, round % 10)
       }

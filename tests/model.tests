@@ -102,6 +102,7 @@ type Step<N> = set_stake(Who, N) | pay(N) | stream(N, N) | claim(Who) | advance 
 // Returns all that's wrong with a report, as README.md has it.
 fn Model.faults(self, step: Step<Int>, time: Int) -> List<Refusal> {
   var faults = List<Refusal>()
+  if step is :claim(_) { return faults }
   if time < @now { faults.push(:out_of_order) }
   if step is :stream(_, length) and length < 0 { faults.push(:ends_too_soon) }
 
@@ -116,9 +117,9 @@ fn Model.faults(self, step: Step<Int>, time: Int) -> List<Refusal> {
   faults
 }
 
-// Takes a report that has no faults, and returns the units that it claimed.
+// Takes a step that has no faults, and returns the units that it claimed. A claim has no time.
 fn Model.report(edit self, step: Step<Int>, time: Int) -> Int {
-  @wait(time - @now)
+  if step is not :claim(_) { @wait(time - @now) }
   match step {
     :set_stake(who, stake) => {
       @members[Int(who)].stake = stake
@@ -147,7 +148,7 @@ fn report(edit pool: Pool<Who>, step: Step<Int>, at: Moment) -> Int {
     :set_stake(who, stake) => pool.set_stake(who, stake, at)
     :pay(amount) => pool.pay(amount, at)
     :stream(amount, length) => pool.stream(amount, at, until: at + (length + 1) * 1us)
-    :claim(who) => return pool.claim(who, at)
+    :claim(who) => return pool.claim(who)
     :advance => pool.advance_to(at)
     :wait(_) => {}
   }
@@ -265,12 +266,13 @@ fn random_steps(seed: Int, count: Int, bits: Int) -> List<Step<Int>> {
   for _ in 0..count {
     who = Who.all[rng.below(4)]
     number = rng.below(1 << bits)
-    steps.push(match rng.below(6) {
+    steps.push(match rng.below(7) {
       0 => :set_stake(who, number)
       1 => :set_stake(who, 0)
       2 => :pay(number)
       3 => :stream(number, rng.below(1 << bits))
       4 => :claim(who)
+      5 => :advance
       else => :wait(number)
     })
   }
@@ -295,19 +297,14 @@ fn outcome(steps: [Step<Int>], makes_claims: Bool) -> Outcome {
   var refusals = List<(Int, Refusal)>()
   for position, step in steps {
     match step {
-      :claim(who) => if makes_claims {
-        received[Int(who)] += pool.claim(who, at) catch _ { 0 }
-      }
+      :claim(who) => if makes_claims { received[Int(who)] += pool.claim(who) }
       :wait(micros) => at += micros * 1us
       else => _ = report(edit pool, step, at) catch refusal { refusals.push((position, refusal)) }
     }
   }
 
   pool.advance_to(max(at, pool.now()))
-  totals = Who.all.map(who => {
-    (received[Int(who)] + pool.claim(who, pool.now()), pool.carried(who).units)
-  })
-
+  totals = Who.all.map(who => (received[Int(who)] + pool.claim(who), pool.carried(who).units))
   Outcome { refusals, totals }
 }
 
