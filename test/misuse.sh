@@ -33,4 +33,33 @@ fn main() {
 }
 END
 
+# Any copy, however it's written, needs a type that has Copy. So this one stands for them all.
+refused has_copy "can be copied" <<'END'
+fn needs_copy<T: Copy>(_value: T) {}
+
+fn main() { needs_copy(Pool<Text>.new(Moment.epoch())) }
+END
+
+# These are the likeliest of the others.
+refused taken_from_a_map "can't be copied" <<'END'
+pub fn pay_ann(edit pools: Map<Int, Pool<Text>>) -> Int {
+  var pool = pools.get(1) else return 0
+  units = pool.claim("ann")
+  pools[2] = pool
+  units
+}
+END
+
+refused used_after_a_take "can't be copied" <<'END'
+fn pay_ann(take pool: Pool<Text>) -> Int { pool.claim("ann") }
+
+pub fn pay_ann_twice(take pool: Pool<Text>) -> Int { pay_ann(pool) + pay_ann(pool) }
+END
+
+refused inside_a_record "can't be copied" <<'END'
+pub data Cooperative { name: Text, pool: Pool<Text> }
+
+pub fn renamed(coop: Cooperative, name: Str) -> Cooperative { Cooperative { ..coop, name } }
+END
+
 exit $status
