@@ -6,9 +6,6 @@
   A stream that's reported a month in advance moves the time in the same way. The only way back is to
   make the reports again without it. The alternatives are a limit on how far one report may move the
   time, and a way to schedule a stream.
-- **Should it be possible to copy a pool?** It is, so a caller can look ahead or undo a report. But one
-  who claims from a copy by mistake pays the same units again from the original. A `unique type` would
-  stop that from compiling, and break every caller that copies a pool today.
 - **Must a share be an exact fraction, whatever that costs?** The common denominator of exact shares
   grows with nearly every stake change, so a busy pool would get slower and larger without end. We
   count in 2^-256 of a unit and round every division up instead. No holder is ever short, thirds add
@@ -29,7 +26,8 @@
 3. Claimed, claimable, carried and set-aside amounts add up exactly to everything released.
 4. Adding or leaving out claims, anywhere in any history, changes nobody's total, and doesn't change
    which reports are refused.
-5. The pool never pays out more than it was given, and never pays the same unit twice.
+5. The pool never pays out more than it was given. No unit is paid twice, unless the caller asks for a
+   copy by name and pays from both.
 6. A report that's refused changes nothing.
 7. A payout takes no longer when there are more holders.
 

@@ -64,9 +64,14 @@ A report fails with a `Refusal`, and changes nothing, if it's `:out_of_order`, i
 A pool lives in memory, and reads no clock. To restore one, keep your reports and claims, and make
 them again in the same order.
 
-**Claim from the pool that you keep, and not from a copy.** `var pool = pools.get(id) else …` makes a
-copy, with no warning. The pool that you keep never hears of that claim, and pays the same units again.
-Write `edit pool = pools.get(id) else …`.
+**A pool can't be copied by accident,** since the copy would pay the same units again. Code that would
+copy one doesn't compile. Keep pools in a map or a record, and use them in place, as in
+`pools[id].claim("ann")` or `edit pool = pools.get(id) else …`. A helper that finds one can return
+`edit Pool<Text>`.
+
+**To look ahead or to undo,** `copy_that_can_pay_again()` returns a separate pool in the same state. **A
+claim on that one isn't recorded in the original,** or the other way round. So hand over what's claimed
+from only one of them, and if you go back to a copy, first think of the claims that you've paid since.
 
 **Precision.** The pool counts in *grains*, each 2^-256 of a unit, and rounds its divisions up. So three
 thirds make a whole unit, and nobody is ever short. All the rounding in a pool's life is under 2^-128
@@ -107,6 +112,7 @@ fractions, with nothing rounded.
 
 **The rest**
 - `holders()` lists just those whose stake has been set, once each, in the order they first came.
+- A copy that you ask for starts in just the same state as the original.
 - A report is refused in just the cases above, for a fault that it really has, and then changes nothing.
 - No method of a pool panics or overflows, short of 2^63 stake changes or running out of memory or stack.
 
@@ -121,4 +127,6 @@ claim returns is up to you.
 - The speed: a million reports (test/large.stet), and that a report, or any read but `totals()` and
   `holders()`, takes about as long with 10,000 holders as with 10 (test/scaling.stet). The memory was
   only measured by hand.
+- That a program that copies a pool doesn't compile (test/misuse.sh). Stet lets test code, and only test
+  code, write `copy pool` all the same.
 - Each `Refusal`'s message.

@@ -43,7 +43,9 @@ pub Refusal is Shown {
 
 // A Holder is whatever names one, such as a member's number. A method that divides has to allow for
 // "deep recursion", since `big` is recursive for numbers that are far longer than a pool's.
-pub type Pool<Holder: Key + Copy + Owned> {
+//
+// A pool is unique, since a copy that was made by accident would pay the same units again.
+pub unique type Pool<Holder: Key + Copy + Owned> {
   internal readonly ledger: Ledger<Holder>,
   streams: Streams,
 
@@ -65,6 +67,15 @@ pub fn Pool.new(start: Moment) -> Pool<Holder> {
   claim every holder: Holder { result.stake(holder) == 0 and result.earnings(holder) == 0 }
 
   Pool { ledger: Ledger.new(), streams: Streams.new(start), paid_in: 0 }
+}
+
+// Returns a separate pool in the same state, to look ahead with or to go back to. Neither hears of
+// the other's reports or claims, so hand over what's claimed from only one of them.
+pub fn Pool.copy_that_can_pay_again(self) -> Pool<Holder> {
+  claim never panics
+  claim identical(result, self)
+
+  Pool { ledger: @ledger, streams: @streams, paid_in: @paid_in }
 }
 
 // Replaces a holder's stake. A holder joins with their first stake, and leaves with a stake of 0.
@@ -171,8 +182,7 @@ pub fn Pool.stream(edit self, amount: Int, at: Moment, until: Moment) fails Refu
 }
 
 // Returns the whole units that `claimable` shows, and counts them as claimed. It's up to the caller
-// to hand them over. To pay up to a later time than `now()`, call `advance_to` first. Only this
-// pool records a claim, so don't claim from a copy.
+// to hand them over. To pay up to a later time than `now()`, call `advance_to` first.
 pub fn Pool.claim(edit self, holder: Holder) -> Int {
   claim never panics except ["deep recursion"]
   claim result == (old self).claimable(holder)

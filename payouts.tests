@@ -161,6 +161,48 @@ test "a claim leaves the fraction for the next one" {
   expect pool.claimed("ann") == 66 and pool.carried("ann") == 0.666666666
 }
 
+fn find(pools: Map<Int, Pool<Text>>, id: Int) -> edit Pool<Text> { pools[id] }
+
+test "a pool in a map is reported to in place, and pays once" {
+  var pools = Map<Int, Pool<Text>>()
+  pools[1] = pool_of([("ann", 1)])
+  pools[1].pay(100, at: day(0))
+  expect pools[1].claim("ann") == 100
+
+  edit pool = pools.get(1) else panic("it was just added")
+  expect pool.claim("ann") == 0
+  pool.pay(5, at: day(1))
+  expect find(edit pools, 1).claim("ann") == 5 and pools[1].claimed("ann") == 105
+}
+
+data Cooperative { pool: Pool<Text> }
+
+test "a pool in a record is reported to in place, and a copy can undo a report" {
+  var coop = Cooperative { pool: pool_of([("ann", 1)]) }
+  coop.pool.pay(100, at: day(0))
+  expect coop.pool.claim("ann") == 100
+
+  saved = coop.pool.copy_that_can_pay_again()
+  coop.pool.pay(7, at: day(9))
+  coop.pool = saved
+  expect coop.pool.now() == day(0) and coop.pool.paid_in == 100
+  expect coop.pool.claimed("ann") == 100 and coop.pool.claim("ann") == 0
+}
+
+test "a copy can look ahead, and the original doesn't hear of it" {
+  var pool = pool_of([("ann", 1)])
+  pool.stream(1000, at: day(0), until: day(10))
+  pool.advance_to(day(2))
+
+  var ahead = pool.copy_that_can_pay_again()
+  ahead.advance_to(day(10))
+  expect ahead.claimable("ann") == 1000 and ahead.claim("ann") == 1000
+
+  expect pool.now() == day(2) and pool.claimable("ann") == 200 and pool.claimed("ann") == 0
+  pool.pay(50, at: day(3))
+  expect pool.claimable("ann") == 350 and ahead.claimable("ann") == 0
+}
+
 test "each refusal has its own message" {
   refusal = each(Refusal.all)
   expect "{refusal}" == match refusal {

@@ -150,7 +150,7 @@ pub fn leave_out_claims(pool: Pool<Text>, holder: Text, steps: [Step]) -> Bool {
     steps.get(send_to_both.calls.size + Pool.claim.calls.size) == Step.claim(claimant)
   }
 
-  var claiming = copy pool, waiting = copy pool
+  var claiming = pool.copy_that_can_pay_again(), waiting = pool.copy_that_can_pay_again()
   for done, step in steps {
     // Only what's been claimed ever differs between the two.
     invariant is_further_on(claiming, waiting) and claiming.now() == waiting.now()
@@ -177,7 +177,7 @@ pub fn leave_out_advances(pool: Pool<Text>, holder: Text, reports: [Report]) -> 
     send_to_both.calls.size == reports.count(report => report.action is not :advance)
   }
 
-  var often = copy pool, seldom = copy pool
+  var often = pool.copy_that_can_pay_again(), seldom = pool.copy_that_can_pay_again()
   for done, report in reports {
     // Only the time ever differs between the two.
     invariant is_further_on(often, seldom)

@@ -26,7 +26,7 @@ test "leaving out an advance only matters if a report goes behind it" {
 test "totals differ if their whole units or their fractions do" {
   var pool = Pool<Text>.new(Moment.epoch())
   for holder in ["ann", "bob"] { pool.set_stake(holder, 1, at: pool.now()) }
-  var richer = copy pool
+  var richer = pool.copy_that_can_pay_again()
   amount = each(0, 1, 2)
   richer.pay(amount, at: pool.now())
   expect have_same_total(pool, richer, "ann") == (amount == 0)

@@ -56,7 +56,7 @@ fn pay_ann(take pool: Pool<Text>) -> Int { pool.claim("ann") }
 pub fn pay_ann_twice(take pool: Pool<Text>) -> Int { pay_ann(pool) + pay_ann(pool) }
 END
 
-refused inside_a_record "can't be copied" <<'END'
+refused inside_a_record "isn't copied automatically" <<'END'
 pub data Cooperative { name: Text, pool: Pool<Text> }
 
 pub fn renamed(coop: Cooperative, name: Str) -> Cooperative { Cooperative { ..coop, name } }
