@@ -127,6 +127,6 @@ claim returns is up to you.
 - The speed: a million reports (test/large.stet), and that a report, or any read but `totals()` and
   `holders()`, takes about as long with 10,000 holders as with 10 (test/scaling.stet). The memory was
   only measured by hand.
-- That a program that copies a pool doesn't compile (test/misuse.sh). Stet lets test code, and only test
-  code, write `copy pool` all the same.
+- That a program doesn't compile if it copies a pool, or passes a time to `claim` (test/misuse.sh). Stet
+  lets test code, and only test code, write `copy pool` all the same.
 - Each `Refusal`'s message.

@@ -62,4 +62,9 @@ pub data Cooperative { name: Text, pool: Pool<Text> }
 pub fn renamed(coop: Cooperative, name: Str) -> Cooperative { Cooperative { ..coop, name } }
 END
 
+# A caller who still passes a time expects to be paid up to then, and wouldn't be.
+refused claim_with_a_time "takes 1 argument" <<'END'
+pub fn pay_ann(edit pool: Pool<Text>, friday: Moment) -> Int { pool.claim("ann", at: friday) }
+END
+
 exit $status
