@@ -13,9 +13,6 @@
   fractions is that an amount within 2^-128 of the next whole unit may count as that unit.
 - **What becomes of the amount that's set aside?** SPEC.md doesn't say. The pool reports it and never
   gives it to a holder. Spending it is up to the caller.
-- **Should the fraction that's set aside be shown?** It counts toward the total that's `carried`, and
-  can't be read by itself. If half a unit has no owner and Ann earns the other half, the totals say 1
-  carried and 0 set aside, though Ann carries only 0.5. The alternative is to give it to nine places.
 - **Is 2^63 - 1 units enough for a pool's whole life?** Claims don't make room for more. That's ample
   for cents, but a coin with 18 decimal places is refused at the tenth coin. The alternative is to take
   and return big integers.

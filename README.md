@@ -56,6 +56,7 @@ before that date refused.
 | `stake(holder)`, `total_stake()`, `holders()` | The stakes, and everyone whose stake has ever been set. |
 | `paid_in` | All lump sums and streams, whether released yet or not. |
 | `totals()` | `released`, and its parts: `claimed`, `claimable`, `carried` (the whole units that the holders' fractions and the set-aside one add up to) and `set_aside` (what was released while nobody held a stake). |
+| `set_aside_fraction()` | The fraction of a unit that's set aside beyond `totals().set_aside`, rounded down to nine places. |
 
 A report fails with a `Refusal`, and changes nothing, if it's `:out_of_order`, if a stake or an amount is
 `:negative`, if a stream `:ends_too_soon`, or if it's `:too_large`, which means that the total stake or
@@ -100,6 +101,8 @@ fractions, with nothing rounded.
   more than was paid in, and are all of it once the streams have nothing left.
 - The units released and the units set aside are the exact amounts, rounded down. One that's within
   2^-128 of the next unit may count as that unit.
+- `set_aside_fraction()` is the rest of the amount that's set aside, rounded down to nine places. That
+  amount is never short of the exact one, or as much as 2^-128 of a unit over it.
 - The total stake, and the totals of claimed and claimable units, are the sums of each holder's own.
 
 **Claims**

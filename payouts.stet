@@ -274,6 +274,15 @@ pub fn Pool.carried(self, holder: Holder) -> Fraction {
   grains.fraction(@ledger.earned(holder))
 }
 
+// Returns the fraction of a unit that's set aside beyond `totals().set_aside`, rounded down like a
+// holder's. The totals count it toward `carried`.
+pub fn Pool.set_aside_fraction(self) -> Fraction {
+  claim never panics
+  claim result.units == (@ledger.ownerless().floor_mod(unit()) * 1_000_000_000).floor_div(unit())
+
+  @ledger.set_aside_fraction()
+}
+
 // Returns everyone whose stake has ever been set, in the order they first came.
 pub fn Pool.holders(self) -> List<Holder> {
   claim never panics

@@ -237,6 +237,25 @@ test "a stretch after the last holder leaves is set aside, and the next one does
     == Totals { released: 67, claimed: 0, claimable: 30, carried: 0, set_aside: 37 }
 }
 
+test "the fraction that's set aside is the rest of what the totals say is carried" {
+  var pool = pool_of([])
+  pool.stream(1, at: day(0), until: day(2))
+  pool.set_stake("ann", 1, at: day(1))
+  pool.advance_to(day(2))
+  expect pool.totals() == Totals { released: 1, claimed: 0, claimable: 0, carried: 1, set_aside: 0 }
+  expect pool.carried("ann") == 0.5 and pool.set_aside_fraction() == 0.5
+}
+
+test "the fraction that's set aside is rounded down, and is 0 once it makes a whole unit" {
+  var pool = pool_of([])
+  pool.stream(100, at: day(0), until: day(3))
+  pool.advance_to(day(2))
+  expect pool.totals().set_aside == 66 and pool.set_aside_fraction() == 0.666666666
+
+  pool.advance_to(day(3))
+  expect pool.totals().set_aside == 100 and pool.set_aside_fraction() == 0
+}
+
 test "the largest stakes and amounts are paid out to the unit" {
   third = largest / 3
   var pool = pool_of([("ann", third), ("bob", third), ("cy", third), ("dee", 1)])

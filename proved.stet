@@ -25,6 +25,7 @@ pub fn replay(start: Moment, steps: [Step], holder: Text) -> Pool<Text> {
   }
 
   // The same goes for what's been released in all, and what's been set aside.
+  claim is_all_but_exact(result.ledger.ownerless(), exact_set_aside(exact.releases))
   claim if result.totals() returns sums {
     is_whole_part(sums.released, exact_released(exact.releases))
       and is_whole_part(sums.set_aside, exact_set_aside(exact.releases))

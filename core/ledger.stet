@@ -160,6 +160,8 @@ pub fn Ledger.earned(self, holder: Holder) -> Grains {
   account.earned(@per_stake())
 }
 
+pub fn Ledger.set_aside_fraction(self) -> grains.Fraction { grains.fraction(@set_aside) }
+
 pub fn Ledger.holders(self) -> List<Holder> { @accounts.keys() }
 
 // `released` comes from the running sums, and the holders' parts from their own accounts.

@@ -98,7 +98,7 @@ proof fn releasing_is_close(
   ratio.sum_is_close(set_aside, grains, 1, exact_set_aside(books.releases), exact, so_far, more)
 }
 
-// What the agreement means for the amounts that `totals()` rounds down.
+// What the agreement means for the amounts that `totals()` and `set_aside_fraction()` round down.
 pub proof fn totals_are_close(pool: Pool<Text>, books: Books) {
   spec released = exact_released(books.releases)
   spec set_aside = exact_set_aside(books.releases)
@@ -107,9 +107,11 @@ pub proof fn totals_are_close(pool: Pool<Text>, books: Books) {
 
   claim ratio.is_whole_part(pool.ledger.credited().floor_div(unit()), released)
   claim ratio.is_whole_part(pool.ledger.ownerless().floor_div(unit()), set_aside)
+  claim ratio.is_all_but_exact(pool.ledger.ownerless(), set_aside)
 
   credited = pool.ledger.credited()
   ratio.rounded_is_close(pool.released(), 1, released, slack(pool), credited, 1 << 63, 1)
   ratio.more_slack(pool.ledger.ownerless(), 1, set_aside, slack(pool), (1 << 128) - 1)
   ratio.closeness_in_units(credited, released)
+  ratio.closeness_in_units(pool.ledger.ownerless(), set_aside)
 }

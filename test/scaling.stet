@@ -20,7 +20,7 @@ fn pool_of(size: Int) -> Pool<Int> {
   pool
 }
 
-// Reads the stakes and a holder's amounts. It uses each answer, so that none is optimized away.
+// Makes the reads that visit no holders. It uses each answer, so that none is optimized away.
 fn read_all(pool: Pool<Int>, holder: Int) {
   amounts = [
     pool.stake(holder),
@@ -28,6 +28,7 @@ fn read_all(pool: Pool<Int>, holder: Int) {
     pool.claimable(holder),
     pool.claimed(holder),
     pool.carried(holder).units,
+    pool.set_aside_fraction().units,
   ]
 
   if amounts.any(amount => amount < 0) { panic("a stake or an amount is negative") }

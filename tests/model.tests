@@ -192,6 +192,9 @@ fn expect_same(pool: Pool<Who>, model: Model) {
     expect pool.carried(who).units == member.earned.fraction().times(1_000_000_000, 1).floor()
   }
 
+  expect pool.set_aside_fraction().units
+    == model.set_aside.fraction().times(1_000_000_000, 1).floor()
+
   totals = pool.totals()
   expect totals == model.totals()
   expect totals.released == totals.claimed + totals.claimable + totals.carried + totals.set_aside
