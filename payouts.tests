@@ -270,8 +270,9 @@ test "the largest stakes and amounts are paid out to the unit" {
     == Totals { released: largest, claimed: largest, claimable: 0, carried: 0, set_aside: 0 }
 }
 
-// This is the one difference from exact fractions, which NOTES.md describes. It takes totals that
-// are chosen for it: Ann's exact share is 1 / (the product of all five) short of a whole number.
+// This is the one difference from exact fractions, which README.md describes. It takes totals
+// that are chosen for it: Ann's exact share is 1 / (the product of all five) short of a whole
+// number.
 test "a share that's all but whole counts as whole, and the pool still covers it" {
   var pool = pool_of([("ann", 1)])
   payments = [
