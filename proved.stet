@@ -34,12 +34,14 @@ pub fn replay(start: Moment, steps: [Step], holder: Text) -> Pool<Text> {
   var pool = Pool<Text>.new(start)
   proof agreement.new_pool_agrees(pool, holder)
   for done, step in steps {
+    // After each step, the holder's share is close to the exact one.
     invariant agrees(pool, exact_books(start, steps[..done]), holder)
+
+    // So are the amounts released and set aside.
     invariant totals_agree(pool, exact_books(start, steps[..done]))
 
     spec before = pool
     spec so_far = exact_books(start, steps[..done])
-    prove steps[..done + 1][..done] == steps[..done]
     match step {
       :claim(claimant) => {
         _ = pool.claim(claimant)
@@ -152,11 +154,9 @@ pub fn leave_out_claims(pool: Pool<Text>, holder: Text, steps: [Step]) -> Bool {
   }
 
   var claiming = pool.copy_that_can_pay_again(), waiting = pool.copy_that_can_pay_again()
-  for done, step in steps {
+  for step in steps {
     // Only what's been claimed ever differs between the two.
     invariant is_further_on(claiming, waiting) and claiming.now() == waiting.now()
-    invariant waiting.ledger.has_same_claims(pool.ledger)
-    invariant send_to_both.calls.size + Pool.claim.calls.size == done
 
     match step {
       :claim(claimant) => _ = claiming.claim(claimant)

@@ -113,5 +113,4 @@ pub proof fn totals_are_close(pool: Pool<Text>, books: Books) {
   ratio.rounded_is_close(pool.released(), 1, released, slack(pool), credited, 1 << 63, 1)
   ratio.more_slack(pool.ledger.ownerless(), 1, set_aside, slack(pool), (1 << 128) - 1)
   ratio.closeness_in_units(credited, released)
-  ratio.closeness_in_units(pool.ledger.ownerless(), set_aside)
 }
