@@ -78,14 +78,14 @@ from only one of them, and if you go back to a copy, first think of the claims t
 thirds make a whole unit, and nobody is ever short. All the rounding in a pool's life is under 2^-128
 of a unit, and an amount that close to the next whole unit may count as that unit.
 
-**Speed.** Only `totals()` and `holders()` visit every holder. A stream costs a heap operation when it
-starts and when it ends, and the rest takes constant time. A million reports, with 100,000 holders and
-40,000 streams running, took about a second and 20 MB.
+**Speed.** Only `totals()`, `holders()` and making a copy visit every holder. A stream costs a heap
+operation when it starts and when it ends, and the rest takes constant time. A million reports and
+claims, with 100,000 holders and 40,000 streams running, took about a second and 20 MB.
 
 ## What's proved
-These hold for every history of claims and reports, refused ones included. The laws about many of
-them are in proved.stet. An *exact* amount is the one that laws/books.stet works out from the reports alone, in
-fractions, with nothing rounded.
+These hold for every history of claims and reports, refused ones included. The laws about many of them
+are in proved.stet. An *exact* amount is the one that laws/books.stet works out from the reports alone,
+in fractions, with nothing rounded.
 
 **Shares**
 - Over a pool's whole life, no holder is short of their exact share, or as much as 2^-128 of a unit
@@ -119,17 +119,17 @@ fractions, with nothing rounded.
 - A report is refused in just the cases above, for a fault that it really has, and then changes nothing.
 - No method of a pool panics or overflows, short of 2^63 stake changes or running out of memory or stack.
 
-**Where the proofs stop.** What one call does is proved for holders that are Ints or Texts, and the laws
-about many reports for Texts. The proofs rely on those of Stet's `big` package and standard library, and
-don't show that a call ends or how long it takes. They take the reports as true, and handing over what a
-claim returns is up to you.
+**Where the proofs stop.** What one call does is proved for holders that are Ints or Texts (just Ints for
+`set_aside_fraction()`), and the laws about many reports for Texts. The proofs rely on those of Stet's
+`big` package and standard library, and don't show that a call ends or how long it takes. They take the
+reports as true, and handing over what a claim returns is up to you.
 
 ## What's only tested
 - That every amount you can read equals that of a slow model in exact fractions, with no allowance for
   rounding (tests/model.tests). Its holders are a variant, and it meets every kind of refusal.
-- The speed: a million reports (test/large.stet), and that a report, or any read but `totals()` and
-  `holders()`, takes about as long with 10,000 holders as with 10 (test/scaling.stet). The memory was
-  only measured by hand.
+- The speed: a million reports and claims (test/large.stet), and that each of those, or any read but
+  `totals()` and `holders()`, takes about as long with 10,000 holders as with 10 (test/scaling.stet). The
+  memory was only measured by hand.
 - That a program doesn't compile if it copies a pool, or passes a time to `claim` (test/misuse.sh). Stet
   lets test code, and only test code, write `copy pool` all the same.
 - Each `Refusal`'s message.
