@@ -9,10 +9,14 @@ None.
 3. Claimed, claimable, carried and set-aside amounts add up exactly to everything released.
 4. Adding or leaving out claims, anywhere in any history, changes nobody's total, and doesn't change
    which reports are refused.
-5. The pool never pays out more than it was given. No unit is paid twice, unless the caller asks for a
-   copy by name and pays from both.
+5. The pool never pays out more than it was given. No unit is paid twice, unless the caller asks by name
+   for a copy or a restore that can pay again. Across a restart, that takes a caller who gives the true
+   total of the claims, and runs one pool at a time.
 6. A report that's refused changes nothing.
 7. A payout takes no longer when there are more holders.
+8. Saving and restoring, anywhere in any history and however often, changes no answer and no refusal.
+9. Any pool that was saved can be restored, by this version and by every later one.
+10. No bytes at all make restoring panic, or give a pool whose totals don't add up.
 
 ## Other rules
 - A stream releases fractions of a unit, microsecond by microsecond, and can't be changed or canceled.
@@ -23,3 +27,9 @@ None.
 - What's set aside never goes to a holder by itself. Spending it is up to the caller.
 - A pool takes 2^63 - 1 units at most in its life. Claims don't make room for more.
 - In the totals, `released` and `set_aside` are rounded down.
+- A pool isn't saved if one of its holders wouldn't read back as itself, as with a field that's skipped.
+- A save doesn't say what kind its holders are. Any kind that can read them all, and tell them apart,
+  will do. So a save with no holders can be restored as any kind.
+- The check of the total only looks at claims. A save that lacks later reports passes it, and so does
+  another pool's save that happens to have the same total.
+- An edited save is also refused as damaged if it owes less than was paid in.
