@@ -3,6 +3,7 @@
 // The ledger keeps a running amount earned per unit of stake. A release only moves that amount, and
 // a holder's account is only touched when that holder's stake changes or they claim.
 
+import ./form { SavedAccount, SavedLedger }
 import ./grains { Grains, unit }
 
 pub type Stake = Int where it >= 0
@@ -237,6 +238,46 @@ pub fn Ledger.fits_an_int(self) -> Bool {
   grains.checked_whole_units(@earned_by_all().add(@set_aside)) is not none
 }
 
+// Returns all but the holders themselves. The accounts are in the order of `holders()`.
+pub fn Ledger.to_saved(self) -> SavedLedger {
+  SavedLedger {
+    accounts: @accounts.map((_, account) => SavedAccount {
+      stake: account.stake,
+      banked: form.to_amount(account.earned(@settled_per_stake)),
+      claimed: account.claimed,
+    }),
+    pending: form.to_amount(@pending),
+    set_aside: form.to_amount(@set_aside),
+    stake_changes: @stake_changes,
+  }
+}
+
+// Returns none if no ledger would be saved like that. The amount per unit of stake starts again
+// from 0, so an account's offset is just what it had banked.
+pub fn Ledger.from_saved(holders: [Holder], saved: SavedLedger) -> Ledger<Holder>? {
+  if holders.size != saved.accounts.size { return none }
+
+  var accounts = Map<Holder, Account>(), total_stake = 0, settled = grains.zero()
+  for position, account in saved.accounts {
+    if accounts.has(holders[position]) { return none }
+    offset = form.to_grains(account.banked)
+    total_stake = try total_stake.checked_add(account.stake)
+    settled = settled.add(offset)
+    accounts[holders[position]] = Account { stake: account.stake, offset, claimed: account.claimed }
+  }
+
+  pending = form.to_grains(saved.pending)
+  if total_stake == 0 and not pending.is_zero() { return none }
+
+  per_stake = share_of(pending, total_stake)
+  for _, account in accounts {
+    if grains.from_units(account.claimed).compare(account.earned(per_stake)) > 0 { return none }
+  }
+
+  set_aside = form.to_grains(saved.set_aside)
+  Ledger { accounts, total_stake, pending, set_aside, settled, stake_changes: saved.stake_changes }
+}
+
 fn Account.earned(self, per_stake: Grains) -> Grains { per_stake.mul_int(@stake).add(@offset) }
 
 fn Ledger.earned_by_all(self) -> Grains { @pending_per_stake().mul_int(@total_stake).add(@settled) }
@@ -251,7 +292,13 @@ fn Ledger.per_stake(self) -> Grains {
 fn Ledger.pending_per_stake(self) -> Grains {
   claim result.value() == share(@pending.value(), @total_stake)
 
-  if @total_stake == 0 { grains.zero() } else { grains.divide_up(@pending, @total_stake) }
+  share_of(@pending, @total_stake)
+}
+
+fn share_of(amount: Grains, total_stake: Stake) -> Grains {
+  claim result.value() == share(amount.value(), total_stake)
+
+  if total_stake == 0 { grains.zero() } else { grains.divide_up(amount, total_stake) }
 }
 
 // The claims are written in terms of these definitions. Their amounts are grains.

@@ -38,3 +38,20 @@ test "what's released while nobody holds a stake is set aside" {
   ledger.set_stake("ann", 1)
   expect ledger.earned("ann").is_zero() and ledger.set_aside == grains.from_units(4)
 }
+
+test "a ledger comes back from its saved form with every grain" {
+  var ledger = Ledger<Text>.new()
+  ledger.release_units(4)
+  ledger.set_stake("bob", 2)
+  ledger.set_stake("ann", 1)
+  ledger.release_units(10)
+  ledger.set_stake("bob", 6)
+  ledger.release_units(1)
+  expect ledger.claim("ann") == 3
+
+  saved = ledger.to_saved()
+  restored = Ledger.from_saved(ledger.holders(), saved) else panic("it was just saved")
+  for holder in ["ann", "bob"] { expect restored.earned(holder) == ledger.earned(holder) }
+  expect restored.holders() == ["bob", "ann"] and restored.totals() == ledger.totals()
+  expect restored.to_saved() == saved
+}

@@ -3,6 +3,7 @@
 // Only the sum of the streams' rates is needed to say what a stretch of time releases, so a stream
 // is touched just twice: when it starts, and when it ends.
 
+import ./form { SavedStream }
 import ./grains { Grains }
 
 // The rate is in grains per microsecond.
@@ -47,9 +48,7 @@ pub fn Streams.start(edit self, amount: Grains, end: Moment) {
         + amount.value().ceil_div(micros_left(@now, end)) * micros_left(time, end)
   }
 
-  rate = grains.divide_up(amount, (end - @now).micros())
-  @total_rate = @total_rate.add(rate)
-  @running.push(Stream { rate, end }, ends_sooner)
+  @add(Stream { rate: grains.divide_up(amount, (end - @now).micros()), end })
 }
 
 // Moves the time forward, and returns what the streams released on the way.
@@ -90,6 +89,30 @@ pub fn Streams.advance_to(edit self, time: Moment) -> Grains {
   // It equals its absolute value, so it has no minus sign.
   proof released.equals_by_value(released.abs())
   released
+}
+
+// They're sorted, since the heap's own order would show whether the pool had been restored before.
+pub fn Streams.to_saved(self) -> List<SavedStream> {
+  var saved =
+    @running.unordered().map(one => SavedStream { rate: form.to_amount(one.rate), end: one.end })
+  saved.sort_by(stream => (stream.end, stream.rate[..]))
+  saved
+}
+
+// Returns none if one of them has already ended.
+pub fn Streams.from_saved(now: Moment, saved: [SavedStream]) -> Streams? {
+  var streams = Streams.new(now)
+  for stream in saved {
+    if stream.end <= now { return none }
+    streams.add(Stream { rate: form.to_grains(stream.rate), end: stream.end })
+  }
+
+  streams
+}
+
+fn Streams.add(edit self, take stream: Stream) {
+  @total_rate = @total_rate.add(stream.rate)
+  @running.push(stream, ends_sooner)
 }
 
 fn ends_sooner(a: Stream, b: Stream) -> Bool { a.end < b.end }

@@ -33,3 +33,22 @@ test "stopping on the way releases the same, to the grain" (plans: [(u32, u8)], 
   for stop in stops.sorted() { released = released.add(stopping.advance_to(second(stop))) }
   expect released == direct.advance_to(stopping.now)
 }
+
+test "streams are saved alike whatever order they came in, and carry on to the grain" (
+  plans: [(u8, u8)],
+) {
+  var forward = Streams.new(second(0)), backward = Streams.new(second(0))
+  for (units, length) in plans {
+    forward.start(grains.from_units(units), second(1 + length % 4))
+  }
+
+  for (units, length) in plans.reversed() {
+    backward.start(grains.from_units(units), second(1 + length % 4))
+  }
+
+  expect forward.to_saved() == backward.to_saved()
+  var restored = Streams.from_saved(second(0), forward.to_saved()) else panic("they're all running")
+  for time in 1..=4 {
+    expect restored.advance_to(second(time)) == forward.advance_to(second(time))
+  }
+}

@@ -1,0 +1,32 @@
+// What's inside a save of version 1, as SAVE-FORMAT.md describes it. Every later version has to
+// read this, so give a new form its own types and version, and leave these as they are.
+//
+// A save has no running sums. Restoring works them out again, so they can't disagree with their
+// parts.
+
+import big
+import ./grains { Grains }
+
+pub type Count = Int where it >= 0
+
+// Grains, as a big-endian number. Its width is fixed so that a save doesn't grow with its amounts,
+// and so that no save can have a number that's slow to work with.
+pub type Amount = List<u8> where it.size == 40
+
+// `banked` is all that the holder had earned when a stake last changed, claimed or not.
+pub data SavedAccount { stake: Count, banked: Amount, claimed: Count }
+
+pub data SavedLedger {
+  accounts: List<SavedAccount>,
+  pending: Amount,
+  set_aside: Amount,
+  stake_changes: Count,
+}
+
+pub data SavedStream { rate: Amount, end: Moment }
+
+pub fn to_amount(value: Grains) -> Amount {
+  value.magnitude.padded_bytes(40) else panic("no amount is more than the pool was given")
+}
+
+pub fn to_grains(amount: Amount) -> Grains { big.Nat.from_bytes(amount).to_integer() }
