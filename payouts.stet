@@ -15,7 +15,10 @@
 
 pub module
 
-import ./core/grains { unit }
+import bytes { Anywhere, Bytes }
+import ./core/form { SavedPool }
+import ./core/frame
+import ./core/grains { Grains, unit }
 import ./core/ledger { Ledger }
 import ./core/streams { Streams, micros_left }
 
@@ -37,6 +40,24 @@ pub Refusal is Shown {
       :negative => "a stake or an amount can't be negative"
       :too_large => "the stakes, or the amounts paid in, would add up to more than 2^63 - 1"
       :ends_too_soon => "a stream has to end after it starts"
+    }
+  }
+}
+
+// A pool wasn't saved, since the holder at this position in `holders()` wouldn't read back as
+// itself. That never happens to an Int or a Text.
+pub type UnwritableHolder = form.UnwritableHolder
+
+// Why a save wasn't restored.
+pub type RestoreRefusal = damaged | later_version(version: Int) | unreadable_holders
+
+pub RestoreRefusal is Shown {
+  fn text(self) -> Text {
+    match self {
+      :damaged => "the save is damaged, or isn't a save of a pool"
+      :later_version(version) =>
+        "the save is of version {version}, which is later than this package knows"
+      :unreadable_holders => "the save's holders can't be read as the kind that was asked for"
     }
   }
 }
@@ -76,6 +97,54 @@ pub fn Pool.copy_that_can_pay_again(self) -> Pool<Holder> {
   claim identical(result, self)
 
   Pool { ledger: @ledger, streams: @streams, paid_in: @paid_in }
+}
+
+// Returns bytes that hold all of the pool, for the caller to store. It visits every holder. To save
+// holders of your own type, give that a line such as `Member is Bytes`.
+pub fn Pool.save<Holder: Key + Copy + Owned + Bytes<Anywhere>>(self) -> List<u8>
+    fails UnwritableHolder {
+  saved = SavedPool {
+    now: @now(),
+    paid_in: @paid_in,
+    holders: form.write_holders(@holders()),
+    ledger: @ledger.to_saved(),
+    streams: @streams.to_saved(),
+  }
+
+  frame.wrap(bytes.encode(saved))
+}
+
+// Returns the pool that was saved, however many claims have been made since. It will pay those
+// again, so use it to look at an old save, or make them again without handing them over.
+pub fn Pool.restore_that_can_pay_again<Holder: Key + Copy + Owned + Bytes<Anywhere>>(
+  save: [u8],
+) -> Pool<Holder> fails RestoreRefusal {
+  body = frame.unwrap(save) catch fault {
+    match fault {
+      :damaged => fail :damaged
+      :later_version(version) => fail :later_version(version)
+    }
+  }
+
+  saved = bytes.try_decode<SavedPool>(body) else fail :damaged
+  holders = form.read_holders<Holder>(saved.holders) else fail :unreadable_holders
+  ledger = Ledger.from_saved(holders, saved.ledger) else {
+    // If two different holders were read as one, it's the kind that's wrong and not the save.
+    if Set.of(holders).size < Set.of(saved.holders).size { fail :unreadable_holders }
+    fail :damaged
+  }
+
+  streams = Streams.from_saved(saved.now, saved.streams) else fail :damaged
+  owed = ledger.released_grains().add(streams.left())
+  if not is_all_paid_in(owed, saved.paid_in, ledger.stake_changes) { fail :damaged }
+  Pool { ledger, streams, paid_in: saved.paid_in }
+}
+
+// Whether an amount is what was paid in, apart from the rounding that a Pool's claim allows.
+fn is_all_paid_in(owed: Grains, paid_in: Int, stake_changes: Int) -> Bool {
+  rounding = owed.sub(grains.from_units(paid_in))
+  most = Grains.from_int(paid_in).shl(60).add(Grains.from_int(stake_changes).shl(63))
+  rounding.sign() >= 0 and rounding.compare(most) <= 0
 }
 
 // Replaces a holder's stake. A holder joins with their first stake, and leaves with a stake of 0.

@@ -5,6 +5,7 @@
 // parts.
 
 import big
+import bytes { Anywhere, Bytes }
 import ./grains { Grains }
 
 pub type Count = Int where it >= 0
@@ -25,8 +26,44 @@ pub data SavedLedger {
 
 pub data SavedStream { rate: Amount, end: Moment }
 
+// Each holder is in bytes of its own, so that a save can be sound though they can't be read.
+pub data SavedPool is Bytes {
+  now: Moment,
+  paid_in: Count,
+  holders: List<List<u8>>,
+  ledger: SavedLedger,
+  streams: List<SavedStream>,
+}
+
 pub fn to_amount(value: Grains) -> Amount {
   value.magnitude.padded_bytes(40) else panic("no amount is more than the pool was given")
 }
 
 pub fn to_grains(amount: Amount) -> Grains { big.Nat.from_bytes(amount).to_integer() }
+
+pub data UnwritableHolder { position: Int }
+
+pub UnwritableHolder is Shown {
+  fn text(self) -> Text {
+    "the holder at position {@position} wouldn't read back as itself"
+  }
+}
+
+// A holder that read back as some other would lose its units to that one, or spoil the whole save.
+pub fn write_holders<Holder: Key + Bytes<Anywhere>>(holders: [Holder]) -> List<List<u8>>
+    fails UnwritableHolder {
+  var written = List<List<u8>>()
+  for position, holder in holders {
+    one = bytes.encode(holder)
+    if bytes.try_decode<Holder>(one) != holder { fail UnwritableHolder { position } }
+    written.push(one)
+  }
+
+  written
+}
+
+pub fn read_holders<Holder: Owned + Bytes<Anywhere>>(written: [List<u8>]) -> List<Holder>? {
+  var holders = List<Holder>()
+  for one in written { holders.push(try bytes.try_decode<Holder>(one)) }
+  holders
+}

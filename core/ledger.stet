@@ -231,6 +231,8 @@ pub fn Ledger.totals(self) -> Totals {
   }
 }
 
+pub fn Ledger.released_grains(self) -> Grains { @settled.add(@pending).add(@set_aside) }
+
 // Whether the units that have been released fit in an Int. No total is more than those.
 pub fn Ledger.fits_an_int(self) -> Bool {
   claim result == (Int.min_value() <= @credited().floor_div(unit()) <= Int.max_value())

@@ -91,6 +91,16 @@ pub fn Streams.advance_to(edit self, time: Moment) -> Grains {
   released
 }
 
+// Returns what the streams have yet to release. It visits them all.
+pub fn Streams.left(self) -> Grains {
+  var left = grains.zero()
+  for stream in @running.unordered() {
+    left = left.add(stream.rate.mul_int((stream.end - @now).micros()))
+  }
+
+  left
+}
+
 // They're sorted, since the heap's own order would show whether the pool had been restored before.
 pub fn Streams.to_saved(self) -> List<SavedStream> {
   var saved =
