@@ -49,7 +49,11 @@ pub Refusal is Shown {
 pub type UnwritableHolder = form.UnwritableHolder
 
 // Why a save wasn't restored.
-pub type RestoreRefusal = damaged | later_version(version: Int) | unreadable_holders
+pub type RestoreRefusal =
+  | damaged
+  | later_version(version: Int)
+  | unreadable_holders
+  | wrong_total(saved: Int, given: Int)
 
 pub RestoreRefusal is Shown {
   fn text(self) -> Text {
@@ -58,6 +62,8 @@ pub RestoreRefusal is Shown {
       :later_version(version) =>
         "the save is of version {version}, which is later than this package knows"
       :unreadable_holders => "the save's holders can't be read as the kind that was asked for"
+      :wrong_total(saved, given) =>
+        "the claims in the save add up to {saved}, but the caller's add up to {given}"
     }
   }
 }
@@ -112,6 +118,19 @@ pub fn Pool.save<Holder: Key + Copy + Owned + Bytes<Anywhere>>(self) -> List<u8>
   }
 
   frame.wrap(bytes.encode(saved))
+}
+
+// Returns the pool that was saved. `total_claimed` is the sum of all that the pool's claims have
+// ever returned. Take it from your own records, and never from the save or from a refusal, since
+// it's what stops an old save from paying the later claims again.
+pub fn Pool.restore<Holder: Key + Copy + Owned + Bytes<Anywhere>>(
+  save: [u8],
+  total_claimed: Int,
+) -> Pool<Holder> fails RestoreRefusal {
+  pool = Pool<Holder>.restore_that_can_pay_again(save)
+  saved = pool.totals().claimed
+  if saved != total_claimed { fail :wrong_total(saved, given: total_claimed) }
+  pool
 }
 
 // Returns the pool that was saved, however many claims have been made since. It will pay those
