@@ -1,0 +1,199 @@
+// Restores saves that have been edited with care, so that their size and checksum are right. The
+// records here follow SAVE-FORMAT.md, but can hold what a save mustn't.
+
+import bytes { Bytes }
+import crc
+import payouts { Pool }
+
+const largest = Int.max_value()
+const day = 86_400_000_000
+
+data Account { stake: Int, banked: List<u8>, claimed: Int }
+data Ledger { accounts: List<Account>, pending: List<u8>, set_aside: List<u8>, stake_changes: Int }
+data Stream { rate: List<u8>, end: Int }
+
+data Body is Bytes {
+  now: Int,
+  paid_in: Int,
+  holders: List<List<u8>>,
+  ledger: Ledger,
+  streams: List<Stream>,
+}
+
+fn amount(units: u64, grains: u64 = 0) -> List<u8> {
+  concat([units.be_bytes(), [u8(0); 24], grains.be_bytes()])
+}
+
+// Ann has earned 30 and claimed it, and Bob has earned 60. A stream of nothing is running.
+fn sound() -> Body {
+  Body {
+    now: day,
+    paid_in: 100,
+    holders: [bytes.encode("ann"), bytes.encode("bob")],
+    ledger: Ledger {
+      accounts: [
+        Account { stake: 1, banked: amount(20), claimed: 30 },
+        Account { stake: 2, banked: amount(40), claimed: 0 },
+      ],
+      pending: amount(30),
+      set_aside: amount(10),
+      stake_changes: 0,
+    },
+    streams: [Stream { rate: amount(0), end: day + 1 }],
+  }
+}
+
+fn framed(body: [u8]) -> List<u8> {
+  var save: List<u8> = [0x89]
+  save.extend("PAYOUTS")
+  save.push(1)
+  save.put_be64(u64(body.size))
+  save.extend(body)
+  save.put_be32(crc.crc32(0, save))
+  save
+}
+
+fn restored(body: Body) -> Pool<Text> {
+  Pool<Text>.restore_that_can_pay_again(framed(bytes.encode(body)))
+}
+
+fn expect_damaged(body: Body) {
+  expect restored(body) fails :damaged
+  expect Pool<Text>.restore(framed(bytes.encode(body)), total_claimed: 30) fails :damaged
+}
+
+test "a save that's written by hand from the form is restored" {
+  pool = restored(sound())
+  expect pool.claimed("ann") == 30 and pool.claimable("ann") == 0 and pool.claimable("bob") == 60
+  expect pool.save() == framed(bytes.encode(sound()))
+}
+
+test "it's damaged if it lists a holder twice, or the accounts don't match the holders" {
+  var body = sound()
+  body.holders = each("ann ann", "ann", "ann bob cy").words().map(name => bytes.encode(name))
+  expect_damaged(body)
+}
+
+test "it's damaged if a stake is negative, or the stakes are too large" {
+  var body = sound()
+  body.ledger.accounts[0].claimed = 0
+  body.ledger.accounts[1].stake = largest - 1
+  expect restored(body).total_stake() == largest
+
+  body.ledger.accounts[1].stake = each(Int.min_value(), -1, largest)
+  expect_damaged(body)
+}
+
+test "it's damaged if a stream has already ended" {
+  var body = sound()
+  body.streams[0].end = each(day, day - 1, -(1 << 59))
+  expect_damaged(body)
+}
+
+test "it's damaged if someone has claimed more than they earned, or less than nothing" {
+  var body = sound()
+  body.ledger.accounts[0].claimed = each(31, largest, -1)
+  expect_damaged(body)
+}
+
+test "it's damaged if it owes more than was paid in, wherever that is" {
+  var body = sound()
+  match each(0..6) {
+    0 => body.paid_in = 99
+    1 => body.ledger.accounts[1].banked = amount(41)
+    2 => body.ledger.pending = amount(31)
+    3 => body.ledger.set_aside = amount(11)
+    4 => body.streams[0].rate = amount(1)
+    else => body.streams[0] = Stream { rate: List.filled(40, u8(255)), end: 1 << 59 }
+  }
+
+  // No count of stake changes excuses a whole unit.
+  body.ledger.stake_changes = each(0, largest)
+  expect_damaged(body)
+}
+
+test "it may owe as much as rounding can add, and not a grain more" {
+  var body = sound()
+  body.paid_in = 1
+  body.ledger = Ledger {
+    accounts: [],
+    pending: amount(0),
+    set_aside: amount(1, 9 << 60),
+    stake_changes: 1,
+  }
+
+  body.holders = []
+  expect restored(body).totals().set_aside == 1
+
+  body.ledger.set_aside = amount(1, (9 << 60) + 1)
+  expect_damaged(body)
+}
+
+test "it's damaged if units have gone missing, or are shared among no stakes" {
+  expect_damaged(Body { ..sound(), paid_in: 101 })
+
+  var body = sound()
+  for edit account in body.ledger.accounts { account = Account { ..account, stake: 0, claimed: 0 } }
+  expect_damaged(body)
+}
+
+test "it's damaged if a number is outside its range" {
+  var body = sound()
+  match each(0..5) {
+    0 => body.now = -(1 << 59) - 1
+    1 => body.streams[0].end = (1 << 59) + 1
+    2 => body.ledger.stake_changes = -1
+    3 => body.ledger.pending.insert(0, 0)
+    else => body.ledger.pending.remove_range(0, 1)
+  }
+
+  expect_damaged(body)
+}
+
+// Checks that a pool's totals add up, now and when it has paid everything, and that it can be
+// saved.
+fn expect_sound(edit pool: Pool<Text>) {
+  for time in [pool.now(), Moment.epoch() + (1 << 59) * 1us] {
+    pool.advance_to(time)
+    sums = pool.totals()
+    expect sums.released == sums.claimed + sums.claimable + sums.carried + sums.set_aside
+    expect sums.claimable == pool.holders().sum(holder => pool.claim(holder))
+    expect Pool<Text>.restore(pool.save(), sums.claimed + sums.claimable).save() == pool.save()
+  }
+
+  expect pool.totals().released == pool.paid_in
+}
+
+test "whichever byte of the body is edited, it's refused or its totals add up" {
+  body = bytes.encode(sound())
+  var accepted = 0
+  for at, was in body {
+    for byte in [0, 1, 0x1f, 0x3f, 0x5f, 0x7f, 0xbf, 0xff, was +% 1, was -% 1] {
+      var edited = copy body
+      edited[at] = byte
+      var pool = Pool<Text>.restore_that_can_pay_again(framed(edited)) catch _ { continue }
+      expect_sound(edit pool)
+      if byte != was { accepted += 1 }
+    }
+  }
+
+  expect accepted > 100
+}
+
+// Its units are made to add up, or hardly any would get past that check.
+test "whatever its accounts hold, it's refused or its totals add up" (
+  accounts: List<(Int, u32, u8)>,
+  pending: u32,
+  rate: u8,
+  length: u32,
+) {
+  var body = sound()
+  body.holders = List.filled_by(accounts.size, position => bytes.encode("{position}"))
+  body.ledger.accounts =
+    accounts.map(((stake, banked, claimed)) => Account { stake, banked: amount(banked), claimed })
+  body.ledger.pending = amount(pending)
+  body.streams = [Stream { rate: amount(rate), end: day + length }]
+  body.paid_in = accounts.sum(account => Int(account.1)) + pending + 10 + Int(rate) * length
+  var pool = restored(body) catch :damaged { return }
+  expect_sound(edit pool)
+}
