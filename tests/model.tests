@@ -2,6 +2,7 @@
 // works in exact fractions.
 
 import big { Integer }
+import bytes { Bytes }
 import payouts { Pool, Refusal, Totals }
 import random
 
@@ -35,6 +36,7 @@ fn Ratio.floor(self) -> Int {
 fn Ratio.fraction(self) -> Ratio { @plus(whole(-@floor())) }
 
 type Who = ann | bob | cy | dee
+Who is Bytes
 
 data Member { stake: Int = 0, earned: Ratio = whole(0), claimed: Int = 0 }
 
@@ -96,8 +98,9 @@ fn Model.totals(self) -> Totals {
 }
 
 // Waiting isn't reported to the pool, which only learns the time from the next report. A negative
-// wait turns the caller's clock back. A stream lasts a microsecond more than its second number.
-type Step<N> = set_stake(Who, N) | pay(N) | stream(N, N) | claim(Who) | advance | wait(N)
+// wait turns the caller's clock back. A stream lasts a microsecond more than its second number. A
+// restart saves the pool and restores it, which is nothing to the model.
+type Step<N> = set_stake(Who, N) | pay(N) | stream(N, N) | claim(Who) | advance | wait(N) | restart
 
 // Returns all that's wrong with a report, as README.md has it.
 fn Model.faults(self, step: Step<Int>, time: Int) -> List<Refusal> {
@@ -109,7 +112,7 @@ fn Model.faults(self, step: Step<Int>, time: Int) -> List<Refusal> {
   (number, others) = match step {
     :set_stake(who, stake) => (stake, @members.sum(one => one.stake) - @members[Int(who)].stake)
     :pay(amount) | :stream(amount, _) => (amount, @paid_in)
-    :claim(_) | :advance | :wait(_) => return faults
+    :claim(_) | :advance | :wait(_) | :restart => return faults
   }
 
   if number < 0 { faults.push(:negative) }
@@ -134,7 +137,7 @@ fn Model.report(edit self, step: Step<Int>, time: Int) -> Int {
       @paid_in += amount
     }
     :claim(who) => return @claim(who)
-    :advance | :wait(_) => {}
+    :advance | :wait(_) | :restart => {}
   }
 
   0
@@ -150,7 +153,7 @@ fn report(edit pool: Pool<Who>, step: Step<Int>, at: Moment) -> Int {
     :stream(amount, length) => pool.stream(amount, at, until: at + (length + 1) * 1us)
     :claim(who) => return pool.claim(who)
     :advance => pool.advance_to(at)
-    :wait(_) => {}
+    :wait(_) | :restart => {}
   }
 
   0
@@ -162,6 +165,12 @@ fn compare(steps: [Step<Int>]) -> Set<Refusal> {
   for step in steps {
     if step is :wait(micros) {
       time += micros
+      continue
+    }
+
+    if step is :restart {
+      pool = Pool<Who>.restore(pool.save(), model.members.sum(member => member.claimed))
+      expect_same(pool, model)
       continue
     }
 
@@ -211,6 +220,7 @@ fn widened(step: Step<Small>) -> Step<Int> {
     :claim(who) => :claim(who)
     :advance => :advance
     :wait(micros) => :wait(micros)
+    :restart => :restart
   }
 }
 
@@ -233,6 +243,7 @@ fn careless(step: Step<Careless>) -> Step<Int> {
     :claim(who) => :claim(who)
     :advance => :advance
     :wait(micros) => :wait(micros)
+    :restart => :restart
   }
 }
 
@@ -322,4 +333,41 @@ test "claims change no total and no refusal, even among late and faulty reports"
 ) {
   steps = drawn.map(step => careless(step))
   expect outcome(steps, makes_claims: true) == outcome(steps, makes_claims: false)
+}
+
+// Returns the units that the step claimed, or why it was refused.
+fn answer(edit pool: Pool<Who>, step: Step<Int>, at: Moment) -> (Int, Refusal?) {
+  (report(edit pool, step, at) catch refusal { return (0, refusal) }, none)
+}
+
+// One pool is restarted where the steps say, and the other never is. Their saves hold every grain.
+fn expect_restarts_change_nothing(steps: [Step<Int>]) {
+  var pool = Pool<Who>.new(moment(0)), steady = Pool<Who>.new(moment(0))
+  var at = moment(0), received = 0
+  for step in steps {
+    if step is :wait(micros) { at += micros * 1us }
+    if step is :restart { pool = Pool<Who>.restore(pool.save(), received) }
+    got = answer(edit pool, step, at)
+    received += got.0
+    expect got == answer(edit steady, step, at) and pool.save() == steady.save()
+  }
+}
+
+test "restarts change no answer and no refusal, even among late and faulty reports" (
+  drawn: List<Step<Careless>>,
+) {
+  expect_restarts_change_nothing(drawn.map(step => careless(step)))
+}
+
+test "restarts change nothing over a long run, with small numbers or huge ones" {
+  (count, bits) = each((1000, 3), (1000, 20), (60, 54))
+  steps = random_steps(each(0..3), count, bits)
+  var restarting = List<Step<Int>>()
+  gap = each(1, 7)
+  for position, step in steps {
+    restarting.push(step)
+    if position % gap == 0 { restarting.push(:restart) }
+  }
+
+  expect_restarts_change_nothing(restarting)
 }
