@@ -67,4 +67,9 @@ refused claim_with_a_time "takes 1 argument" <<'END'
 pub fn pay_ann(edit pool: Pool<Text>, friday: Moment) -> Int { pool.claim("ann", at: friday) }
 END
 
+# The only way to skip the check of the total is to ask by name.
+refused restore_without_a_total "total_claimed" <<'END'
+pub fn start(save: [u8]) -> Pool<Text> { Pool<Text>.restore(save) }
+END
+
 exit $status
