@@ -15,6 +15,8 @@ const checksum_size = 4
 pub type Fault = damaged | later_version(Int)
 
 pub fn wrap(body: [u8]) -> List<u8> {
+  claim is_intact(result) and body_of(result) == body
+
   var save = List<u8>()
   save.extend(magic)
   save.push(version)
@@ -26,6 +28,11 @@ pub fn wrap(body: [u8]) -> List<u8> {
 
 // Returns the body that was wrapped.
 pub fn unwrap(save: [u8]) -> [u8] fails Fault {
+  claim never panics
+  claim succeeds == is_intact(save)
+  claim if succeeds { result == body_of(save) }
+  claim if fails :later_version(found) { found > 1 and save.size > 8 and save[8] == found }
+
   if not save.starts_with(magic) { fail :damaged }
 
   // This comes before the other checks, since a later version may lay out the rest differently.
@@ -38,4 +45,41 @@ pub fn unwrap(save: [u8]) -> [u8] fails Fault {
   if save.be64(size_at) != u64(end - body_at) { fail :damaged }
   if save.be32(end) != crc.crc32(0, save[..end]) { fail :damaged }
   save[body_at..end]
+}
+
+// These follow SAVE-FORMAT.md, and use none of the constants above.
+pub spec fn is_intact(save: [u8]) -> Bool {
+  save.size >= 21
+    and save[..9] == [0x89, 'P', 'A', 'Y', 'O', 'U', 'T', 'S', 1]
+    and big_endian(save[9..17]) == save.size - 21
+    and big_endian(save[save.size - 4..]) == crc.crc32_of(0, save[..save.size - 4])
+}
+
+pub spec fn body_of(save: [u8]) -> [u8] {
+  if save.size < 21 { [] } else { save[17..save.size - 4] }
+}
+
+pub proof fn a_cut_shows(save: [u8], size: Int) {
+  require is_intact(save), 0 <= size < save.size
+  claim not is_intact(save[..size])
+}
+
+pub proof fn added_bytes_show(save: [u8], more: [u8]) {
+  require is_intact(save), more.size > 0
+  claim not is_intact(save + more)
+}
+
+pub proof fn a_changed_byte_shows(save: [u8], at: Int, byte: u8) {
+  require is_intact(save), 0 <= at < save.size, byte != save[at]
+  claim not is_intact(save.with_item_at(at, byte))
+
+  end = save.size - 4
+  changed = save.with_item_at(at, byte)
+  if at < end {
+    crc.crc32_shows_change(0, save[..end], at, byte)
+    prove changed[..end] == save[..end].with_item_at(at, byte) and changed[end..] == save[end..]
+  } else {
+    big_endian_order(changed[end..], save[end..])
+    prove changed[..end] == save[..end] and changed[end..][at - end] != save[end..][at - end]
+  }
 }
