@@ -109,6 +109,10 @@ pub fn Pool.copy_that_can_pay_again(self) -> Pool<Holder> {
 // holders of your own type, give that a line such as `Member is Bytes`.
 pub fn Pool.save<Holder: Key + Copy + Owned + Bytes<Anywhere>>(self) -> List<u8>
     fails UnwritableHolder {
+  claim never panics
+  claim if bytes.is_lossless<Holder>() { succeeds and @is_saved_in(result) }
+
+  proof owes_no_more_than_paid_in(self)
   saved = SavedPool {
     now: @now(),
     paid_in: @paid_in,
@@ -117,6 +121,7 @@ pub fn Pool.save<Holder: Key + Copy + Owned + Bytes<Anywhere>>(self) -> List<u8>
     streams: @streams.to_saved(),
   }
 
+  prove if bytes.is_lossless<Holder>() { @is_saved_as(saved) }
   frame.wrap(bytes.encode(saved))
 }
 
@@ -127,7 +132,28 @@ pub fn Pool.restore<Holder: Key + Copy + Owned + Bytes<Anywhere>>(
   save: [u8],
   total_claimed: Int,
 ) -> Pool<Holder> fails RestoreRefusal {
+  claim never panics except ["deep recursion"]
+  claim if not frame.is_intact(save) { fails :damaged or fails :later_version(_) }
+  claim if succeeds { result.ledger.all_claimed() == total_claimed }
+  claim every original: Pool<Holder> {
+    if original.is_saved_in(save) {
+      if original.ledger.all_claimed() == total_claimed {
+        succeeds and result.is_same_as(original)
+      } else {
+        fails :wrong_total(saved, given)
+          and saved == original.ledger.all_claimed()
+          and given == total_claimed
+      }
+    }
+  }
+
   pool = Pool<Holder>.restore_that_can_pay_again(save)
+  prove every original: Pool<Holder> {
+    if pool.is_same_as(original) { pool.ledger.all_claimed() == original.ledger.all_claimed() }
+  } by {
+    ledger.sums_are_alike(pool.ledger, original.ledger)
+  }
+
   saved = pool.totals().claimed
   if saved != total_claimed { fail :wrong_total(saved, given: total_claimed) }
   pool
@@ -138,6 +164,13 @@ pub fn Pool.restore<Holder: Key + Copy + Owned + Bytes<Anywhere>>(
 pub fn Pool.restore_that_can_pay_again<Holder: Key + Copy + Owned + Bytes<Anywhere>>(
   save: [u8],
 ) -> Pool<Holder> fails RestoreRefusal {
+  claim never panics except ["deep recursion"]
+  claim never fails :wrong_total(_, _)
+  claim if not frame.is_intact(save) { fails :damaged or fails :later_version(_) }
+  claim every original: Pool<Holder> {
+    if original.is_saved_in(save) { succeeds and result.is_same_as(original) }
+  }
+
   body = frame.unwrap(save) catch fault {
     match fault {
       :damaged => fail :damaged
@@ -145,25 +178,46 @@ pub fn Pool.restore_that_can_pay_again<Holder: Key + Copy + Owned + Bytes<Anywhe
     }
   }
 
-  saved = bytes.try_decode<SavedPool>(body) else fail :damaged
+  Pool<Holder>.from_saved(bytes.try_decode<SavedPool>(body) else fail :damaged)
+}
+
+fn Pool.from_saved<Holder: Key + Copy + Owned + Bytes<Anywhere>>(saved: SavedPool) -> Pool<Holder>
+    fails RestoreRefusal {
+  claim never panics except ["deep recursion"]
+  claim if fails { fails :damaged or fails :unreadable_holders }
+  claim every original: Pool<Holder> {
+    if original.is_saved_as(saved) { succeeds and result.is_same_as(original) }
+  }
+
   holders = form.read_holders<Holder>(saved.holders) else fail :unreadable_holders
-  ledger = Ledger.from_saved(holders, saved.ledger) else {
+  rebuilt = Ledger.from_saved(holders, saved.ledger) else {
     // If two different holders were read as one, it's the kind that's wrong and not the save.
     if Set.of(holders).size < Set.of(saved.holders).size { fail :unreadable_holders }
     fail :damaged
   }
 
+  prove every original: Pool<Holder> {
+    if original.is_saved_as(saved) {
+      rebuilt.has_shared(original.ledger, 0) and rebuilt.has_same_claims(original.ledger)
+    }
+  } by {
+    ledger.saved_alike(rebuilt, original.ledger, holders, saved.ledger)
+  }
+
   streams = Streams.from_saved(saved.now, saved.streams) else fail :damaged
-  owed = ledger.released_grains().add(streams.left())
-  if not is_all_paid_in(owed, saved.paid_in, ledger.stake_changes) { fail :damaged }
-  Pool { ledger, streams, paid_in: saved.paid_in }
+  owed = rebuilt.released_grains().add(streams.left())
+  if not is_all_paid_in(owed, saved.paid_in, rebuilt.stake_changes) { fail :damaged }
+  Pool { ledger: rebuilt, streams, paid_in: saved.paid_in }
 }
 
 // Whether an amount is what was paid in, apart from the rounding that a Pool's claim allows.
 fn is_all_paid_in(owed: Grains, paid_in: Int, stake_changes: Int) -> Bool {
+  claim result
+    == (0 <= owed.value() - paid_in * unit() <= paid_in * (1 << 60) + stake_changes * (1 << 63))
+
   rounding = owed.sub(grains.from_units(paid_in))
   most = Grains.from_int(paid_in).shl(60).add(Grains.from_int(stake_changes).shl(63))
-  rounding.sign() >= 0 and rounding.compare(most) <= 0
+  rounding.compare(grains.zero()) >= 0 and rounding.compare(most) <= 0
 }
 
 // Replaces a holder's stake. A holder joins with their first stake, and leaves with a stake of 0.
@@ -430,6 +484,36 @@ spec fn Pool.has_advanced(self, before: Pool<Holder>, time: Moment) -> Bool {
   @now() == time and every later: Moment {
     if later >= time { @left_at(later) == before.left_at(later) }
   }
+}
+
+// Whether the two have the same time, stakes, earnings, claims and streams, to the grain.
+internal spec fn Pool.is_same_as(self, other: Pool<Holder>) -> Bool {
+  @has_advanced(other, other.now())
+    and @paid_in == other.paid_in
+    and @ledger.has_shared(other.ledger, 0)
+    and @ledger.has_same_claims(other.ledger)
+}
+
+internal spec fn Pool.is_saved_in<Holder: Key + Copy + Owned + Bytes<Anywhere>>(
+  self,
+  save: [u8],
+) -> Bool {
+  frame.is_intact(save) and any saved: SavedPool {
+    bytes.spells(frame.body_of(save), saved) and @is_saved_as(saved)
+  }
+}
+
+spec fn Pool.is_saved_as<Holder: Key + Copy + Owned + Bytes<Anywhere>>(
+  self,
+  saved: SavedPool,
+) -> Bool {
+  saved.now == @now()
+    and saved.paid_in == @paid_in
+    and form.are_written_as(@holders(), saved.holders)
+    and @ledger.is_saved_as(@holders(), saved.ledger)
+    and ledger.is_restorable(@holders(), saved.ledger)
+    and @streams.are_saved_as(saved.streams)
+    and every stream in saved.streams { stream.end > saved.now }
 }
 
 // This is why every amount's whole units fit in an Int.

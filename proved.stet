@@ -7,6 +7,7 @@ import ./laws/agreement { agrees }
 import ./laws/books { exact_books, exact_released, exact_set_aside, exact_share }
 import ./laws/ratio { is_all_but_exact, is_whole_part }
 import ./laws/reports { Report, Step, has_recorded, has_released, is_acceptable, send, take_step }
+import ./laws/restarts
 import ./laws/totals { totals_agree }
 import ./payouts { Pool }
 

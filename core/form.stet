@@ -36,10 +36,18 @@ pub data SavedPool is Bytes {
 }
 
 pub fn to_amount(value: Grains) -> Amount {
+  proved require 0 <= value.value() < 1 << 320
+  claim never panics
+  claim big_endian(result) == value.value()
+
   value.magnitude.padded_bytes(40) else panic("no amount is more than the pool was given")
 }
 
-pub fn to_grains(amount: Amount) -> Grains { big.Nat.from_bytes(amount).to_integer() }
+pub fn to_grains(amount: Amount) -> Grains {
+  claim result.value() == big_endian(amount) and result.value() >= 0
+
+  big.Nat.from_bytes(amount).to_integer()
+}
 
 pub data UnwritableHolder { position: Int }
 
@@ -52,8 +60,12 @@ pub UnwritableHolder is Shown {
 // A holder that read back as some other would lose its units to that one, or spoil the whole save.
 pub fn write_holders<Holder: Key + Bytes<Anywhere>>(holders: [Holder]) -> List<List<u8>>
     fails UnwritableHolder {
+  claim if bytes.is_lossless<Holder>() { succeeds and are_written_as(holders, result) }
+
   var written = List<List<u8>>()
   for position, holder in holders {
+    invariant if bytes.is_lossless<Holder>() { are_written_as(holders[..position], written) }
+
     one = bytes.encode(holder)
     if bytes.try_decode<Holder>(one) != holder { fail UnwritableHolder { position } }
     written.push(one)
@@ -62,8 +74,28 @@ pub fn write_holders<Holder: Key + Bytes<Anywhere>>(holders: [Holder]) -> List<L
   written
 }
 
-pub fn read_holders<Holder: Owned + Bytes<Anywhere>>(written: [List<u8>]) -> List<Holder>? {
+pub fn read_holders<Holder: Key + Owned + Bytes<Anywhere>>(written: [List<u8>]) -> List<Holder>? {
+  claim every holders: List<Holder> {
+    if are_written_as(holders, written) { result == holders }
+  }
+
   var holders = List<Holder>()
-  for one in written { holders.push(try bytes.try_decode<Holder>(one)) }
+  for done, one in written {
+    invariant every all: List<Holder> {
+      if are_written_as(all, written) { holders == all[..done] }
+    }
+
+    holders.push(try bytes.try_decode<Holder>(one))
+  }
+
   holders
+}
+
+pub spec fn are_written_as<Holder: Bytes<Anywhere>>(
+  holders: [Holder],
+  written: [List<u8>],
+) -> Bool {
+  bytes.is_lossless<Holder>()
+    and written.size == holders.size
+    and every i in 0..holders.size { bytes.spells(written[i], holders[i]) }
 }

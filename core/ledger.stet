@@ -40,6 +40,8 @@ pub type Ledger<Holder: Key + Copy + Owned> {
     == @accounts.values().sum(account => account.offset.value())
       + @total_stake * @settled_per_stake.value()
 
+  claim every _, account in @accounts { account.earnings(@settled_per_stake.value()) >= 0 }
+
   // Nobody has claimed more than they've earned.
   claim every _, account in @accounts {
     0
@@ -231,7 +233,11 @@ pub fn Ledger.totals(self) -> Totals {
   }
 }
 
-pub fn Ledger.released_grains(self) -> Grains { @settled.add(@pending).add(@set_aside) }
+pub fn Ledger.released_grains(self) -> Grains {
+  claim result.value() == @released()
+
+  @settled.add(@pending).add(@set_aside)
+}
 
 // Whether the units that have been released fit in an Int. No total is more than those.
 pub fn Ledger.fits_an_int(self) -> Bool {
@@ -242,6 +248,14 @@ pub fn Ledger.fits_an_int(self) -> Bool {
 
 // Returns all but the holders themselves. The accounts are in the order of `holders()`.
 pub fn Ledger.to_saved(self) -> SavedLedger {
+  proved require @released() < 1 << 320
+  claim never panics
+  claim @is_saved_as(@holders(), result) and is_restorable(@holders(), result)
+
+  spec rate = @settled_per_stake.value()
+  proof earnings_add_up(@accounts.values(), rate)
+  prove @settled.value() == @accounts.values().sum(account => account.earnings(rate))
+  prove every _, account in @accounts { account.earnings(rate) <= @settled.value() }
   SavedLedger {
     accounts: @accounts.map((_, account) => SavedAccount {
       stake: account.stake,
@@ -257,10 +271,25 @@ pub fn Ledger.to_saved(self) -> SavedLedger {
 // Returns none if no ledger would be saved like that. The amount per unit of stake starts again
 // from 0, so an account's offset is just what it had banked.
 pub fn Ledger.from_saved(holders: [Holder], saved: SavedLedger) -> Ledger<Holder>? {
+  claim never panics except ["deep recursion"]
+  claim (result is not none) == is_restorable(holders, saved)
+  claim if result is some(ledger) { ledger.is_saved_as(holders, saved) }
+
   if holders.size != saved.accounts.size { return none }
 
   var accounts = Map<Holder, Account>(), total_stake = 0, settled = grains.zero()
   for position, account in saved.accounts {
+    invariant accounts.keys() == holders[..position]
+    invariant every i in 0..position {
+      accounts.get(holders[i]) is some(one) and one.is_saved_as(saved.accounts[i], 0)
+    }
+
+    invariant are_distinct(holders[..position])
+    invariant total_stake == saved.accounts[..position].sum(one => one.stake)
+    invariant total_stake == accounts.values().sum(one => one.stake)
+    invariant settled.value() == saved.accounts[..position].sum(one => big_endian(one.banked))
+    invariant settled.value() == accounts.values().sum(one => one.offset.value())
+
     if accounts.has(holders[position]) { return none }
     offset = form.to_grains(account.banked)
     total_stake = try total_stake.checked_add(account.stake)
@@ -272,15 +301,20 @@ pub fn Ledger.from_saved(holders: [Holder], saved: SavedLedger) -> Ledger<Holder
   if total_stake == 0 and not pending.is_zero() { return none }
 
   per_stake = share_of(pending, total_stake)
-  for _, account in accounts {
-    if grains.from_units(account.claimed).compare(account.earned(per_stake)) > 0 { return none }
-  }
+  prove every i in 0..holders.size { accounts.values()[i].is_saved_as(saved.accounts[i], 0) }
+  if accounts.any((_, account) => account.is_overpaid(per_stake)) { return none }
 
   set_aside = form.to_grains(saved.set_aside)
   Ledger { accounts, total_stake, pending, set_aside, settled, stake_changes: saved.stake_changes }
 }
 
 fn Account.earned(self, per_stake: Grains) -> Grains { per_stake.mul_int(@stake).add(@offset) }
+
+fn Account.is_overpaid(self, per_stake: Grains) -> Bool {
+  claim result == (@claimed * unit() > @earnings(per_stake.value()))
+
+  grains.from_units(@claimed).compare(@earned(per_stake)) > 0
+}
 
 fn Ledger.earned_by_all(self) -> Grains { @pending_per_stake().mul_int(@total_stake).add(@settled) }
 
@@ -370,6 +404,69 @@ pub spec fn Ledger.has_shared(self, before: Ledger<Holder>, amount: Int) -> Bool
 
 pub spec fn Ledger.has_same_claims(self, before: Ledger<Holder>) -> Bool {
   every holder: Holder { @claimed(holder) == before.claimed(holder) }
+}
+
+// Whether a ledger can be made of these, by the rules in SAVE-FORMAT.md.
+pub spec fn is_restorable<Holder: Exact + Equal>(holders: [Holder], saved: SavedLedger) -> Bool {
+  total_stake = saved.accounts.sum(account => account.stake)
+  pending = big_endian(saved.pending)
+  holders.size == saved.accounts.size
+    and are_distinct(holders)
+    and total_stake <= Int.max_value()
+    and (total_stake > 0 or pending == 0)
+    and every account in saved.accounts {
+      account.claimed * unit()
+        <= big_endian(account.banked) + account.stake * share(pending, total_stake)
+    }
+}
+
+spec fn are_distinct<Holder: Exact + Equal>(holders: [Holder]) -> Bool {
+  every later in 0..holders.size {
+    every earlier in 0..later { holders[earlier] != holders[later] }
+  }
+}
+
+pub spec fn Ledger.is_saved_as(self, holders: [Holder], saved: SavedLedger) -> Bool {
+  @holders() == holders
+    and saved.accounts.size == holders.size
+    and every i in 0..holders.size {
+      @accounts.get(holders[i]) is some(account)
+        and account.is_saved_as(saved.accounts[i], @settled_per_stake.value())
+    }
+    and @total_stake == saved.accounts.sum(account => account.stake)
+    and @settled.value() == saved.accounts.sum(account => big_endian(account.banked))
+    and @unbanked() == big_endian(saved.pending)
+    and @ownerless() == big_endian(saved.set_aside)
+    and @stake_changes == saved.stake_changes
+}
+
+spec fn Account.is_saved_as(self, saved: SavedAccount, per_stake: Int) -> Bool {
+  @stake == saved.stake
+    and @earnings(per_stake) == big_endian(saved.banked)
+    and @claimed == saved.claimed
+}
+
+// The saved form leaves nothing out.
+pub proof fn saved_alike<Holder: Key + Copy + Owned>(
+  a: Ledger<Holder>,
+  b: Ledger<Holder>,
+  holders: [Holder],
+  saved: SavedLedger,
+) {
+  require a.is_saved_as(holders, saved), b.is_saved_as(holders, saved)
+  claim a.has_shared(b, 0) and a.has_same_claims(b)
+}
+
+pub proof fn sums_are_alike<Holder: Key + Copy + Owned>(a: Ledger<Holder>, b: Ledger<Holder>) {
+  require a.has_shared(b, 0), a.has_same_claims(b)
+  claim a.all_claimed() == b.all_claimed() and a.all_claimable() == b.all_claimable()
+
+  sum_same(a.holders(), holder => a.claimed(holder), holder => b.claimed(holder))
+  sum_same(
+    a.holders(),
+    holder => a.earnings(holder).floor_div(unit()) - a.claimed(holder),
+    holder => b.earnings(holder).floor_div(unit()) - b.claimed(holder),
+  )
 }
 
 proof fn earnings_add_up(accounts: [Account], per_stake: Int) {

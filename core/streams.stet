@@ -31,6 +31,12 @@ spec fn left_in(streams: [Stream], time: Moment) -> Int {
 
 pub spec fn micros_left(time: Moment, end: Moment) -> Int { max(end.micros() - time.micros(), 0) }
 
+pub spec fn Streams.are_saved_as(self, saved: [SavedStream]) -> Bool {
+  every time: Moment {
+    @left_at(time) == saved.sum(stream => big_endian(stream.rate) * micros_left(time, stream.end))
+  }
+}
+
 pub fn Streams.new(now: Moment) -> Streams {
   claim result.now == now and every time: Moment { result.left_at(time) == 0 }
 
@@ -93,8 +99,12 @@ pub fn Streams.advance_to(edit self, time: Moment) -> Grains {
 
 // Returns what the streams have yet to release. It visits them all.
 pub fn Streams.left(self) -> Grains {
+  claim result.value() == @left_at(@now)
+
   var left = grains.zero()
-  for stream in @running.unordered() {
+  for done, stream in @running.unordered() {
+    invariant left.value() == left_in(@running.items()[..done], @now)
+
     left = left.add(stream.rate.mul_int((stream.end - @now).micros()))
   }
 
@@ -103,6 +113,14 @@ pub fn Streams.left(self) -> Grains {
 
 // They're sorted, since the heap's own order would show whether the pool had been restored before.
 pub fn Streams.to_saved(self) -> List<SavedStream> {
+  proved require @left_at(@now) < 1 << 320
+  claim never panics
+  claim @are_saved_as(result) and every stream in result { stream.end > @now }
+
+  prove every stream in @running.items() {
+    stream.rate.value() <= stream.rate.value() * micros_left(@now, stream.end) <= @left_at(@now)
+  }
+
   var saved =
     @running.unordered().map(one => SavedStream { rate: form.to_amount(one.rate), end: one.end })
   saved.sort_by(stream => (stream.end, stream.rate[..]))
@@ -111,8 +129,13 @@ pub fn Streams.to_saved(self) -> List<SavedStream> {
 
 // Returns none if one of them has already ended.
 pub fn Streams.from_saved(now: Moment, saved: [SavedStream]) -> Streams? {
+  claim (result is not none) == every stream in saved { stream.end > now }
+  claim if result is some(streams) { streams.now == now and streams.are_saved_as(saved) }
+
   var streams = Streams.new(now)
-  for stream in saved {
+  for done, stream in saved {
+    invariant streams.now == now and streams.are_saved_as(saved[..done])
+
     if stream.end <= now { return none }
     streams.add(Stream { rate: form.to_grains(stream.rate), end: stream.end })
   }
@@ -121,6 +144,12 @@ pub fn Streams.from_saved(now: Moment, saved: [SavedStream]) -> Streams? {
 }
 
 fn Streams.add(edit self, take stream: Stream) {
+  proved require stream.end > @now and stream.rate.value() >= 0
+  claim @now == old @now
+  claim every time: Moment {
+    @left_at(time) == (old self).left_at(time) + stream.rate.value() * micros_left(time, stream.end)
+  }
+
   @total_rate = @total_rate.add(stream.rate)
   @running.push(stream, ends_sooner)
 }
