@@ -335,6 +335,9 @@ pub fn Pool.claim(edit self, holder: Holder) -> Int {
     @claimed(anyone) == (old self).claimed(anyone) + if anyone == holder { result } else { 0 }
   }
 
+  // So the caller's own sum of the claims is the total that `restore` asks for.
+  claim @ledger.all_claimed() == (old @ledger).all_claimed() + result
+
   // Nobody has earned any more or less for it.
   claim every anyone: Holder { @earnings(anyone) == (old self).earnings(anyone) }
 

@@ -1,5 +1,5 @@
-// Laws about any number of reports and claims. Each is a function that makes them on a real Pool,
-// and is only here for its proof.
+// Laws about any number of reports, claims and restarts. Each is a function that makes them on a
+// real Pool, and is only here for its proof.
 
 import ./core/grains { unit }
 import ./core/ledger { share }
@@ -7,9 +7,8 @@ import ./laws/agreement { agrees }
 import ./laws/books { exact_books, exact_released, exact_set_aside, exact_share }
 import ./laws/ratio { is_all_but_exact, is_whole_part }
 import ./laws/reports { Report, Step, has_recorded, has_released, is_acceptable, send, take_step }
-import ./laws/restarts
 import ./laws/totals { totals_agree }
-import ./payouts { Pool }
+import ./payouts { Pool, Refusal }
 
 // Returns a new pool after any history of claims and reports, of which it may refuse some.
 pub fn replay(start: Moment, steps: [Step], holder: Text) -> Pool<Text> {
@@ -260,4 +259,122 @@ spec fn is_further_on(ahead: Pool<Text>, behind: Pool<Text>) -> Bool {
     and every later: Moment {
       if later >= ahead.now() { ahead.left_at(later) == behind.left_at(later) }
     }
+}
+
+// Any pool can be saved, and comes back as it was if the total is right, and not at all otherwise.
+pub fn restarted(pool: Pool<Text>, total_claimed: Int) -> Pool<Text> {
+  claim succeeds == (total_claimed == pool.ledger.all_claimed())
+  claim if succeeds { result.is_same_as(pool) }
+
+  Pool<Text>.restore(pool.save(), total_claimed)
+}
+
+// The same goes for holders that are whole numbers.
+pub fn restarted_with_numbers(pool: Pool<Int>, total_claimed: Int) -> Pool<Int> {
+  claim succeeds == (total_claimed == pool.ledger.all_claimed())
+  claim if succeeds { result.is_same_as(pool) }
+
+  Pool<Int>.restore(pool.save(), total_claimed)
+}
+
+// A step of a history, and how many times the program is restarted just before it.
+pub data Turn { restarts: Size, step: Step }
+
+// Two pools start out the same, and get the same reports and claims, but only the first is ever
+// restarted. Its caller adds up what the claims return. No restart is refused, both pools answer
+// each step alike, and every read is the same in the end.
+pub fn leave_out_restarts(pool: Pool<Text>, holder: Text, turns: [Turn]) -> Bool {
+  claim succeeds and result
+
+  // It takes each step in turn, and makes each restart.
+  claim step_both.calls.size == turns.size
+  claim before step_both(_, _, _, step) { turns.get(step_both.calls.size)?.step == step }
+  claim restarted.calls.size == turns.sum(turn => turn.restarts)
+
+  var restarting = pool.copy_that_can_pay_again(), steady = pool.copy_that_can_pay_again()
+  var total = pool.totals().claimed
+  for done, turn in turns {
+    invariant restarting.is_same_as(steady) and total == steady.ledger.all_claimed()
+    invariant step_both.calls.size == done
+    invariant restarted.calls.size == turns[..done].sum(one => one.restarts)
+
+    for count in 0..turn.restarts {
+      invariant restarting.is_same_as(steady)
+      invariant restarted.calls.size == turns[..done].sum(one => one.restarts) + count
+
+      proof ledger.sums_are_alike(restarting.ledger, steady.ledger)
+      restarting = restarted(restarting, total)
+    }
+
+    if not step_both(edit restarting, edit steady, edit total, turn.step) { return false }
+  }
+
+  read_alike(restarting, steady, holder)
+}
+
+// Gives each pool the step, and adds what's claimed to the total. Returns whether they answer
+// alike.
+fn step_both(edit a: Pool<Text>, edit b: Pool<Text>, edit total: Int, step: Step) -> Bool {
+  proved require a.is_same_as(b) and total == b.ledger.all_claimed()
+  claim result and a.is_same_as(b) and total == b.ledger.all_claimed()
+
+  match step {
+    :claim(holder) => {
+      units = b.claim(holder)
+      total += units
+      a.claim(holder) == units
+    }
+    :report(report) => refusal(edit a, report) == refusal(edit b, report)
+  }
+}
+
+fn refusal(edit pool: Pool<Text>, report: Report) -> Refusal? {
+  claim pool.ledger.all_claimed() == (old pool).ledger.all_claimed()
+
+  send(edit pool, report) catch reason { return reason }
+  spec newcomer = if report.action is :set_stake(holder, _) { holder } else { "" }
+  proof ledger.same_claims_same_total((old pool).ledger, pool.ledger, newcomer)
+  none
+}
+
+fn read_alike(a: Pool<Text>, b: Pool<Text>, holder: Text) -> Bool {
+  proved require a.is_same_as(b)
+  claim result
+
+  proof ledger.sums_are_alike(a.ledger, b.ledger)
+  a.now() == b.now()
+    and a.paid_in == b.paid_in
+    and a.holders() == b.holders()
+    and a.total_stake() == b.total_stake()
+    and a.stake(holder) == b.stake(holder)
+    and a.claimed(holder) == b.claimed(holder)
+    and a.claimable(holder) == b.claimable(holder)
+    and a.carried(holder) == b.carried(holder)
+    and a.set_aside_fraction() == b.set_aside_fraction()
+    and a.totals() == b.totals()
+}
+
+// A pool is saved, and then has any history at all before its program stops. If that save is
+// restored with the true total, it knows of every unit that the holder has been paid.
+pub fn restart_from_an_old_save(edit pool: Pool<Text>, holder: Text, steps: [Step]) -> Pool<Text> {
+  claim if succeeds { result.claimed(holder) == pool.claimed(holder) }
+
+  // It's refused only if it's missed some units.
+  claim succeeds == (pool.ledger.all_claimed() == (old pool).ledger.all_claimed())
+
+  save = pool.save()
+  var total = pool.totals().claimed
+  for step in steps {
+    invariant total == pool.ledger.all_claimed()
+    invariant 0
+      <= pool.claimed(holder) - (old pool).claimed(holder)
+      <= total - (old pool).ledger.all_claimed()
+
+    match step {
+      :claim(claimant) => total += pool.claim(claimant)
+      :report(report) => _ = refusal(edit pool, report)
+    }
+  }
+
+  Pool<Text>.restore(save, total)
 }

@@ -31,3 +31,15 @@ test "totals differ if their whole units or their fractions do" {
   richer.pay(amount, at: pool.now())
   expect have_same_total(pool, richer, "ann") == (amount == 0)
 }
+
+test "a save from before a claim is only restored if that claim paid nothing" {
+  var pool = Pool<Text>.new(Moment.epoch())
+  pool.set_stake("ann", 1, at: pool.now())
+  amount = each(0, 100)
+  steps: List<Step> = [:report(at(1, :pay(amount))), :claim("ann")]
+  if amount == 0 {
+    expect restart_from_an_old_save(edit pool, "ann", steps).now() == Moment.epoch()
+  } else {
+    expect restart_from_an_old_save(edit pool, "ann", steps) fails :wrong_total(0, 100)
+  }
+}

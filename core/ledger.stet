@@ -130,10 +130,12 @@ pub fn Ledger.claim(edit self, holder: Holder) -> Int {
     @claimed(other) == (old self).claimed(other) + if other == holder { result } else { 0 }
   }
 
-  claim @has_shared(old self, 0)
+  claim @has_shared(old self, 0) and @all_claimed() == (old self).all_claimed() + result
 
   units = @claimable(holder)
   if edit @accounts.get(holder) is some(account) { account.claimed += units }
+  proof claims_add_up(old self)
+  proof claims_add_up(self)
   units
 }
 
@@ -496,6 +498,29 @@ proof fn holders_add_up<Holder: Key + Copy + Owned>(ledger: Ledger<Holder>, rate
     entry => ledger.earnings(entry.key).floor_div(unit()) - ledger.claimed(entry.key),
     entry => entry.value.earnings(rate).floor_div(unit()) - entry.value.claimed,
   )
+}
+
+proof fn claims_add_up<Holder: Key + Copy + Owned>(ledger: Ledger<Holder>) {
+  claim ledger.all_claimed() == ledger.accounts.values().sum(account => account.claimed)
+
+  holders_add_up(
+    ledger,
+    ledger.settled_per_stake.value() + share(ledger.unbanked(), ledger.total_stake),
+  )
+}
+
+// A report may add a holder, but that one has claimed nothing.
+pub proof fn same_claims_same_total<Holder: Key + Copy + Owned>(
+  before: Ledger<Holder>,
+  after: Ledger<Holder>,
+  newcomer: Holder,
+) {
+  require after.has_same_claims(before)
+  require after.holders() == before.holders()
+    or after.holders() == with_holder(before.holders(), newcomer)
+  claim after.all_claimed() == before.all_claimed()
+
+  sum_same(before.holders(), holder => after.claimed(holder), holder => before.claimed(holder))
 }
 
 proof fn whole_units_add(amount: Int, units: Int) {
