@@ -294,6 +294,7 @@ pub fn leave_out_restarts(pool: Pool<Text>, holder: Text, turns: [Turn]) -> Bool
   var restarting = pool.copy_that_can_pay_again(), steady = pool.copy_that_can_pay_again()
   var total = pool.totals().claimed
   for done, turn in turns {
+    // The two never differ by a grain, and the caller's total is always the true one.
     invariant restarting.is_same_as(steady) and total == steady.ledger.all_claimed()
     invariant step_both.calls.size == done
     invariant restarted.calls.size == turns[..done].sum(one => one.restarts)

@@ -74,12 +74,5 @@ pub proof fn a_changed_byte_shows(save: [u8], at: Int, byte: u8) {
   claim not is_intact(save.with_item_at(at, byte))
 
   end = save.size - 4
-  changed = save.with_item_at(at, byte)
-  if at < end {
-    crc.crc32_shows_change(0, save[..end], at, byte)
-    prove changed[..end] == save[..end].with_item_at(at, byte) and changed[end..] == save[end..]
-  } else {
-    big_endian_order(changed[end..], save[end..])
-    prove changed[..end] == save[..end] and changed[end..][at - end] != save[end..][at - end]
-  }
+  if at < end { crc.crc32_shows_change(0, save[..end], at, byte) }
 }

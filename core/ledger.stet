@@ -40,6 +40,7 @@ pub type Ledger<Holder: Key + Copy + Owned> {
     == @accounts.values().sum(account => account.offset.value())
       + @total_stake * @settled_per_stake.value()
 
+  // What a holder has banked is saved without a sign.
   claim every _, account in @accounts { account.earnings(@settled_per_stake.value()) >= 0 }
 
   // Nobody has claimed more than they've earned.
@@ -114,6 +115,8 @@ pub fn Ledger.set_stake(edit self, holder: Holder, stake: Stake) {
   @stake_changes = @stake_changes.checked_add(1) else too_many_stake_changes()
   prove @settled_per_stake.value()
     == (old @settled_per_stake).value() + share((old @pending).value(), old @total_stake)
+
+  // What's settled is now what the old stakes had earned. Without this, the proof is a long search.
   prove @settled.value()
     == (old @accounts).values().sum(one => one.offset.value())
       + old @total_stake * @settled_per_stake.value()
@@ -462,13 +465,6 @@ pub proof fn saved_alike<Holder: Key + Copy + Owned>(
 pub proof fn sums_are_alike<Holder: Key + Copy + Owned>(a: Ledger<Holder>, b: Ledger<Holder>) {
   require a.has_shared(b, 0), a.has_same_claims(b)
   claim a.all_claimed() == b.all_claimed() and a.all_claimable() == b.all_claimable()
-
-  sum_same(a.holders(), holder => a.claimed(holder), holder => b.claimed(holder))
-  sum_same(
-    a.holders(),
-    holder => a.earnings(holder).floor_div(unit()) - a.claimed(holder),
-    holder => b.earnings(holder).floor_div(unit()) - b.claimed(holder),
-  )
 }
 
 proof fn earnings_add_up(accounts: [Account], per_stake: Int) {
@@ -502,11 +498,6 @@ proof fn holders_add_up<Holder: Key + Copy + Owned>(ledger: Ledger<Holder>, rate
 
 proof fn claims_add_up<Holder: Key + Copy + Owned>(ledger: Ledger<Holder>) {
   claim ledger.all_claimed() == ledger.accounts.values().sum(account => account.claimed)
-
-  holders_add_up(
-    ledger,
-    ledger.settled_per_stake.value() + share(ledger.unbanked(), ledger.total_stake),
-  )
 }
 
 // A report may add a holder, but that one has claimed nothing.

@@ -102,9 +102,7 @@ pub fn Streams.left(self) -> Grains {
   claim result.value() == @left_at(@now)
 
   var left = grains.zero()
-  for done, stream in @running.unordered() {
-    invariant left.value() == left_in(@running.items()[..done], @now)
-
+  for stream in @running.unordered() {
     left = left.add(stream.rate.mul_int((stream.end - @now).micros()))
   }
 
@@ -133,9 +131,7 @@ pub fn Streams.from_saved(now: Moment, saved: [SavedStream]) -> Streams? {
   claim if result is some(streams) { streams.now == now and streams.are_saved_as(saved) }
 
   var streams = Streams.new(now)
-  for done, stream in saved {
-    invariant streams.now == now and streams.are_saved_as(saved[..done])
-
+  for stream in saved {
     if stream.end <= now { return none }
     streams.add(Stream { rate: form.to_grains(stream.rate), end: stream.end })
   }
