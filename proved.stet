@@ -358,10 +358,22 @@ fn read_alike(a: Pool<Text>, b: Pool<Text>, holder: Text) -> Bool {
 // A pool is saved, and then has any history at all before its program stops. If that save is
 // restored with the true total, it knows of every unit that the holder has been paid.
 pub fn restart_from_an_old_save(edit pool: Pool<Text>, holder: Text, steps: [Step]) -> Pool<Text> {
-  claim if succeeds { result.claimed(holder) == pool.claimed(holder) }
+  claim if succeeds {
+    result.is_same_as(old pool) and result.claimed(holder) == pool.claimed(holder)
+  }
 
   // It's refused only if it's missed some units.
   claim succeeds == (pool.ledger.all_claimed() == (old pool).ledger.all_claimed())
+
+  // It takes each step in turn.
+  claim refusal.calls.size + Pool.claim.calls.size == steps.size
+  claim before refusal(_, report) {
+    steps.get(refusal.calls.size + Pool.claim.calls.size) == Step.report(report)
+  }
+
+  claim before Pool<Text>.claim(_, claimant) {
+    steps.get(refusal.calls.size + Pool.claim.calls.size) == Step.claim(claimant)
+  }
 
   save = pool.save()
   var total = pool.totals().claimed
