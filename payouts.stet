@@ -109,7 +109,7 @@ pub fn Pool.copy_that_can_pay_again(self) -> Pool<Holder> {
 // holders of your own type, give that a line such as `Member is Bytes`.
 pub fn Pool.save<Holder: Key + Copy + Owned + Bytes<Anywhere>>(self) -> List<u8>
     fails UnwritableHolder {
-  claim never panics
+  claim never panics except ["deep recursion"]
   claim if bytes.is_lossless<Holder>() { succeeds and @is_saved_in(result) }
 
   proof owes_no_more_than_paid_in(self)

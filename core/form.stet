@@ -36,8 +36,7 @@ pub data SavedPool is Bytes {
 }
 
 pub fn to_amount(value: Grains) -> Amount {
-  proved require 0 <= value.value() < 1 << 320
-  claim never panics
+  require value.compare(grains.zero()) >= 0
   claim big_endian(result) == value.value()
 
   value.magnitude.padded_bytes(40) else panic("no amount is more than the pool was given")

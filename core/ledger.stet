@@ -253,20 +253,32 @@ pub fn Ledger.fits_an_int(self) -> Bool {
 
 // Returns all but the holders themselves. The accounts are in the order of `holders()`.
 pub fn Ledger.to_saved(self) -> SavedLedger {
-  proved require @released() < 1 << 320
-  claim never panics
+  require @fits_an_int()
+  claim never panics except ["deep recursion"]
   claim @is_saved_as(@holders(), result) and is_restorable(@holders(), result)
 
   spec rate = @settled_per_stake.value()
   proof earnings_add_up(@accounts.values(), rate)
   prove @settled.value() == @accounts.values().sum(account => account.earnings(rate))
+  prove @released() <= @credited() < 1 << 320
   prove every _, account in @accounts { account.earnings(rate) <= @settled.value() }
-  SavedLedger {
-    accounts: @accounts.map((_, account) => SavedAccount {
+  var accounts = List<SavedAccount>()
+  for _, account in @accounts {
+    invariant accounts.size == @accounts.size - _rest.size()
+    invariant every i in 0..accounts.size { @accounts.values()[i].is_saved_as(accounts[i], rate) }
+
+    banked = account.earned(@settled_per_stake)
+    prove 0 <= banked.value() < 1 << 320 and account.claimed >= 0
+    accounts.push(SavedAccount {
       stake: account.stake,
-      banked: form.to_amount(account.earned(@settled_per_stake)),
+      banked: form.to_amount(banked),
       claimed: account.claimed,
-    }),
+    })
+  }
+
+  prove @total_stake == accounts.sum(account => account.stake)
+  SavedLedger {
+    accounts,
     pending: form.to_amount(@pending),
     set_aside: form.to_amount(@set_aside),
     stake_changes: @stake_changes,

@@ -109,9 +109,17 @@ pub fn Streams.left(self) -> Grains {
   left
 }
 
+// Whether the units that are left fit in an Int.
+pub fn Streams.fits_an_int(self) -> Bool {
+  claim never panics
+  claim result == (@left_at(@now) < 1 << 319)
+
+  grains.checked_whole_units(@left()) is not none
+}
+
 // They're sorted, since the heap's own order would show whether the pool had been restored before.
 pub fn Streams.to_saved(self) -> List<SavedStream> {
-  proved require @left_at(@now) < 1 << 320
+  require @fits_an_int()
   claim never panics
   claim @are_saved_as(result) and every stream in result { stream.end > @now }
 
@@ -119,6 +127,7 @@ pub fn Streams.to_saved(self) -> List<SavedStream> {
     stream.rate.value() <= stream.rate.value() * micros_left(@now, stream.end) <= @left_at(@now)
   }
 
+  prove every stream in @running.items() { stream.rate.value() < 1 << 319 }
   var saved =
     @running.unordered().map(one => SavedStream { rate: form.to_amount(one.rate), end: one.end })
   saved.sort_by(stream => (stream.end, stream.rate[..]))
