@@ -62,8 +62,7 @@ A report fails with a `Refusal`, and changes nothing, if it's `:out_of_order`, i
 `:negative`, if a stream `:ends_too_soon`, or if it's `:too_large`, which means that the total stake or
 `paid_in` would pass 2^63 - 1. A report with several of those faults gets one of them.
 
-A pool lives in memory, and reads no clock. To restore one, keep your reports and claims, and make
-them again in the same order.
+A pool lives in memory, and reads no clock. To keep one, see "Saving and restoring" below.
 
 **A pool can't be copied by accident,** since the copy would pay the same units again. Code that would
 copy one doesn't compile. Keep pools in a map or a record, and use them in place, as in
@@ -78,9 +77,67 @@ from only one of them, and if you go back to a copy, first think of the claims t
 thirds make a whole unit, and nobody is ever short. All the rounding in a pool's life is under 2^-128
 of a unit, and an amount that close to the next whole unit may count as that unit.
 
-**Speed.** Only `totals()`, `holders()` and making a copy visit every holder. A stream costs a heap
-operation when it starts and when it ends, and the rest takes constant time. A million reports and
-claims, with 100,000 holders and 40,000 streams running, took about a second and 20 MB.
+**Speed.** Only `totals()`, `holders()`, making a copy, saving and restoring visit every holder. A stream
+costs a heap operation when it starts and when it ends, and the rest takes constant time. A million
+reports and claims, with 100,000 holders and 40,000 streams running, took about a second and 20 MB.
+
+## Saving and restoring
+`save()` returns bytes for you to store, and changes nothing. `restore` gives back the same pool, with
+every fraction in full.
+
+```stet
+import coop/payouts { Pool }
+import io
+
+fn store(pool: Pool<Text>) { io.save("pool.save", pool.save()) }
+
+// `total_claimed` is the sum of all that this pool's claims have ever returned, from your own records.
+fn load(total_claimed: Int) -> Pool<Text> {
+  Pool<Text>.restore(io.read("pool.save"), total_claimed)
+}
+```
+
+A save knows nothing of the claims made after it, and the total is what stops it from paying them again.
+So **never take the total from the save, or from a refusal.** `restore_that_can_pay_again(save)` skips
+that check alone. It's for looking at an old save, and for the recovery below.
+
+| `RestoreRefusal` | Why |
+|-|-|
+| `:damaged` | It's empty, isn't a save, is cut short, has bytes added or has a byte changed. Or it's been edited into a pool that can't be, such as one that owes more than was paid in. |
+| `:later_version(version)` | A later version of this package wrote it, or its version's byte was changed. |
+| `:unreadable_holders` | Its holders can't be read as the kind that you asked for. |
+| `:wrong_total(saved, given)` | Its claims add up to less or more than your total. This is checked last. |
+
+**To pay someone, go in this order,** and let each step be safely stored before the next:
+1. Claim.
+2. Record the holder and the units in your own records, as not yet handed over. That adds to your total.
+3. Save, replacing the last save in one step, as `io.save` does.
+4. Hand the units over, and mark that in your records.
+
+| After a crash | What to do |
+|-|-|
+| Between 1 and 2 | Restore with your total. The claim was lost with the pool and nothing was handed over, so it doesn't count. Make it again. |
+| Between 2 and 3 | `restore` refuses if the claim returned any units, since the save's total is too low. Use `restore_that_can_pay_again`, and make the reports and claims since the save again, in order. **Don't record or hand over what those claims return.** Check that `totals().claimed` is now your total, and go on from 3. |
+| Between 3 and 4 | Restore with your total, and hand over what your records say hasn't been. Don't claim it again, since the pool counts it as claimed. |
+| During 4 | The same, but first find out whether the payment went through. Give each one an id, so that you can ask. |
+
+If you can store the record and the save in one transaction, there's no crash between 2 and 3. You needn't
+save after every claim or report, so long as you keep all those since the last save. **The total doesn't
+show a missing report,** so after any restore, make the reports since the save again.
+
+**A save isn't secret or signed.** Anyone who has it can read the holders and their amounts, and one
+that's been edited with care may be accepted. **Two pools restored from one save can each pay** the same
+units, and so can the pool that was saved, so run one at a time.
+
+**Holders** that are Ints or Texts need nothing more. Give a type of your own a line such as
+`Member is Bytes`, after `import bytes { Bytes }`, or choose how it's written with a stand-in
+(`stet doc BYTES.StandIn`). Without that, the pool works, but a call to `save` doesn't compile. `save`
+fails with `UnwritableHolder` if a holder wouldn't read back as itself. Before you release a program that
+saves, Stet asks you to run `stet accept`.
+
+**Size.** A save takes at most 200 bytes, plus 51 for each running stream, plus 80 and the name for each
+holder, however many reports and claims there have been. With a million holders it was 72 MB, and took
+0.3 s to make and 0.6 s to restore. SAVE-FORMAT.md has its form, which every later version will open.
 
 ## What's proved
 These hold for every history of claims and reports, refused ones included. The laws about many of them
@@ -113,16 +170,30 @@ in fractions, with nothing rounded.
 - If no report is dated before an earlier `advance_to`, then leaving those out changes nobody's total at
   the same final time. Otherwise it can, since they're what gets the late report refused.
 
+**Saves**
+- Any pool can be saved. Restoring that gives the same time, holders, stakes, earnings, claims, streams
+  and set-aside amount, to the grain. With any total but the true one, `restore` refuses it instead, and
+  gives both numbers.
+- Saving and restoring, anywhere in any history and however often, changes no claim's answer, no read and
+  no refusal. Adding up what the claims return always gives the total that `restore` accepts.
+- If an old save is restored with the true total, it counts as claimed every unit that each holder's
+  claims have returned since, so none of those is paid again.
+- Both ways refuse a save that's cut short, has bytes added or has any one byte changed.
+- No bytes at all make restoring panic, or give a pool whose totals don't add up, that owes more than was
+  paid in, or in which someone has claimed more than they earned.
+
 **The rest**
 - `holders()` lists just those whose stake has been set, once each, in the order they first came.
 - A copy that you ask for starts in just the same state as the original.
 - A report is refused in just the cases above, for a fault that it really has, and then changes nothing.
 - No method of a pool panics or overflows, short of 2^63 stake changes or running out of memory or stack.
+  A restored pool counts on from its save's number of stake changes, which an edit could have raised.
 
-**Where the proofs stop.** What one call does is proved for holders that are Ints or Texts (just Ints for
-`set_aside_fraction()`), and the laws about many reports for Texts. The proofs rely on those of Stet's
-`big` package and standard library, and don't show that a call ends or how long it takes. They take the
-reports as true, and handing over what a claim returns is up to you.
+**Where the proofs stop.** What one call does is proved for holders that are Ints or Texts (just Ints
+for `set_aside_fraction()`), and the laws about many reports for Texts. A holder of your own kind is
+read by your own code, which isn't covered. The proofs rely on those of Stet's `big` package and
+standard library, and don't show that a call ends or how long it takes. They take the reports as true,
+and handing over what a claim returns is up to you.
 
 ## What's only tested
 - That every amount you can read equals that of a slow model in exact fractions, with no allowance for
@@ -130,6 +201,13 @@ reports as true, and handing over what a claim returns is up to you.
 - The speed: a million reports and claims (test/large.stet), and that each of those, or any read but
   `totals()` and `holders()`, takes about as long with 10,000 holders as with 10 (test/scaling.stet). The
   memory was only measured by hand.
-- That a program doesn't compile if it copies a pool, or passes a time to `claim` (test/misuse.sh). Stet
-  lets test code, and only test code, write `copy pool` all the same.
-- Each `Refusal`'s message.
+- That a restored pool saves as the same bytes as one that was never restored (tests/model.tests).
+- Which reason a bad save is refused for, and saving holders of your own kind (tests/saving.tests). That
+  each kind of careful edit is refused as damaged (tests/edited.tests).
+- That a save of version 1 opens (tests/version_1.tests), and that the steps above hand over each unit once,
+  with a crash between any two (tests/crashes.tests).
+- A save's size, and saving and restoring a million holders (test/million.stet).
+- That a program which saves its own kind of holder passes its own `stet prove` (test/importer.sh).
+- That a program doesn't compile if it copies a pool, passes a time to `claim`, or restores without a total
+  (test/misuse.sh). Stet lets test code, and only test code, write `copy pool` all the same.
+- Each refusal's message.
