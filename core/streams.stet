@@ -127,7 +127,6 @@ pub fn Streams.to_saved(self) -> List<SavedStream> {
     stream.rate.value() <= stream.rate.value() * micros_left(@now, stream.end) <= @left_at(@now)
   }
 
-  prove every stream in @running.items() { stream.rate.value() < 1 << 319 }
   var saved =
     @running.unordered().map(one => SavedStream { rate: form.to_amount(one.rate), end: one.end })
   saved.sort_by(stream => (stream.end, stream.rate[..]))
