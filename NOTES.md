@@ -27,7 +27,6 @@ None.
 - What's set aside never goes to a holder by itself. Spending it is up to the caller.
 - A pool takes 2^63 - 1 units at most in its life. Claims don't make room for more.
 - In the totals, `released` and `set_aside` are rounded down.
-- A pool isn't saved if one of its holders wouldn't read back as itself, as with a field that's skipped.
 - A save doesn't say what kind its holders are. Any kind that can read them all, and tell them apart,
   will do. So a save with no holders can be restored as any kind.
 - The check of the total only looks at claims. A save that lacks later reports passes it, and so does
