@@ -1,7 +1,13 @@
 # Notes
 
 ## Open questions
-None.
+- **Who gets the fraction when a stream is stopped partway through a unit?** Stop a stream of 100 a third
+  of the way in, and 66 2/3 are left, but a stop returns whole units. Returning 67 would pay out more
+  than the pool was given (rule 5), or take back a fraction that's been earned (rule 2). So it returns 66,
+  and the 2/3 is released at the stop, like a lump sum. The stream has then released 34.
+- **Should `restore` notice a missing stop?** Its total only counts claims, as the ticket's last case has
+  it. So a save from before a stop is accepted with the stream still running, and would release units
+  that the caller has taken back. For now the caller has to make that stop again, like any lost report.
 
 ## Rules that must always hold
 1. I earn nothing from what was released before I held a stake, or after I left.
@@ -9,23 +15,29 @@ None.
 3. Claimed, claimable, carried and set-aside amounts add up exactly to everything released.
 4. Adding or leaving out claims, anywhere in any history, changes nobody's total, and doesn't change
    which reports are refused.
-5. The pool never pays out more than it was given. No unit is paid twice, unless the caller asks by name
-   for a copy or a restore that can pay again. Across a restart, that takes a caller who gives the true
-   total of the claims, and runs one pool at a time.
+5. The pool never pays out more than it was given, counting what stops return. No unit is paid twice,
+   unless the caller asks by name for a copy or a restore that can pay again. Across a restart, that takes
+   a caller who gives the true total of the claims, makes any stops since the save again, and runs one
+   pool at a time.
 6. A report that's refused changes nothing.
-7. A payout takes no longer when there are more holders.
+7. A payout or a stop takes no longer when there are more holders.
 8. Saving and restoring, anywhere in any history and however often, changes no answer and no refusal.
 9. Any pool that was saved can be restored, by this version and by every later one.
 10. No bytes at all make restoring panic, or give a pool whose totals don't add up.
+11. Stopping a stream changes nothing that any other stream releases.
 
 ## Other rules
-- A stream releases fractions of a unit, microsecond by microsecond, and can't be changed or canceled.
+- A stream releases fractions of a unit, microsecond by microsecond. It can be stopped, but not changed.
+- A stop that gives a negative amount, or an end that isn't after the start, names no running stream. Nor
+  does one whose start is after the stop, even if a stream with that rate and end is running.
+- A stop that's out of order is refused for that, whatever stream it names.
 - A stream of no length is refused, and isn't taken for a lump sum. An amount of 0 is accepted.
 - A holder who leaves is never forgotten, so that their fraction is there if they come back. A million
   of them take about 120 MB.
 - A holder that the pool has never heard of has 0 of everything. Their claim returns 0.
 - What's set aside never goes to a holder by itself. Spending it is up to the caller.
-- A pool takes 2^63 - 1 units at most in its life. Claims don't make room for more.
+- A pool takes 2^63 - 1 units at most in its life, not counting those that stops return. Claims don't make
+  room for more.
 - In the totals, `released` and `set_aside` are rounded down.
 - A save doesn't say what kind its holders are. Any kind that can read them all, and tell them apart,
   will do. So a save with no holders can be restored as any kind.
