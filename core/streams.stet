@@ -1,13 +1,20 @@
 // Releases amounts steadily as time passes.
 //
 // Only the sum of the streams' rates is needed to say what a stretch of time releases, so a stream
-// is touched just twice: when it starts, and when it ends.
+// is touched just twice: when it starts, and when it ends. Only a stop has to search for one.
 
 import ./form { SavedStream }
 import ./grains { Grains }
 
-// The rate is in grains per microsecond.
-type Stream { rate: Grains, end: Moment }
+// The rate is in grains per microsecond. Streams with the same rate and end can't be told apart.
+pub data Stream { rate: Grains, end: Moment }
+
+// Returns the stream that releases an amount evenly from `start` until `end`.
+pub fn Stream.new(amount: Grains, start: Moment, end: Moment) -> Stream {
+  require end > start
+
+  Stream { rate: grains.divide_up(amount, (end - start).micros()), end }
+}
 
 pub type Streams {
   pub readonly now: Moment,
@@ -54,7 +61,22 @@ pub fn Streams.start(edit self, amount: Grains, end: Moment) {
         + amount.value().ceil_div(micros_left(@now, end)) * micros_left(time, end)
   }
 
-  @add(Stream { rate: grains.divide_up(amount, (end - @now).micros()), end })
+  @add(Stream.new(amount, @now, end))
+}
+
+// Whether such a stream is running. It may visit them all.
+pub fn Streams.has(self, stream: Stream) -> Bool { @running.unordered().has(stream) }
+
+// Takes out one such stream, and returns what it had yet to release. It visits them all.
+pub fn Streams.stop(edit self, stream: Stream) -> Grains {
+  require @has(stream)
+
+  position = @running.unordered().find(stream) else panic("it's running")
+  var others = replace(edit @running, Heap()).into_list()
+  others.remove(position)
+  @running = Heap.of(others, ends_sooner)
+  @total_rate = @total_rate.sub(stream.rate)
+  stream.rate.mul_int((stream.end - @now).micros())
 }
 
 // Moves the time forward, and returns what the streams released on the way.

@@ -52,3 +52,37 @@ test "streams are saved alike whatever order they came in, and carry on to the g
     expect restored.advance_to(second(time)) == forward.advance_to(second(time))
   }
 }
+
+test "a stream is known by its rate and its end" {
+  var streams = Streams.new(second(0))
+  streams.start(grains.from_units(100), second(6))
+  expect streams.has(Stream.new(grains.from_units(100), second(0), second(6)))
+  expect streams.has(Stream.new(grains.from_units(50), second(3), second(6)))
+  expect not streams.has(Stream.new(grains.from_units(50), second(0), second(3)))
+  expect not streams.has(Stream.new(grains.from_units(99), second(0), second(6)))
+}
+
+test "a stop takes out one stream, and the others carry on to the grain" (
+  plans: [(u8, u8)],
+  chosen: u8,
+) {
+  if plans.is_empty() { return }
+
+  // Few amounts and ends, so that some streams are alike.
+  alike = plans.map(((units, length)) => (grains.from_units(units % 3), second(2 + length % 5)))
+  stopped = Int(chosen) % alike.size
+  var all = Streams.new(second(0)), others = Streams.new(second(0))
+  for position, (amount, end) in alike {
+    all.start(amount, end)
+    if position != stopped { others.start(amount, end) }
+  }
+
+  _ = all.advance_to(second(1))
+  _ = others.advance_to(second(1))
+  left = all.left().sub(others.left())
+  expect all.stop(Stream.new(alike[stopped].0, second(0), alike[stopped].1)) == left
+  expect all.to_saved() == others.to_saved()
+  for time in 2..=6 {
+    expect all.advance_to(second(time)) == others.advance_to(second(time))
+  }
+}
