@@ -41,7 +41,7 @@ grains: 8 bytes of whole units and 32 of fraction. The fields are written in thi
 | A stream | `end` | `24 1f` | A time |
 | | `rate` | `e4 32` | The amount that it releases each microsecond |
 | The ledger | `set_aside` | `7c 08` | An amount |
-| | `stake_changes` | `6f 2e` | A count of the stakes that have been set, which limits the rounding |
+| | `stake_changes` | `6f 2e` | A count of the stakes that have been set and the streams that have been stopped, which limits the rounding |
 | | `accounts` | `6b b9` | A list of accounts, one for each holder, in the same order |
 | | `pending` | `83 e6` | The amount that's been released to holders since a stake was last set |
 | An account | `stake` | `d5 13` | A count |

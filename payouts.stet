@@ -84,7 +84,7 @@ pub unique type Pool<Holder: Key + Copy + Owned> {
   claim @paid_in >= 0
   claim 0
     <= @ledger.released() + @streams.left_at(@streams.now) - @paid_in * unit()
-    <= @paid_in * (1 << 60) + @ledger.stake_changes * (1 << 63)
+    <= @paid_in * (1 << 60) + @ledger.roundings * (1 << 63)
 
 // Returns a pool with no holders, which takes reports from `start` on.
 pub fn Pool.new(start: Moment) -> Pool<Holder> {
@@ -206,17 +206,17 @@ fn Pool.from_saved<Holder: Key + Copy + Owned + Bytes<Anywhere>>(saved: SavedPoo
 
   streams = Streams.from_saved(saved.now, saved.streams) else fail :damaged
   owed = rebuilt.released_grains().add(streams.left())
-  if not is_all_paid_in(owed, saved.paid_in, rebuilt.stake_changes) { fail :damaged }
+  if not is_all_paid_in(owed, saved.paid_in, rebuilt.roundings) { fail :damaged }
   Pool { ledger: rebuilt, streams, paid_in: saved.paid_in }
 }
 
 // Whether an amount is what was paid in, apart from the rounding that a Pool's claim allows.
-fn is_all_paid_in(owed: Grains, paid_in: Int, stake_changes: Int) -> Bool {
+fn is_all_paid_in(owed: Grains, paid_in: Int, roundings: Int) -> Bool {
   claim result
-    == (0 <= owed.value() - paid_in * unit() <= paid_in * (1 << 60) + stake_changes * (1 << 63))
+    == (0 <= owed.value() - paid_in * unit() <= paid_in * (1 << 60) + roundings * (1 << 63))
 
   rounding = owed.sub(grains.from_units(paid_in))
-  most = Grains.from_int(paid_in).shl(60).add(Grains.from_int(stake_changes).shl(63))
+  most = Grains.from_int(paid_in).shl(60).add(Grains.from_int(roundings).shl(63))
   rounding.compare(grains.zero()) >= 0 and rounding.compare(most) <= 0
 }
 
@@ -225,7 +225,7 @@ fn is_all_paid_in(owed: Grains, paid_in: Int, stake_changes: Int) -> Bool {
 pub fn Pool.set_stake(edit self, holder: Holder, stake: Int, at: Moment) fails Refusal {
   spec total = (old self).total_stake() - (old self).stake(holder) + stake
 
-  claim never panics except [ledger.too_many_stake_changes, "deep recursion"]
+  claim never panics except [ledger.too_many_roundings, "deep recursion"]
   claim fails == (at < (old self).now() or stake < 0 or total > Int.max_value())
   claim if fails :out_of_order { at < (old self).now() }
   claim if fails :negative { stake < 0 }

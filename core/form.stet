@@ -17,6 +17,7 @@ pub type Amount = List<u8> where it.size == 40
 // `banked` is all that the holder had earned when a stake last changed, claimed or not.
 pub data SavedAccount { stake: Count, banked: Amount, claimed: Count }
 
+// `stake_changes` is the ledger's `roundings`, so it counts stops too.
 pub data SavedLedger {
   accounts: List<SavedAccount>,
   pending: Amount,

@@ -29,11 +29,12 @@ pub type Ledger<Holder: Key + Copy + Owned> {
   // What the holders had earned between them when a stake last changed.
   settled: Grains = grains.zero(),
 
-  // Each change makes one rounding permanent, so this limits how much rounding there can have been.
-  pub readonly stake_changes: Int = 0,
+  // A stake change makes one rounding permanent, and so does a stop. Each is under 2^63 grains, so
+  // this count limits how much rounding there can have been.
+  pub readonly roundings: Int = 0,
 }
   claim @total_stake == @accounts.values().sum(account => account.stake)
-  claim @total_stake >= 0 and @stake_changes >= 0
+  claim @total_stake >= 0 and @roundings >= 0
   claim @set_aside.value() >= 0 and @pending.value() >= 0
   claim if @total_stake == 0 { @pending.value() == 0 }
   claim @settled.value()
@@ -65,7 +66,7 @@ pub data Totals {
 }
 
 pub fn Ledger.new() -> Ledger<Holder> {
-  claim result.released() == 0 and result.total_stake == 0 and result.stake_changes == 0
+  claim result.released() == 0 and result.total_stake == 0 and result.roundings == 0
   claim result.holders().is_empty()
 
   Ledger {}
@@ -100,7 +101,7 @@ pub fn Ledger.set_stake(edit self, holder: Holder, stake: Stake) {
   // Nobody's earnings move when a stake does.
   claim every anyone: Holder { @banked(anyone) == (old self).earnings(anyone) }
   claim @unbanked() == 0 and @ownerless() == (old self).ownerless() and @has_same_claims(old self)
-  claim @released() == (old self).credited() and @stake_changes == old @stake_changes + 1
+  claim @released() == (old self).credited() and @roundings == old @roundings + 1
 
   per_stake = @per_stake()
   @settled = @earned_by_all()
@@ -112,7 +113,7 @@ pub fn Ledger.set_stake(edit self, holder: Holder, stake: Stake) {
   @total_stake += increase
   @settled_per_stake = per_stake
   @pending = grains.zero()
-  @stake_changes = @stake_changes.checked_add(1) else too_many_stake_changes()
+  @roundings = @roundings.checked_add(1) else too_many_roundings()
   prove @settled_per_stake.value()
     == (old @settled_per_stake).value() + share((old @pending).value(), old @total_stake)
 
@@ -122,8 +123,15 @@ pub fn Ledger.set_stake(edit self, holder: Holder, stake: Stake) {
       + old @total_stake * @settled_per_stake.value()
 }
 
-// It would take centuries, at a billion changes a second.
-pub fn too_many_stake_changes() -> never { panic("stakes have changed 2^63 times") }
+// Counts a stop, and sees that the count covers this many grains of rounding. One more is enough
+// for that, unless the count came from an edited save.
+pub fn Ledger.count_stop(edit self, rounding: Grains) {
+  needed = rounding.shr(63).to_int() else too_many_roundings()
+  @roundings = max(@roundings, needed).checked_add(1) else too_many_roundings()
+}
+
+// It would take centuries, at a billion a second.
+pub fn too_many_roundings() -> never { panic("there have been 2^63 stake changes and stops") }
 
 // Marks the holder's claimable units as claimed, and returns how many there were.
 pub fn Ledger.claim(edit self, holder: Holder) -> Int {
@@ -281,7 +289,7 @@ pub fn Ledger.to_saved(self) -> SavedLedger {
     accounts,
     pending: form.to_amount(@pending),
     set_aside: form.to_amount(@set_aside),
-    stake_changes: @stake_changes,
+    stake_changes: @roundings,
   }
 }
 
@@ -322,7 +330,7 @@ pub fn Ledger.from_saved(holders: [Holder], saved: SavedLedger) -> Ledger<Holder
   if accounts.any((_, account) => account.is_overpaid(per_stake)) { return none }
 
   set_aside = form.to_grains(saved.set_aside)
-  Ledger { accounts, total_stake, pending, set_aside, settled, stake_changes: saved.stake_changes }
+  Ledger { accounts, total_stake, pending, set_aside, settled, roundings: saved.stake_changes }
 }
 
 fn Account.earned(self, per_stake: Grains) -> Grains { per_stake.mul_int(@stake).add(@offset) }
@@ -412,7 +420,7 @@ pub spec fn Ledger.has_shared(self, before: Ledger<Holder>, amount: Int) -> Bool
     and @unbanked() == before.unbanked() + to_holders
     and @ownerless() == before.ownerless() + amount - to_holders
     and @total_stake == before.total_stake
-    and @stake_changes == before.stake_changes
+    and @roundings == before.roundings
     and @holders() == before.holders()
     and every holder: Holder {
       @stake(holder) == before.stake(holder) and @banked(holder) == before.banked(holder)
@@ -454,7 +462,7 @@ pub spec fn Ledger.is_saved_as(self, holders: [Holder], saved: SavedLedger) -> B
     and @settled.value() == saved.accounts.sum(account => big_endian(account.banked))
     and @unbanked() == big_endian(saved.pending)
     and @ownerless() == big_endian(saved.set_aside)
-    and @stake_changes == saved.stake_changes
+    and @roundings == saved.stake_changes
 }
 
 spec fn Account.is_saved_as(self, saved: SavedAccount, per_stake: Int) -> Bool {

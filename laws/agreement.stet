@@ -31,7 +31,7 @@ spec fn rate(flow: Flow) -> Int { (flow.amount * unit()).ceil_div(max(flow.lengt
 // stream of its own, which gains less than a grain each microsecond, and no Moment is before -2^59.
 // A stake change adds less than a grain for each unit of stake.
 pub spec fn slack(pool: Pool<Text>) -> Int {
-  pool.paid_in * (pool.now().micros() + (1 << 59)) + pool.ledger.stake_changes * (1 << 63)
+  pool.paid_in * (pool.now().micros() + (1 << 59)) + pool.ledger.roundings * (1 << 63)
 }
 
 spec fn parts(pool: Pool<Text>) -> Int { max(pool.total_stake(), 1) }
@@ -54,7 +54,7 @@ pub spec fn agrees(pool: Pool<Text>, books: Books, holder: Text) -> Bool {
 pub proof fn new_pool_agrees(pool: Pool<Text>, holder: Text) {
   require pool.paid_in == 0,
     pool.total_stake() == 0,
-    pool.ledger.stake_changes == 0,
+    pool.ledger.roundings == 0,
     pool.earnings(holder) == 0
   require every time: Moment { pool.left_at(time) == 0 }
   claim agrees(pool, Books { now: pool.now() }, holder)

@@ -79,7 +79,7 @@ pub spec fn has_released(before: Pool<Text>, after: Pool<Text>, report: Report) 
   match report.action {
     :set_stake(named, _) => after.ledger.unbanked() == 0
       and after.ledger.holders() == ledger.with_holder(before.ledger.holders(), named)
-      and after.ledger.stake_changes == before.ledger.stake_changes + 1
+      and after.ledger.roundings == before.ledger.roundings + 1
       and after.released()
         == before.released()
           + flow
