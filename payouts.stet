@@ -20,7 +20,7 @@ import ./core/form { SavedPool }
 import ./core/frame
 import ./core/grains { Grains, unit }
 import ./core/ledger { Ledger }
-import ./core/streams { Streams, micros_left }
+import ./core/streams { Stream, Streams, micros_left }
 
 // A part of a unit, to nine places.
 pub type Fraction = grains.Fraction
@@ -31,7 +31,7 @@ pub type Totals = ledger.Totals
 
 // Why a report was refused. If it has several faults, this is one of them. A refused report changes
 // nothing, not even the pool's time.
-pub type Refusal = out_of_order | negative | too_large | ends_too_soon
+pub type Refusal = out_of_order | negative | too_large | ends_too_soon | no_such_stream
 
 pub Refusal is Shown {
   fn text(self) -> Text {
@@ -40,6 +40,7 @@ pub Refusal is Shown {
       :negative => "a stake or an amount can't be negative"
       :too_large => "the stakes, or the amounts paid in, would add up to more than 2^63 - 1"
       :ends_too_soon => "a stream has to end after it starts"
+      :no_such_stream => "no such stream is running at that time"
     }
   }
 }
@@ -76,11 +77,13 @@ pub unique type Pool<Holder: Key + Copy + Owned> {
   internal readonly ledger: Ledger<Holder>,
   streams: Streams,
 
-  // All the lump sums and streams so far, including what the streams have yet to release.
+  // All the lump sums and streams so far, including what the streams have yet to release, less
+  // what stops have returned.
   pub readonly paid_in: Int,
 }
   // What was paid in has been released or is still in a stream. Rounding adds less than 2^60 grains
-  // to a stream, and less than 2^63 at a stake change.
+  // to a stream, and less than 2^63 at a stake change. A stop adds none, but it lowers `paid_in`,
+  // so its stream's rounding is counted with the ledger's from then on.
   claim @paid_in >= 0
   claim 0
     <= @ledger.released() + @streams.left_at(@streams.now) - @paid_in * unit()
@@ -321,6 +324,29 @@ pub fn Pool.stream(edit self, amount: Int, at: Moment, until: Moment) fails Refu
   @advance_to(at)
   @streams.start(grains.from_units(amount), until)
   @paid_in += amount
+}
+
+// Stops one running stream, which is named as it was reported, and returns the whole units that it
+// had yet to release. Those are the caller's again. If there's a fraction of a unit besides, it's
+// released at `at`, like a lump sum. This visits every running stream, and no holder.
+pub fn Pool.stop_stream(edit self, amount: Int, start: Moment, until: Moment, at: Moment) -> Int
+    fails Refusal {
+  if at < @now() { fail :out_of_order }
+  if not (start <= at < until) { fail :no_such_stream }
+  stream = Stream.new(grains.from_units(amount), start, until)
+  if not @streams.has(stream) { fail :no_such_stream }
+
+  @advance_to(at)
+  left = @streams.stop(stream)
+  rest = grains.whole_units(left)
+  @ledger.release(grains.remainder(left))
+  @paid_in -= rest
+
+  // The count has to cover the rounding that `paid_in` no longer does, or a save would be refused.
+  owed = @ledger.released_grains().add(@streams.left())
+  rounding = owed.sub(grains.from_units(@paid_in))
+  @ledger.count_stop(rounding.sub(Grains.from_int(@paid_in).shl(60)))
+  rest
 }
 
 // Returns the whole units that `claimable` shows, and counts them as claimed. It's up to the caller

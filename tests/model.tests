@@ -77,6 +77,26 @@ fn Model.wait(edit self, micros: Int) {
   @now += micros
 }
 
+// Finds a stream with the same rate and end as the one that's named, if that one is running.
+fn Model.find(self, named: Flow, time: Int) -> Int? {
+  if time < named.start or time >= named.end { return none }
+  @flows.find_where(
+    flow => flow.end == named.end
+      and i128(flow.amount) * (named.end - named.start)
+        == i128(named.amount) * (flow.end - flow.start)
+  )
+}
+
+// Returns the stream's amount less what it has released, and shares any fraction of that.
+fn Model.stop(edit self, named: Flow) -> Int {
+  flow = @flows.remove(@find(named, @now) else panic("the stop has no faults"))
+  released = whole(flow.amount).times(@now - flow.start, flow.end - flow.start)
+  rest = whole(flow.amount).plus(released.times(-1, 1))
+  @share(rest.fraction())
+  @paid_in -= rest.floor()
+  rest.floor()
+}
+
 fn Model.claim(edit self, who: Who) -> Int {
   edit member = @members[Int(who)]
   units = member.earned.floor() - member.claimed
@@ -99,8 +119,40 @@ fn Model.totals(self) -> Totals {
 
 // Waiting isn't reported to the pool, which only learns the time from the next report. A negative
 // wait turns the caller's clock back. A stream lasts a microsecond more than its second number. A
-// restart saves the pool and restores it, which is nothing to the model.
-type Step<N> = set_stake(Who, N) | pay(N) | stream(N, N) | claim(Who) | advance | wait(N) | restart
+// stop names a stream by the same two numbers, and by how long ago it started. A restart saves the
+// pool and restores it, which is nothing to the model.
+type Step<N> =
+  | set_stake(Who, N)
+  | pay(N)
+  | stream(N, N)
+  | stop(N, N, N)
+  | claim(Who)
+  | advance
+  | wait(N)
+  | restart
+
+fn flow_from(start: Int, amount: Int, length: Int) -> Flow {
+  Flow { amount, start, end: start + length + 1 }
+}
+
+// A stop that's drawn at random would seldom name a running stream, so this points each at one, or
+// leaves it out if there's none. With `misses`, it leaves every other stop as it is.
+fn aimed(steps: [Step<Int>], misses: Bool = false) -> List<Step<Int>> {
+  var changed = List<Step<Int>>(), running = List<Flow>(), time = 0
+  for position, step in steps {
+    if step is :wait(micros) { time += micros }
+    if step is :stream(amount, length) { running.push(flow_from(time, amount, length)) }
+    running.retain(flow => flow.end > time)
+    if step is not :stop(_, _, _) or (misses and position % 2 == 0) {
+      changed.push(step)
+    } else if not running.is_empty() {
+      flow = running.remove(position % running.size)
+      changed.push(:stop(flow.amount, flow.end - flow.start - 1, time - flow.start))
+    }
+  }
+
+  changed
+}
 
 // Returns all that's wrong with a report, as README.md has it.
 fn Model.faults(self, step: Step<Int>, time: Int) -> List<Refusal> {
@@ -108,11 +160,14 @@ fn Model.faults(self, step: Step<Int>, time: Int) -> List<Refusal> {
   if step is :claim(_) { return faults }
   if time < @now { faults.push(:out_of_order) }
   if step is :stream(_, length) and length < 0 { faults.push(:ends_too_soon) }
+  if step is :stop(amount, length, age) and faults.is_empty() {
+    if @find(flow_from(time - age, amount, length), time) is none { faults.push(:no_such_stream) }
+  }
 
   (number, others) = match step {
     :set_stake(who, stake) => (stake, @members.sum(one => one.stake) - @members[Int(who)].stake)
     :pay(amount) | :stream(amount, _) => (amount, @paid_in)
-    :claim(_) | :advance | :wait(_) | :restart => return faults
+    :stop(_, _, _) | :claim(_) | :advance | :wait(_) | :restart => return faults
   }
 
   if number < 0 { faults.push(:negative) }
@@ -120,7 +175,8 @@ fn Model.faults(self, step: Step<Int>, time: Int) -> List<Refusal> {
   faults
 }
 
-// Takes a step that has no faults, and returns the units that it claimed. A claim has no time.
+// Takes a step that has no faults, and returns the units that it claimed or took back. A claim has
+// no time.
 fn Model.report(edit self, step: Step<Int>, time: Int) -> Int {
   if step is not :claim(_) { @wait(time - @now) }
   match step {
@@ -133,9 +189,10 @@ fn Model.report(edit self, step: Step<Int>, time: Int) -> Int {
       @paid_in += amount
     }
     :stream(amount, length) => {
-      @flows.push(Flow { amount, start: time, end: time + length + 1 })
+      @flows.push(flow_from(time, amount, length))
       @paid_in += amount
     }
+    :stop(amount, length, age) => return @stop(flow_from(time - age, amount, length))
     :claim(who) => return @claim(who)
     :advance | :wait(_) | :restart => {}
   }
@@ -151,6 +208,10 @@ fn report(edit pool: Pool<Who>, step: Step<Int>, at: Moment) -> Int {
     :set_stake(who, stake) => pool.set_stake(who, stake, at)
     :pay(amount) => pool.pay(amount, at)
     :stream(amount, length) => pool.stream(amount, at, until: at + (length + 1) * 1us)
+    :stop(amount, length, age) => {
+      start = at - age * 1us
+      return pool.stop_stream(amount, start, until: start + (length + 1) * 1us, at)
+    }
     :claim(who) => return pool.claim(who)
     :advance => pool.advance_to(at)
     :wait(_) | :restart => {}
@@ -217,6 +278,7 @@ fn widened(step: Step<Small>) -> Step<Int> {
     :set_stake(who, stake) => :set_stake(who, stake)
     :pay(amount) => :pay(amount)
     :stream(amount, length) => :stream(amount, length)
+    :stop(amount, length, age) => :stop(amount, length, age)
     :claim(who) => :claim(who)
     :advance => :advance
     :wait(micros) => :wait(micros)
@@ -225,7 +287,7 @@ fn widened(step: Step<Small>) -> Step<Int> {
 }
 
 test "the pool agrees with exact fractions" (steps: List<Step<Small>>) {
-  expect compare(steps.map(step => widened(step))).is_empty()
+  expect compare(aimed(steps.map(step => widened(step)))).is_empty()
 }
 
 // A stake or an amount of 8 stands for the largest Int.
@@ -240,6 +302,7 @@ fn careless(step: Step<Careless>) -> Step<Int> {
     :set_stake(who, stake) => :set_stake(who, stretched(stake))
     :pay(amount) => :pay(stretched(amount))
     :stream(amount, length) => :stream(stretched(amount), length)
+    :stop(amount, length, age) => :stop(stretched(amount), length, age)
     :claim(who) => :claim(who)
     :advance => :advance
     :wait(micros) => :wait(micros)
@@ -250,7 +313,7 @@ fn careless(step: Step<Careless>) -> Step<Int> {
 test "it refuses what the model does, and carries on as if nothing was said" (
   steps: List<Step<Careless>>,
 ) {
-  _ = compare(steps.map(step => careless(step)))
+  _ = compare(aimed(steps.map(step => careless(step)), misses: true))
 }
 
 test "it agrees over a long run that has every kind of refusal" {
@@ -261,17 +324,18 @@ test "it agrees over a long run that has every kind of refusal" {
   for _ in 0..1000 {
     who = Who.all[rng.below(3)]
     number = rng.below(11) - 2
-    steps.push(careless(match rng.below(6) {
+    steps.push(careless(match rng.below(7) {
       0 => :set_stake(who, number)
       1 => :pay(number)
       2 => :stream(number, rng.below(11) - 2)
       3 => :claim(who)
       4 => :advance
+      5 => :stop(number, rng.below(11) - 2, rng.below(11) - 2)
       else => :wait(number)
     }))
   }
 
-  expect compare(steps) == Set.of(Refusal.all)
+  expect compare(aimed(steps, misses: true)) == Set.of(Refusal.all)
 }
 
 // Returns steps whose numbers have up to this many bits.
@@ -280,18 +344,19 @@ fn random_steps(seed: Int, count: Int, bits: Int) -> List<Step<Int>> {
   for _ in 0..count {
     who = Who.all[rng.below(4)]
     number = rng.below(1 << bits)
-    steps.push(match rng.below(7) {
+    steps.push(match rng.below(8) {
       0 => :set_stake(who, number)
       1 => :set_stake(who, 0)
       2 => :pay(number)
       3 => :stream(number, rng.below(1 << bits))
       4 => :claim(who)
       5 => :advance
+      6 => :stop(0, 0, 0)
       else => :wait(number)
     })
   }
 
-  steps
+  aimed(steps)
 }
 
 test "it agrees over a long run" {
@@ -331,11 +396,11 @@ test "claiming often or only at the end gives everyone the same" {
 test "claims change no total and no refusal, even among late and faulty reports" (
   drawn: List<Step<Careless>>,
 ) {
-  steps = drawn.map(step => careless(step))
+  steps = aimed(drawn.map(step => careless(step)), misses: true)
   expect outcome(steps, makes_claims: true) == outcome(steps, makes_claims: false)
 }
 
-// Returns the units that the step claimed, or why it was refused.
+// Returns the units that the step claimed or took back, or why it was refused.
 fn answer(edit pool: Pool<Who>, step: Step<Int>, at: Moment) -> (Int, Refusal?) {
   (report(edit pool, step, at) catch refusal { return (0, refusal) }, none)
 }
@@ -348,7 +413,7 @@ fn expect_restarts_change_nothing(steps: [Step<Int>]) {
     if step is :wait(micros) { at += micros * 1us }
     if step is :restart { pool = Pool<Who>.restore(pool.save(), received) }
     got = answer(edit pool, step, at)
-    received += got.0
+    if step is :claim(_) { received += got.0 }
     expect got == answer(edit steady, step, at) and pool.save() == steady.save()
   }
 }
@@ -356,7 +421,7 @@ fn expect_restarts_change_nothing(steps: [Step<Int>]) {
 test "restarts change no answer and no refusal, even among late and faulty reports" (
   drawn: List<Step<Careless>>,
 ) {
-  expect_restarts_change_nothing(drawn.map(step => careless(step)))
+  expect_restarts_change_nothing(aimed(drawn.map(step => careless(step)), misses: true))
 }
 
 test "restarts change nothing over a long run, with small numbers or huge ones" {

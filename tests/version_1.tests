@@ -49,6 +49,18 @@ test "a save of version 1 opens, and the pool carries on" {
     == Totals { released: 805, claimed: 27, claimable: 744, carried: 1, set_aside: 33 }
 }
 
+test "a stream in a save of version 1 can be stopped" {
+  var pool = Pool<Text>.restore(kept_save(), total_claimed: 27)
+  expect pool.stop_stream(700, start: day(2), until: day(9), at: day(4)) == 500
+  expect pool.paid_in == 305
+
+  pool = Pool<Text>.restore(pool.save(), total_claimed: 27)
+  pool.advance_to(day(9))
+  expect pool.claimable("zoé") == 233
+  expect pool.totals()
+    == Totals { released: 305, claimed: 27, claimable: 244, carried: 1, set_aside: 33 }
+}
+
 // This one only holds until there's a version 2.
 test "saves are still written as version 1" {
   var pool = Pool<Text>.new(day(0))
