@@ -164,6 +164,21 @@ fn expect_sound(edit pool: Pool<Text>) {
   expect pool.totals().released == pool.paid_in
 }
 
+test "a stream can be stopped even if the save owes as much rounding as it may, or none" {
+  var body = sound()
+  body.paid_in = 1 << 40
+  body.holders = []
+  body.ledger = Ledger { accounts: [], pending: amount(0), set_aside: amount(0), stake_changes: 0 }
+  body.streams = [Stream { rate: amount(1 << 40), end: day + 1 }]
+  if each(true, false) { body.ledger.set_aside[27] = 1 << 4 }  // That's 2^100 grains.
+
+  var pool = restored(body)
+  now = pool.now()
+  expect pool.stop_stream(1 << 40, start: now, until: now + 1us, at: now) == 1 << 40
+  expect pool.paid_in == 0
+  expect_sound(edit pool)
+}
+
 test "whichever byte of the body is edited, it's refused or its totals add up" {
   body = bytes.encode(sound())
   var accepted = 0

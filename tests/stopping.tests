@@ -126,3 +126,31 @@ test "the longest stream can be stopped a microsecond from either end" {
   expect pool.stop_stream(amount, start: first, until: last, at) == rest
   expect pool.claim("ann") == amount - rest
 }
+
+// Each leaves its rounding in the pool, with nothing paid in to show for it.
+test "a pool can be restored after any number of streams that were reported by mistake" {
+  var pool = pool_of([])
+  until = Moment.epoch() + ((1 << 59) - 1) * 1us
+  for amount in 1..=200 {
+    pool.stream(amount, at: day(0), until)
+    expect pool.stop_stream(amount, start: day(0), until, at: day(0)) == amount
+    pool = Pool<Text>.restore(pool.save(), total_claimed: 0)
+  }
+
+  expect pool.paid_in == 0 and pool.totals().released == 0 and pool.set_aside_fraction() == 0
+}
+
+test "a save from before a stop has the stream running, and the stop can be made again" {
+  var pool = pool_of([("ann", 1)])
+  pool.stream(100, at: day(0), until: day(3))
+  before = pool.save()
+  expect pool.stop_stream(100, start: day(0), until: day(3), at: day(1)) == 66
+
+  var recovered = Pool<Text>.restore(before, total_claimed: 0)
+  expect recovered.paid_in == 100
+  expect recovered.stop_stream(100, start: day(0), until: day(3), at: day(1)) == 66
+  expect recovered.save() == pool.save()
+
+  var restored = Pool<Text>.restore(pool.save(), total_claimed: 0)
+  expect restored.stop_stream(100, start: day(0), until: day(3), at: day(1)) fails :no_such_stream
+}
