@@ -1,5 +1,5 @@
 // Saves and restores a pool with a million holders, and checks that a save's size doesn't follow
-// the number of reports and claims.
+// the number of reports and claims. It also stops some streams in the restored pool.
 
 import payouts { Pool }
 import random
@@ -15,11 +15,26 @@ fn check_size(pool: Pool<Text>, save: [u8]) {
   }
 }
 
+// The streams are amounts and ends, and all started at the epoch.
+fn stop_some(edit pool: Pool<Text>, edit streams: List<(Int, Moment)>) {
+  began = Clock.monotonic()
+  for _ in 0..20 {
+    (amount, until) = streams.pop() else panic("there are plenty")
+    paid_in = pool.paid_in
+    rest = pool.stop_stream(amount, start: Moment.epoch(), until, at: pool.now())
+    left = amount.mul_div((until - pool.now()).micros(), until.micros(), :floor)
+    if left != rest or pool.paid_in != paid_in - rest { panic("a stop returned the wrong amount") }
+  }
+
+  Console.print("a stop took {(Clock.monotonic() - began) / 20}")
+  if Clock.monotonic() - began > 60s { panic("stops have become far too slow") }
+}
+
 fn main() {
   var rng = random.new(1), at = Moment.epoch(), pool = Pool<Text>.new(at), received = 0
-  for _ in 0..stream_count {
-    pool.stream(rng.below(1 << 40), at, until: at + 2400h + rng.below(50_000) * 1s)
-  }
+  var streams =
+    List.filled_by(stream_count, _ => (rng.below(1 << 40), at + 2400h + rng.below(50_000) * 1s))
+  for (amount, until) in streams { pool.stream(amount, at, until) }
 
   for round in 0..2 {
     for number in 0..holder_count {
@@ -45,5 +60,6 @@ fn main() {
     }
 
     pool = restored
+    stop_some(edit pool, edit streams)
   }
 }

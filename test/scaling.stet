@@ -1,22 +1,19 @@
 // Checks that a report or a read takes no longer in a crowded pool than in a tiny one. The margin
 // is wide, for the sake of busy machines, but a call that visited every holder or stream would be
-// far over it.
+// far over it. A stop may visit every stream, so its crowded pool only has more holders.
 
 import payouts { Pool }
 
 const margin = 10
 
-type Kind = set_stake | pay | stream | claim | advance_to | reads
+type Kind = set_stake | pay | stream | stop_stream | claim | advance_to | reads
 
-// Returns a pool with this many holders, and as many streams that are still running.
-fn pool_of(size: Int) -> Pool<Int> {
+// Returns a pool with this many holders, and this many streams that are still running.
+fn pool_of(holders: Int, streams: Int) -> Pool<Int> {
   at = Moment.epoch()
   var pool = Pool<Int>.new(at)
-  for holder in 0..size {
-    pool.set_stake(holder, 1 + holder, at)
-    pool.stream(1000, at, until: at + 24h)
-  }
-
+  for holder in 0..holders { pool.set_stake(holder, 1 + holder, at) }
+  for _ in 0..streams { pool.stream(1000, at, until: at + 24h) }
   pool
 }
 
@@ -45,6 +42,10 @@ fn time_calls(edit pool: Pool<Int>, kind: Kind) -> Duration {
         :set_stake => pool.set_stake(0, 1 + round, at)
         :pay => pool.pay(round, at)
         :stream => pool.stream(round, at, until: at + 1ms)
+        :stop_stream => {
+          pool.stream(round, at, until: at + 3us)
+          _ = pool.stop_stream(round, start: at, until: at + 3us, at: at + 1us)
+        }
         :claim => {
           pool.advance_to(at)
           _ = pool.claim(0)
@@ -61,8 +62,9 @@ fn time_calls(edit pool: Pool<Int>, kind: Kind) -> Duration {
 }
 
 fn main() {
-  var tiny = pool_of(10), crowded = pool_of(10_000)
   for kind in Kind.all {
+    var tiny = pool_of(10, streams: 10)
+    var crowded = pool_of(10_000, streams: if kind is :stop_stream { 10 } else { 10_000 })
     quick = time_calls(edit tiny, kind)
     slow = time_calls(edit crowded, kind)
     Console.print("{kind.name}: {quick} with 10 holders, and {slow} with 10,000")
