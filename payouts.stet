@@ -20,7 +20,7 @@ import ./core/form { SavedPool }
 import ./core/frame
 import ./core/grains { Grains, unit }
 import ./core/ledger { Ledger }
-import ./core/streams { Stream, Streams, micros_left }
+import ./core/streams { Pace, Stream, Streams, micros_left, pace_of }
 
 // A part of a unit, to nine places.
 pub type Fraction = grains.Fraction
@@ -95,6 +95,7 @@ pub fn Pool.new(start: Moment) -> Pool<Holder> {
   claim result.now() == start and result.paid_in == 0 and result.released() == 0
   claim result.ledger.unbanked() == 0 and result.holders().is_empty()
   claim every holder: Holder { result.stake(holder) == 0 and result.earnings(holder) == 0 }
+  claim every pace: Pace { result.running(pace) == 0 }
 
   Pool { ledger: Ledger.new(), streams: Streams.new(start), paid_in: 0 }
 }
@@ -234,6 +235,7 @@ pub fn Pool.set_stake(edit self, holder: Holder, stake: Int, at: Moment) fails R
   claim if fails :negative { stake < 0 }
   claim if fails :too_large { total > Int.max_value() }
   claim never fails :ends_too_soon
+  claim never fails :no_such_stream
   claim if fails { identical(self, old self) }
   claim if succeeds {
     @has_advanced(old self, at) and @paid_in == old @paid_in and @total_stake() == total
@@ -275,6 +277,7 @@ pub fn Pool.pay(edit self, amount: Int, at: Moment) fails Refusal {
   claim if fails :negative { amount < 0 }
   claim if fails :too_large { old @paid_in + amount > Int.max_value() }
   claim never fails :ends_too_soon
+  claim never fails :no_such_stream
   claim if fails { identical(self, old self) }
   claim if succeeds {
     @has_advanced(old self, at)
@@ -299,6 +302,7 @@ pub fn Pool.stream(edit self, amount: Int, at: Moment, until: Moment) fails Refu
   claim if fails :negative { amount < 0 }
   claim if fails :too_large { old @paid_in + amount > Int.max_value() }
   claim if fails :ends_too_soon { until <= at }
+  claim never fails :no_such_stream
   claim if fails { identical(self, old self) }
   claim if succeeds {
     @now() == at
@@ -317,6 +321,10 @@ pub fn Pool.stream(edit self, amount: Int, at: Moment, until: Moment) fails Refu
     }
   }
 
+  claim if succeeds {
+    @has_streams_of(old self, pace_of(amount * unit(), at, until), more: 1)
+  }
+
   claim @ledger.has_same_claims(old @ledger)
 
   @check_amount(amount)
@@ -331,20 +339,74 @@ pub fn Pool.stream(edit self, amount: Int, at: Moment, until: Moment) fails Refu
 // released at `at`, like a lump sum. This visits every running stream, and no holder.
 pub fn Pool.stop_stream(edit self, amount: Int, start: Moment, until: Moment, at: Moment) -> Int
     fails Refusal {
+  spec pace = pace_of(amount * unit(), start, until)
+  spec is_running = start <= at < until and (old self).running(pace) > 0
+
+  claim never panics except [ledger.too_many_roundings, "deep recursion"]
+  claim if at < (old self).now() {
+    fails :out_of_order
+  } else if is_running {
+    succeeds
+  } else {
+    fails :no_such_stream
+  }
+
+  claim if fails { identical(self, old self) }
+
+  // It returns the exact part of the amount that's still to come, rounded down.
+  claim if succeeds {
+    result == (amount * micros_left(at, until)).floor_div(micros_left(start, until))
+      and 0 <= result <= amount
+      and @paid_in == old @paid_in - result
+      and @now() == at
+  }
+
+  // One such stream is gone, and the others will release just what they would have.
+  claim if succeeds { @has_streams_of(old self, pace, more: -1) }
+  claim if succeeds {
+    every later: Moment {
+      if later >= at {
+        @left_at(later) == (old self).left_at(later) - pace.left_at(later)
+      }
+    }
+  }
+
+  // No grain of the stream is lost, or both returned and released, and nothing is taken back from a
+  // holder.
+  claim if succeeds {
+    0 <= pace.left_at(at) - result * unit() < unit()
+      and @ledger.has_shared_and_counted(
+        old @ledger,
+        (old self).flow_until(at) + pace.left_at(at) - result * unit(),
+        roundings: (old self).stop_count(result),
+      )
+  }
+
+  claim @ledger.has_same_claims(old @ledger)
+
   if at < @now() { fail :out_of_order }
   if not (start <= at < until) { fail :no_such_stream }
   stream = Stream.new(grains.from_units(amount), start, until)
   if not @streams.has(stream) { fail :no_such_stream }
 
   @advance_to(at)
-  left = @streams.stop(stream)
+  prove stream.pace() == pace and @running(pace) > 0
+  spec advanced = self
+  proof ledger.released_is_not_negative(@ledger)
+  left = @streams.stop(stream)  // allow(slow-guard): a stop visits every stream anyway.
+  prove 0 <= left.value() <= advanced.left_at(at)
+  prove left.value() < (@paid_in + 1) * unit()
+  proof rest_is_exact(amount, micros_left(start, until), micros_left(at, until))
   rest = grains.whole_units(left)
+  prove 0 <= rest <= @paid_in
   @ledger.release(grains.remainder(left))
   @paid_in -= rest
 
   // The count has to cover the rounding that `paid_in` no longer does, or a save would be refused.
   owed = @ledger.released_grains().add(@streams.left())
   rounding = owed.sub(grains.from_units(@paid_in))
+  prove rounding.value()
+    == (old self).released() + (old self).left_at((old self).now()) - old @paid_in * unit()
   @ledger.count_stop(rounding.sub(Grains.from_int(@paid_in).shl(60)))
   rest
 }
@@ -506,13 +568,35 @@ internal spec fn Pool.left_at(self, time: Moment) -> Int { @streams.left_at(time
 // What the streams release between now and a time.
 internal spec fn Pool.flow_until(self, time: Moment) -> Int { @left_at(@now()) - @left_at(time) }
 
+// How many such streams are running.
+internal spec fn Pool.running(self, pace: Pace) -> Int { @streams.count(pace) }
+
+// Whether it has the streams of `before` that haven't ended since, and `more` of one kind.
+internal spec fn Pool.has_streams_of(self, before: Pool<Holder>, changed: Pace, more: Int) -> Bool {
+  every pace: Pace {
+    if pace.end > @now() {
+      @running(pace) == before.running(pace) + if pace == changed { more } else { 0 }
+    }
+  }
+}
+
+// What a stop that returns `rest` adds to the ledger's count of roundings.
+internal spec fn Pool.stop_count(self, rest: Int) -> Int {
+  rounding = @released() + @left_at(@now()) - @paid_in * unit()
+  @ledger.stop_count(rounding - (@paid_in - rest) * (1 << 60))
+}
+
 spec fn Pool.can_take(self, amount: Int) -> Bool { 0 <= amount <= Int.max_value() - @paid_in }
 
 // Whether the time has moved on since `before`, and the streams will carry on as they would have.
 spec fn Pool.has_advanced(self, before: Pool<Holder>, time: Moment) -> Bool {
-  @now() == time and every later: Moment {
-    if later >= time { @left_at(later) == before.left_at(later) }
-  }
+  @now() == time
+    and every later: Moment {
+      if later >= time { @left_at(later) == before.left_at(later) }
+    }
+    and every pace: Pace {
+      if pace.end > time { @running(pace) == before.running(pace) }
+    }
 }
 
 // Whether the two have the same time, stakes, earnings, claims and streams, to the grain.
@@ -543,6 +627,24 @@ spec fn Pool.is_saved_as<Holder: Key + Copy + Owned + Bytes<Anywhere>>(
     and ledger.is_restorable(@holders(), saved.ledger)
     and @streams.are_saved_as(saved.streams)
     and every stream in saved.streams { stream.end > saved.now }
+}
+
+// A rate is rounded up, but never by enough to change the whole units that a stream has left.
+proof fn rest_is_exact(amount: Int, length: Int, left: Int) {
+  spec rate = (amount * unit()).ceil_div(length)
+
+  require 0 < left <= length <= 1 << 60, rate >= 0
+
+  claim (rate * left).floor_div(unit()) == (amount * left).floor_div(length)
+  claim 0 <= (amount * left).floor_div(length) <= amount
+
+  rest = (amount * left).floor_div(length)
+  prove amount * unit() <= rate * length < amount * unit() + length
+  prove amount * unit() * left <= rate * length * left <= (amount * unit() + length) * left
+  prove rest * length <= amount * left <= rest * length + length - 1
+  prove length * left < unit()
+  prove rest * unit() * length <= rate * left * length < (rest + 1) * unit() * length
+  prove rest * unit() <= rate * left < (rest + 1) * unit()
 }
 
 // This is why every amount's whole units fit in an Int.

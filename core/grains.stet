@@ -48,9 +48,13 @@ pub fn checked_whole_units(amount: Grains) -> Int? {
 
 // Returns what's left of an amount without its whole units.
 pub fn remainder(amount: Grains) -> Grains {
-  claim result.value() == amount.value().floor_mod(unit())
+  claim result.value() == amount.value().floor_mod(unit()) and not result.negative
 
-  amount.sub(amount.shr(fraction_bits).shl(fraction_bits))
+  part = amount.sub(amount.shr(fraction_bits).shl(fraction_bits))
+
+  // It equals its absolute value, so it has no minus sign.
+  proof part.equals_by_value(part.abs())
+  part
 }
 
 // Returns the remainder in a form that can be shown, rounded down.

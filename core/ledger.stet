@@ -126,6 +126,9 @@ pub fn Ledger.set_stake(edit self, holder: Holder, stake: Stake) {
 // Counts a stop, and sees that the count covers this many grains of rounding. One more is enough
 // for that, unless the count came from an edited save.
 pub fn Ledger.count_stop(edit self, rounding: Grains) {
+  claim @has_shared_and_counted(old self, 0, roundings: (old self).stop_count(rounding.value()))
+  claim @has_same_claims(old self) and rounding.value() < @roundings * (1 << 63)
+
   needed = rounding.shr(63).to_int() else too_many_roundings()
   @roundings = max(@roundings, needed).checked_add(1) else too_many_roundings()
 }
@@ -413,14 +416,29 @@ pub spec fn Ledger.all_claimable(self) -> Int {
   @accounts.keys().sum(holder => @earnings(holder).floor_div(unit()) - @claimed(holder))
 }
 
+// What a stop adds to `roundings`, if that has to cover this many grains.
+pub spec fn Ledger.stop_count(self, rounding: Int) -> Int {
+  max(rounding.floor_div(1 << 63) - @roundings, 0) + 1
+}
+
 // Whether `amount` has been released since `before`, with no change of holders or stakes.
 pub spec fn Ledger.has_shared(self, before: Ledger<Holder>, amount: Int) -> Bool {
+  @has_shared_and_counted(before, amount, roundings: 0)
+}
+
+// The same, but stops have counted this many roundings.
+pub spec fn Ledger.has_shared_and_counted(
+  self,
+  before: Ledger<Holder>,
+  amount: Int,
+  roundings: Int,
+) -> Bool {
   to_holders = if before.total_stake == 0 { 0 } else { amount }
   @released() == before.released() + amount
     and @unbanked() == before.unbanked() + to_holders
     and @ownerless() == before.ownerless() + amount - to_holders
     and @total_stake == before.total_stake
-    and @roundings == before.roundings
+    and @roundings == before.roundings + roundings
     and @holders() == before.holders()
     and every holder: Holder {
       @stake(holder) == before.stake(holder) and @banked(holder) == before.banked(holder)
@@ -485,6 +503,12 @@ pub proof fn saved_alike<Holder: Key + Copy + Owned>(
 pub proof fn sums_are_alike<Holder: Key + Copy + Owned>(a: Ledger<Holder>, b: Ledger<Holder>) {
   require a.has_shared(b, 0), a.has_same_claims(b)
   claim a.all_claimed() == b.all_claimed() and a.all_claimable() == b.all_claimable()
+}
+
+pub proof fn released_is_not_negative<Holder: Key + Copy + Owned>(ledger: Ledger<Holder>) {
+  claim ledger.released() >= 0
+
+  earnings_add_up(ledger.accounts.values(), ledger.settled_per_stake.value())
 }
 
 proof fn earnings_add_up(accounts: [Account], per_stake: Int) {

@@ -12,6 +12,7 @@ pub data Stream { rate: Grains, end: Moment }
 // Returns the stream that releases an amount evenly from `start` until `end`.
 pub fn Stream.new(amount: Grains, start: Moment, end: Moment) -> Stream {
   require end > start
+  claim result.pace() == pace_of(amount.value(), start, end)
 
   Stream { rate: grains.divide_up(amount, (end - start).micros()), end }
 }
@@ -38,14 +39,41 @@ spec fn left_in(streams: [Stream], time: Moment) -> Int {
 
 pub spec fn micros_left(time: Moment, end: Moment) -> Int { max(end.micros() - time.micros(), 0) }
 
+// A Stream as the claims see it.
+pub spec data Pace { rate: Int, end: Moment }
+
+pub spec fn Stream.pace(self) -> Pace { Pace { rate: @rate.value(), end: @end } }
+
+pub spec fn pace_of(amount: Int, start: Moment, end: Moment) -> Pace {
+  Pace { rate: amount.ceil_div(max(micros_left(start, end), 1)), end }
+}
+
+pub spec fn Pace.left_at(self, time: Moment) -> Int { @rate * micros_left(time, @end) }
+
+// How many such streams are running. `left_at` can't tell two streams from one of twice the rate.
+pub spec fn Streams.count(self, pace: Pace) -> Int {
+  claim result >= 0
+
+  count_in(@running.items(), pace)
+}
+
+spec fn count_in(streams: [Stream], pace: Pace) -> Int {
+  streams.count(stream => stream.pace() == pace)
+}
+
 pub spec fn Streams.are_saved_as(self, saved: [SavedStream]) -> Bool {
   every time: Moment {
     @left_at(time) == saved.sum(stream => big_endian(stream.rate) * micros_left(time, stream.end))
   }
+    and every pace: Pace {
+      @count(pace)
+        == saved.count(stream => big_endian(stream.rate) == pace.rate and stream.end == pace.end)
+    }
 }
 
 pub fn Streams.new(now: Moment) -> Streams {
   claim result.now == now and every time: Moment { result.left_at(time) == 0 }
+  claim every pace: Pace { result.count(pace) == 0 }
 
   Streams { now }
 }
@@ -61,15 +89,36 @@ pub fn Streams.start(edit self, amount: Grains, end: Moment) {
         + amount.value().ceil_div(micros_left(@now, end)) * micros_left(time, end)
   }
 
+  claim every pace: Pace {
+    @count(pace) == (old self).count(pace) + Int(pace == pace_of(amount.value(), @now, end))
+  }
+
   @add(Stream.new(amount, @now, end))
 }
 
 // Whether such a stream is running. It may visit them all.
-pub fn Streams.has(self, stream: Stream) -> Bool { @running.unordered().has(stream) }
+pub fn Streams.has(self, stream: Stream) -> Bool {
+  claim result == (@count(stream.pace()) > 0)
+
+  prove every one in @running.items() { (one == stream) == (one.pace() == stream.pace()) } by {
+    one.rate.equals_by_value(stream.rate)
+  }
+
+  @running.unordered().has(stream)
+}
 
 // Takes out one such stream, and returns what it had yet to release. It visits them all.
 pub fn Streams.stop(edit self, stream: Stream) -> Grains {
   require @has(stream)
+  claim @now == old @now
+  claim result.value() == stream.pace().left_at(@now) and stream.rate.value() >= 0
+  claim every time: Moment {
+    @left_at(time) == (old self).left_at(time) - stream.pace().left_at(time)
+  }
+
+  claim every pace: Pace {
+    @count(pace) == (old self).count(pace) - Int(pace == stream.pace())
+  }
 
   position = @running.unordered().find(stream) else panic("it's running")
   var others = replace(edit @running, Heap()).into_list()
@@ -89,6 +138,10 @@ pub fn Streams.advance_to(edit self, time: Moment) -> Grains {
     if later >= time { @left_at(later) == (old self).left_at(later) }
   }
 
+  claim every pace: Pace {
+    if pace.end > time { @count(pace) == (old self).count(pace) }
+  }
+
   var released = grains.zero()
   while @running.peek() is some(next) and next.end <= time {
     invariant every stream in @running.items() { stream.end > @now and stream.rate.value() >= 0 }
@@ -99,6 +152,10 @@ pub fn Streams.advance_to(edit self, time: Moment) -> Grains {
       if later >= time {
         left_in(@running.items(), later) == (old self).left_at(later)
       }
+    }
+
+    invariant every pace: Pace {
+      if pace.end > time { count_in(@running.items(), pace) == (old self).count(pace) }
     }
 
     decreases @running.size
@@ -174,6 +231,10 @@ fn Streams.add(edit self, take stream: Stream) {
   claim @now == old @now
   claim every time: Moment {
     @left_at(time) == (old self).left_at(time) + stream.rate.value() * micros_left(time, stream.end)
+  }
+
+  claim every pace: Pace {
+    @count(pace) == (old self).count(pace) + Int(pace == stream.pace())
   }
 
   @total_rate = @total_rate.add(stream.rate)
