@@ -5,7 +5,7 @@ import ../core/ledger { share }
 import ../core/streams { micros_left }
 import ../payouts { Pool }
 import ./books { Books, Flow, exact_share, flowed }
-import ./ratio { Ratio, is_close, whole }
+import ./ratio { Ratio, drift, is_close, whole }
 import ./reports { Report, has_recorded, has_released, is_acceptable }
 
 // Whether the pool has the books' time, stakes and streams.
@@ -15,7 +15,6 @@ pub spec fn has_same_facts(pool: Pool<Text>, books: Books) -> Bool {
     and pool.total_stake() == books.total_stake()
     and every holder: Text { pool.stake(holder) == books.stake(holder) }
     and every flow in books.flows { flow.amount >= 0 and flow.length() > 0 }
-    and books.flows.sum(flow => flow.amount) <= books.paid_in
     and every later: Moment {
       if later >= books.now { pool.left_at(later) == left_in(books.flows, later) }
     }
@@ -27,11 +26,10 @@ spec fn left_in(flows: [Flow], time: Moment) -> Int {
 
 spec fn rate(flow: Flow) -> Int { (flow.amount * unit()).ceil_div(max(flow.length(), 1)) }
 
-// The most that the pool's rounding can come to, in grains. Each unit that's paid in may be a
-// stream of its own, which gains less than a grain each microsecond, and no Moment is before -2^59.
-// A stake change adds less than a grain for each unit of stake.
+// The most that the pool's rounding can come to, in grains. All that's been released may have come
+// from streams, and each rounding that the ledger counts adds less than 2^63.
 pub spec fn slack(pool: Pool<Text>) -> Int {
-  pool.paid_in * (pool.now().micros() + (1 << 59)) + pool.ledger.roundings * (1 << 63)
+  drift(pool.released()) + pool.ledger.roundings * (1 << 63)
 }
 
 spec fn parts(pool: Pool<Text>) -> Int { max(pool.total_stake(), 1) }
@@ -55,6 +53,7 @@ pub proof fn new_pool_agrees(pool: Pool<Text>, holder: Text) {
   require pool.paid_in == 0,
     pool.total_stake() == 0,
     pool.ledger.roundings == 0,
+    pool.released() == 0,
     pool.earnings(holder) == 0
   require every time: Moment { pool.left_at(time) == 0 }
   claim agrees(pool, Books { now: pool.now() }, holder)
@@ -115,14 +114,14 @@ proof fn facts_stay_the_same(before: Pool<Text>, after: Pool<Text>, report: Repo
 
 // The slack grows enough to cover the streams' rounding until the report, and a stake change's.
 pub proof fn slack_grows(before: Pool<Text>, after: Pool<Text>, report: Report) {
-  spec so_far = slack(before) + before.paid_in * micros_left(before.now(), report.at)
+  spec so_far = slack(before) + drift(before.flow_until(report.at))
 
   require is_acceptable(before, report),
     has_recorded(before, after, report),
     has_released(before, after, report)
 
   claim if report.action is :set_stake(_, _) {
-    slack(after) == so_far + (1 << 63)
+    slack(after) >= so_far + (1 << 63)
   } else {
     slack(after) >= so_far
   }
@@ -147,7 +146,6 @@ proof fn share_stays_close(
   stake = before.stake(holder)
   flow = before.flow_until(report.at)
   exact_flow = flowed(books.flows, books.now, report.at)
-  elapsed = micros_left(books.now, report.at)
   streams_are_close(before, books, report.at)
   slack_grows(before, after, report)
   sharing_is_close(
@@ -157,13 +155,13 @@ proof fn share_stays_close(
     slack(before),
     flow,
     exact_flow,
-    before.paid_in * elapsed,
+    drift(flow),
   )
 
   // That's how things stand at the report's time, before the report itself.
   waited = books.releasing(exact_flow)
   sum = unrounded(before, holder) + stake * flow
-  so_far = slack(before) + before.paid_in * elapsed
+  so_far = slack(before) + drift(flow)
   prove is_close(sum, parts(before), exact_share(waited.releases, holder), so_far)
 
   match report.action {
@@ -181,7 +179,7 @@ proof fn share_stays_close(
         exact_share(waited.releases, holder),
         so_far,
         earnings,
-        1 << 63,
+        slack(after) - so_far,
         parts(after),
       )
       prove after.earnings(holder) == earnings
@@ -297,40 +295,32 @@ pub proof fn earnings_are_close(pool: Pool<Text>, books: Books, holder: Text) {
 // What the pool's streams will release until a time is close to the exact amount.
 pub proof fn streams_are_close(pool: Pool<Text>, books: Books, time: Moment) {
   spec exact = flowed(books.flows, books.now, time)
-  spec elapsed = micros_left(books.now, time)
 
   require has_same_facts(pool, books), time >= books.now
 
-  claim is_close(pool.flow_until(time), 1, exact, pool.paid_in * elapsed)
+  claim is_close(pool.flow_until(time), 1, exact, drift(pool.flow_until(time)))
+  claim pool.flow_until(time) >= 0
 
   flow_is_close(books.flows, books.now, time)
 }
 
 proof fn flow_is_close(flows: [Flow], from: Moment, to: Moment) {
+  spec grains = left_in(flows, from) - left_in(flows, to)
+
   require from <= to, every flow in flows { flow.amount >= 0 and flow.length() > 0 }
-  claim is_close(
-    left_in(flows, from) - left_in(flows, to),
-    1,
-    flowed(flows, from, to),
-    flows.sum(flow => flow.amount) * micros_left(from, to),
-  )
+
+  claim is_close(grains, 1, flowed(flows, from, to), drift(grains)) and grains >= 0
 
   if flows.last() is some(flow) {
     earlier = flows[..flows.size - 1]
     overlap = micros_left(from, flow.end) - micros_left(to, flow.end)
-    elapsed = micros_left(from, to)
+    others = left_in(earlier, from) - left_in(earlier, to)
+    own = rate(flow) * overlap
     flow_is_close(earlier, from, to)
     ratio.rate_is_close(flow.amount, flow.length(), overlap)
     exact = whole(flow.amount).times(overlap, flow.length())
-    ratio.more_slack(rate(flow) * overlap, 1, exact, flow.amount * overlap, flow.amount * elapsed)
-    ratio.sum_is_close(
-      left_in(earlier, from) - left_in(earlier, to),
-      rate(flow) * overlap,
-      1,
-      flowed(earlier, from, to),
-      exact,
-      earlier.sum(one => one.amount) * elapsed,
-      flow.amount * elapsed,
-    )
+    prove grains == others + own
+    ratio.sum_is_close(others, own, 1, flowed(earlier, from, to), exact, drift(others), drift(own))
+    ratio.more_slack(grains, 1, flowed(flows, from, to), drift(others) + drift(own), drift(grains))
   }
 }

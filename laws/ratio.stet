@@ -91,14 +91,23 @@ pub proof fn rounded_is_close(
   claim is_close(rounded * new_parts, new_parts, exact, slack + rounding)
 }
 
-// A rate that's rounded up is less than a grain too high for each microsecond, and exact for no
-// units.
+// The most rounding that there can be in this many grains from streams. A rate is rounded up by
+// less than a grain, and any but 0 is at least 2^196 grains, since no stream lasts over 2^60
+// microseconds.
+pub spec fn drift(grains: Int) -> Int { grains.floor_div(1 << 196) }
+
 pub proof fn rate_is_close(units: Int, length: Int, micros: Int) {
-  require units >= 0, length > 0, micros >= 0
-  claim is_close(
-    (units * unit()).ceil_div(length) * micros,
-    1,
-    whole(units).times(micros, length),
-    units * micros,
-  )
+  spec rate = (units * unit()).ceil_div(length)
+
+  require units >= 0, 0 < length <= 1 << 60, micros >= 0
+
+  claim is_close(rate * micros, 1, whole(units).times(micros, length), drift(rate * micros))
+  claim rate * micros >= 0
+
+  if units > 0 {
+    prove rate >= 1 << 196
+    prove drift(rate * micros) >= micros
+    prove is_close(rate * micros, 1, whole(units).times(micros, length), micros)
+    more_slack(rate * micros, 1, whole(units).times(micros, length), micros, drift(rate * micros))
+  }
 }

@@ -1,11 +1,10 @@
 // Shows that a pool's totals stay close to those of the exact books, one report at a time.
 
 import ../core/grains { unit }
-import ../core/streams { micros_left }
 import ../payouts { Pool }
 import ./agreement { has_same_facts, slack }
 import ./books { Books, exact_released, exact_set_aside, flowed }
-import ./ratio { Ratio, is_close, whole }
+import ./ratio { Ratio, drift, is_close, whole }
 import ./reports { Report, has_recorded, has_released, is_acceptable }
 
 pub spec fn totals_agree(pool: Pool<Text>, books: Books) -> Bool {
@@ -29,7 +28,7 @@ pub proof fn report_keeps_totals(
 
   flow = before.flow_until(report.at)
   exact_flow = flowed(books.flows, books.now, report.at)
-  more = before.paid_in * micros_left(books.now, report.at)
+  more = drift(flow)
   agreement.streams_are_close(before, books, report.at)
   agreement.slack_grows(before, after, report)
   releasing_is_close(
@@ -56,7 +55,7 @@ pub proof fn report_keeps_totals(
         exact_released(waited.releases),
         so_far,
         after.released(),
-        1 << 63,
+        slack(after) - so_far,
         1,
       )
       ratio.more_slack(set_aside, 1, exact_set_aside(waited.releases), so_far, slack(after))
