@@ -3,6 +3,7 @@
 
 import ./core/grains { unit }
 import ./core/ledger { share }
+import ./core/streams { Pace }
 import ./laws/agreement { agrees }
 import ./laws/books { exact_books, exact_released, exact_set_aside, exact_share }
 import ./laws/ratio { is_all_but_exact, is_whole_part }
@@ -48,6 +49,7 @@ pub fn replay(start: Moment, steps: [Step], holder: Text) -> Pool<Text> {
         proof agreement.claim_keeps_agreement(before, pool, so_far, holder)
       }
       :report(report) => {
+        proof agreement.both_find_the_stream(pool, report, so_far)
         prove so_far.accepts(report) == is_acceptable(pool, report)
         if is_taken(edit pool, report) {
           proof agreement.report_keeps_agreement(before, pool, report, so_far, holder)
@@ -94,7 +96,7 @@ pub fn hold_stakes_steady(edit pool: Pool<Text>, holder: Text, steps: [Step]) {
 
   for step in steps {
     // However many steps there have been, it's as if one sum had been released.
-    invariant pool.ledger.has_shared((old pool).ledger, pool.released() - (old pool).released())
+    invariant has_only_shared(old pool, pool)
 
     if sets_a_stake(step) { break }
     take_step(edit pool, step)
@@ -107,9 +109,17 @@ fn sets_a_stake(step: Step) -> Bool {
   step is :report(report) and report.action is :set_stake(_, _)
 }
 
+spec fn has_only_shared(before: Pool<Text>, after: Pool<Text>) -> Bool {
+  after.ledger.has_shared_and_counted(
+    before.ledger,
+    after.released() - before.released(),
+    roundings: after.ledger.roundings - before.ledger.roundings,
+  )
+}
+
 proof fn sharing_is_fair(before: Pool<Text>, after: Pool<Text>, holder: Text) {
   require before.ledger.unbanked() == 0
-  require after.ledger.has_shared(before.ledger, after.released() - before.released())
+  require has_only_shared(before, after)
   claim is_fair_stretch(before, after, holder)
 
   amount = after.ledger.unbanked()
@@ -172,7 +182,8 @@ pub fn leave_out_claims(pool: Pool<Text>, holder: Text, steps: [Step]) -> Bool {
 pub fn leave_out_advances(pool: Pool<Text>, holder: Text, reports: [Report]) -> Bool {
   claim if never_goes_behind_an_advance(reports) { result }
 
-  // Both pools get every stake change and payout, and the second gets nothing else until the end.
+  // Both pools get every stake change, payout and stop, and the second gets nothing else until the
+  // end.
   claim before send_to_both(_, _, report) { report.action is not :advance }
   claim if result {
     send_to_both.calls.size == reports.count(report => report.action is not :advance)
@@ -259,6 +270,9 @@ spec fn is_further_on(ahead: Pool<Text>, behind: Pool<Text>) -> Bool {
     and every later: Moment {
       if later >= ahead.now() { ahead.left_at(later) == behind.left_at(later) }
     }
+    and every pace: Pace {
+      if pace.end > ahead.now() { ahead.running(pace) == behind.running(pace) }
+    }
 }
 
 // Any pool can be saved, and comes back as it was if the total is right, and not at all otherwise.
@@ -325,12 +339,30 @@ fn step_both(edit a: Pool<Text>, edit b: Pool<Text>, edit total: Int, step: Step
       total += units
       a.claim(holder) == units
     }
-    :report(report) => refusal(edit a, report) == refusal(edit b, report)
+    :report(report) => {
+      first = refusal(edit a, report)
+      second = refusal(edit b, report)
+      prove first == second
+      if first is none {
+        proof both_end_up_level(old a, a, old b, b, report)
+      }
+
+      first == second
+    }
   }
 }
 
 fn refusal(edit pool: Pool<Text>, report: Report) -> Refusal? {
   claim pool.ledger.all_claimed() == (old pool).ledger.all_claimed()
+
+  claim (result is none) == is_acceptable(old pool, report)
+  claim if result is none {
+    has_recorded(old pool, pool, report) and has_released(old pool, pool, report)
+  } else {
+    identical(pool, old pool)
+  }
+
+  claim pool.ledger.has_same_claims((old pool).ledger)
 
   send(edit pool, report) catch reason { return reason }
   spec newcomer = if report.action is :set_stake(holder, _) { holder } else { "" }

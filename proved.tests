@@ -43,3 +43,20 @@ test "a save from before a claim is only restored if that claim paid nothing" {
     expect restart_from_an_old_save(edit pool, "ann", steps) fails :wrong_total(0, 100)
   }
 }
+
+test "a stop is taken alike with claims or without, and with restarts or without" {
+  steps: List<Step> = [
+    :report(at(0, :set_stake("ann", 1))),
+    :report(at(0, :stream(100, Moment.from_seconds(3)))),
+    :report(at(1, :advance)),
+    :claim("ann"),
+    :report(at(1, :stop(100, Moment.epoch(), Moment.from_seconds(3)))),
+    :report(at(3, :advance)),
+  ]
+
+  pool = replay(Moment.epoch(), steps, "ann")
+  expect pool.paid_in == 34 and pool.claimed("ann") == 33 and pool.claimable("ann") == 1
+  expect leave_out_claims(Pool<Text>.new(Moment.epoch()), "ann", steps)
+  turns = steps.map(step => Turn { restarts: 1, step })
+  expect leave_out_restarts(Pool<Text>.new(Moment.epoch()), "ann", turns)
+}

@@ -2,7 +2,7 @@
 
 import ../core/grains { unit }
 import ../core/ledger { share }
-import ../core/streams { micros_left }
+import ../core/streams { Pace, micros_left }
 import ../payouts { Pool }
 import ./books { Books, Flow, exact_share, flowed }
 import ./ratio { Ratio, drift, is_close, whole }
@@ -18,6 +18,15 @@ pub spec fn has_same_facts(pool: Pool<Text>, books: Books) -> Bool {
     and every later: Moment {
       if later >= books.now { pool.left_at(later) == left_in(books.flows, later) }
     }
+    and every pace: Pace {
+      if pace.end > books.now { pool.running(pace) == count_in(books.flows, pace) }
+    }
+}
+
+spec fn count_in(flows: [Flow], pace: Pace) -> Int { flows.count(flow => has_pace(flow, pace)) }
+
+spec fn has_pace(flow: Flow, pace: Pace) -> Bool {
+  rate(flow) == pace.rate and flow.end == pace.end
 }
 
 spec fn left_in(flows: [Flow], time: Moment) -> Int {
@@ -56,7 +65,60 @@ pub proof fn new_pool_agrees(pool: Pool<Text>, holder: Text) {
     pool.released() == 0,
     pool.earnings(holder) == 0
   require every time: Moment { pool.left_at(time) == 0 }
+  require every pace: Pace { pool.running(pace) == 0 }
   claim agrees(pool, Books { now: pool.now() }, holder)
+}
+
+// The pool knows a stream by its rounded rate and the books by its exact one, but they find the
+// same.
+pub proof fn both_find_the_stream(pool: Pool<Text>, report: Report, books: Books) {
+  require has_same_facts(pool, books)
+  claim if report.action is :stop(amount, start, end)
+      and books.now <= report.at
+      and start <= report.at < end {
+    if books.find(Flow { amount, start, end }) is some(position) {
+      pool.running(report.pace()) > 0 and has_pace(books.flows[position], report.pace())
+    } else {
+      pool.running(report.pace()) == 0
+    }
+  }
+
+  if report.action is :stop(amount, start, end)
+      and books.now <= report.at
+      and start <= report.at < end {
+    named = Flow { amount, start, end }
+    prove every flow in books.flows { flow.is_like(named) == has_pace(flow, report.pace()) } by {
+      ratio.rates_stay_apart(flow.amount, flow.length(), amount, named.length())
+    }
+
+    prove pool.running(report.pace()) == count_in(books.flows, report.pace())
+    count_range(books.flows, flow => has_pace(flow, report.pace()))
+  }
+}
+
+// What a stopped stream has left beyond its whole units.
+pub spec fn exact_fraction(report: Report) -> Ratio {
+  :stop(amount, start, end) = report.action else return whole(0)
+  length = max(micros_left(start, end), 1)
+  Ratio { top: (amount * micros_left(report.at, end)).floor_mod(length), bottom: length }
+}
+
+// The books release that at a stop, and the pool's fraction is close to it.
+pub proof fn stop_is_close(pool: Pool<Text>, report: Report, books: Books) {
+  spec waited = Books {
+    ..books.releasing(flowed(books.flows, books.now, report.at)),
+    now: report.at,
+  }
+
+  require has_same_facts(pool, books), is_acceptable(pool, report), report.action is :stop(_, _, _)
+
+  claim identical(books.after(report).releases, waited.releasing(exact_fraction(report)).releases)
+  claim is_close(report.fraction(), 1, exact_fraction(report), 1 << 63) and report.fraction() >= 0
+
+  both_find_the_stream(pool, report, books)
+  if report.action is :stop(amount, start, end) {
+    ratio.fraction_is_close(amount, micros_left(start, end), micros_left(report.at, end))
+  }
 }
 
 pub proof fn report_keeps_agreement(
@@ -83,6 +145,7 @@ pub proof fn claim_keeps_agreement(
   require agrees(before, books, holder), after.ledger.has_shared(before.ledger, 0)
   require after.now() == before.now(), after.paid_in == before.paid_in
   require every time: Moment { after.left_at(time) == before.left_at(time) }
+  require every pace: Pace { after.running(pace) == before.running(pace) }
   claim agrees(after, books, holder)
 }
 
@@ -92,6 +155,7 @@ proof fn facts_stay_the_same(before: Pool<Text>, after: Pool<Text>, report: Repo
     has_recorded(before, after, report)
   claim has_same_facts(after, books.after(report))
 
+  both_find_the_stream(before, report, books)
   next = books.after(report)
   prove next.now == report.at and next.paid_in == after.paid_in
   match report.action {
@@ -107,12 +171,29 @@ proof fn facts_stay_the_same(before: Pool<Text>, after: Pool<Text>, report: Repo
       prove every later: Moment {
         left_in(next.flows, later) == left_in(books.flows, later) + report.left_at(later)
       }
+
+      prove every pace: Pace {
+        count_in(next.flows, pace) == count_in(books.flows, pace) + Int(pace == report.pace())
+      }
+    }
+    :stop(amount, start, end) => {
+      position = books.find(Flow { amount, start, end }) else 0
+      prove has_pace(books.flows[position], report.pace())
+      prove identical(next.stakes, books.stakes) and next.flows == books.flows.without(position)
+      prove every later: Moment {
+        left_in(next.flows, later) == left_in(books.flows, later) + report.left_at(later)
+      }
+
+      prove every pace: Pace {
+        count_in(next.flows, pace) == count_in(books.flows, pace) - Int(pace == report.pace())
+      }
     }
     :pay(_) | :advance => prove identical(next.stakes, books.stakes) and next.flows == books.flows
   }
 }
 
-// The slack grows enough to cover the streams' rounding until the report, and a stake change's.
+// The slack grows enough to cover the streams' rounding until the report, and a stake change's
+// or a stop's.
 pub proof fn slack_grows(before: Pool<Text>, after: Pool<Text>, report: Report) {
   spec so_far = slack(before) + drift(before.flow_until(report.at))
 
@@ -120,10 +201,14 @@ pub proof fn slack_grows(before: Pool<Text>, after: Pool<Text>, report: Report) 
     has_recorded(before, after, report),
     has_released(before, after, report)
 
-  claim if report.action is :set_stake(_, _) {
+  claim if report.action is :set_stake(_, _) | :stop(_, _, _) {
     slack(after) >= so_far + (1 << 63)
   } else {
     slack(after) >= so_far
+  }
+
+  if report.action is :stop(amount, start, end) {
+    ratio.fraction_is_close(amount, micros_left(start, end), micros_left(report.at, end))
   }
 }
 
@@ -202,6 +287,34 @@ proof fn share_stays_close(
         parts(after),
         exact_share(books.after(report).releases, holder),
         so_far,
+        slack(after),
+      )
+    }
+    :stop(_, _, _) => {
+      stop_is_close(before, report, books)
+      ratio.more_slack(report.fraction(), 1, exact_fraction(report), 1 << 63, slack(after) - so_far)
+      sharing_is_close(
+        Books { ..waited, now: report.at },
+        holder,
+        sum,
+        so_far,
+        report.fraction(),
+        exact_fraction(report),
+        slack(after) - so_far,
+      )
+      prove unrounded(after, holder) == sum + stake * report.fraction()
+      prove parts(after) == max(books.total_stake(), 1)
+      prove identical(
+        exact_share(books.after(report).releases, holder),
+        exact_share(
+          Books { ..waited, now: report.at }.releasing(exact_fraction(report)).releases,
+          holder,
+        ),
+      )
+      prove is_close(
+        unrounded(after, holder),
+        parts(after),
+        exact_share(books.after(report).releases, holder),
         slack(after),
       )
     }

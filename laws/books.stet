@@ -30,6 +30,8 @@ pub spec fn Books.accepts(self, report: Report) -> Bool {
     :set_stake(holder, stake) => stake >= 0 and @total_stake() - @stake(holder) + stake <= largest
     :pay(amount) => amount >= 0 and @paid_in + amount <= largest
     :stream(amount, until) => amount >= 0 and @paid_in + amount <= largest and until > report.at
+    :stop(amount, start, end) =>
+      start <= report.at < end and @find(Flow { amount, start, end }) is not none
     :advance => true
   }
 }
@@ -44,8 +46,28 @@ pub spec fn Books.after(self, report: Report) -> Books {
       flows: @flows + [Flow { amount, start: report.at, end }],
       paid_in: @paid_in + amount,
     }
+    :stop(amount, start, end) => books.stopping(Flow { amount, start, end })
     :advance => books
   }
+}
+
+// The whole units that the stream has left are returned, and any fraction is released.
+pub spec fn Books.stopping(self, named: Flow) -> Books {
+  position = @find(named) else return self
+  length = max(named.length(), 1)
+  left = named.amount * (named.end.micros() - @now.micros())
+  Books {
+    ..@releasing(Ratio { top: left.floor_mod(length), bottom: length }),
+    flows: @flows.without(position),
+    paid_in: @paid_in - left.floor_div(length),
+  }
+}
+
+pub spec fn Books.find(self, named: Flow) -> Int? { @flows.find_where(flow => flow.is_like(named)) }
+
+// Whether the two have the same end, and exactly the same rate.
+pub spec fn Flow.is_like(self, other: Flow) -> Bool {
+  @end == other.end and @amount * other.length() == other.amount * @length()
 }
 
 pub spec fn Books.releasing(self, amount: Ratio) -> Books {

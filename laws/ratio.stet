@@ -111,3 +111,42 @@ pub proof fn rate_is_close(units: Int, length: Int, micros: Int) {
     more_slack(rate * micros, 1, whole(units).times(micros, length), micros, drift(rate * micros))
   }
 }
+
+// Two rates that differ at all do so by far more than a grain, so rounding never makes them one.
+pub proof fn rates_stay_apart(a: Int, a_length: Int, b: Int, b_length: Int) {
+  spec a_rate = (a * unit()).ceil_div(a_length)
+  spec b_rate = (b * unit()).ceil_div(b_length)
+
+  require 0 < a_length <= 1 << 60, 0 < b_length <= 1 << 60
+
+  claim (a_rate == b_rate) == (a * b_length == b * a_length)
+
+  both = a_length * b_length
+  prove 0 < both <= 1 << 120
+  prove a * unit() <= a_rate * a_length < a * unit() + a_length
+  prove b * unit() <= b_rate * b_length < b * unit() + b_length
+  prove a * b_length * unit() <= a_rate * both < a * b_length * unit() + both
+  prove b * a_length * unit() <= b_rate * both < b * a_length * unit() + both
+}
+
+// What a stream has left beyond its whole units is close to the exact fraction.
+pub proof fn fraction_is_close(units: Int, length: Int, left: Int) {
+  spec rate = (units * unit()).ceil_div(length)
+  spec grains = rate * left - (units * left).floor_div(length) * unit()
+
+  require 0 < left <= length <= 1 << 60
+
+  claim is_close(
+    grains,
+    1,
+    Ratio { top: (units * left).floor_mod(length), bottom: length },
+    1 << 63,
+  )
+  claim grains >= 0
+
+  prove units * unit() <= rate * length < units * unit() + length
+  prove units * unit() * left <= rate * length * left <= (units * unit() + length) * left
+  prove length * left <= (1 << 63) * length
+  part = (units * left).floor_mod(length)
+  prove part * unit() <= grains * length <= part * unit() + length * left
+}

@@ -2,12 +2,17 @@
 
 import ../core/grains { unit }
 import ../core/ledger
-import ../core/streams { micros_left }
+import ../core/streams { Pace, micros_left, pace_of }
 import ../payouts { Pool, Refusal }
 
 pub data Report { at: Moment, action: Action }
 
-pub type Action = set_stake(Text, Int) | pay(Int) | stream(Int, Moment) | advance
+pub type Action =
+  | set_stake(Text, Int)
+  | pay(Int)
+  | stream(Int, Moment)
+  | stop(Int, Moment, Moment)
+  | advance
 
 // One step of a pool's history.
 pub type Step = report(Report) | claim(Text)
@@ -36,22 +41,24 @@ pub fn send(edit pool: Pool<Text>, report: Report) fails Refusal {
     :set_stake(holder, stake) => pool.set_stake(holder, stake, report.at)
     :pay(amount) => pool.pay(amount, report.at)
     :stream(amount, until) => pool.stream(amount, report.at, until)
+    :stop(amount, start, until) => _ = pool.stop_stream(amount, start, until, report.at)
     :advance => pool.advance_to(report.at)
   }
 }
 
 pub spec fn is_acceptable(pool: Pool<Text>, report: Report) -> Bool {
   report.at >= pool.now()
-    and 0 <= report.amount() <= Int.max_value() - pool.paid_in
+    and (report.action is :stop(_, _, _) or 0 <= report.amount() <= Int.max_value() - pool.paid_in)
     and match report.action {
       :set_stake(holder, stake) =>
         0 <= stake <= Int.max_value() - pool.total_stake() + pool.stake(holder)
       :stream(_, until) => until > report.at
+      :stop(_, start, until) => start <= report.at < until and pool.running(report.pace()) > 0
       :pay(_) | :advance => true
     }
 }
 
-// Whether the pool has the report's time, and any stake, payment or stream that's in it.
+// Whether the pool has the report's time, and any stake, payment, stream or stop that's in it.
 pub spec fn has_recorded(before: Pool<Text>, after: Pool<Text>, report: Report) -> Bool {
   after.now() == report.at
     and after.paid_in == before.paid_in + report.amount()
@@ -70,10 +77,11 @@ pub spec fn has_recorded(before: Pool<Text>, after: Pool<Text>, report: Report) 
         after.left_at(later) == before.left_at(later) + report.left_at(later)
       }
     }
+    and after.has_streams_of(before, report.pace(), more: report.streams())
 }
 
 // Whether the stakes before the report have shared what the streams released until then, and any
-// lump sum.
+// lump sum, or fraction that a stop leaves.
 pub spec fn has_released(before: Pool<Text>, after: Pool<Text>, report: Report) -> Bool {
   flow = before.flow_until(report.at)
   match report.action {
@@ -90,6 +98,11 @@ pub spec fn has_released(before: Pool<Text>, after: Pool<Text>, report: Report) 
         after.earnings(holder) == before.earnings_at(holder, report.at)
       }
     :pay(amount) => after.ledger.has_shared(before.ledger, flow + amount * unit())
+    :stop(_, _, _) => after.ledger.has_shared_and_counted(
+      before.ledger,
+      flow + report.fraction(),
+      roundings: before.stop_count(-report.amount()),
+    )
     :stream(_, _) | :advance => after.ledger.has_shared(before.ledger, flow)
   }
 }
@@ -101,10 +114,12 @@ spec fn rounding(amount: Int, total_stake: Int) -> Int {
   if total_stake > 0 { total_stake * ledger.share(amount, total_stake) - amount } else { 0 }
 }
 
-// The units that the report pays in.
+// The units that the report pays in. A stop takes some back.
 pub spec fn Report.amount(self) -> Int {
   match @action {
     :pay(amount) | :stream(amount, _) => amount
+    :stop(amount, start, until) =>
+      -(amount * micros_left(@at, until)).floor_div(max(micros_left(start, until), 1))
     :set_stake(_, _) | :advance => 0
   }
 }
@@ -112,8 +127,29 @@ pub spec fn Report.amount(self) -> Int {
 // The grains of that which a pool has yet to release at a later time.
 pub spec fn Report.left_at(self, later: Moment) -> Int {
   match @action {
-    :stream(amount, until) if until > @at =>
-      (amount * unit()).ceil_div(micros_left(@at, until)) * micros_left(later, until)
+    :stream(_, _) => @pace().left_at(later)
+    :stop(_, _, _) => -@pace().left_at(later)
+    else => 0
+  }
+}
+
+// The grains that a stopped stream has left beyond the units that are returned.
+pub spec fn Report.fraction(self) -> Int { @pace().left_at(@at) + @amount() * unit() }
+
+// The stream that the report starts or stops, if any.
+pub spec fn Report.pace(self) -> Pace {
+  match @action {
+    :stream(amount, until) => pace_of(amount * unit(), @at, until)
+    :stop(amount, start, until) => pace_of(amount * unit(), start, until)
+    else => Pace { rate: 0, end: @at }
+  }
+}
+
+// How many more of those there are after it.
+pub spec fn Report.streams(self) -> Int {
+  match @action {
+    :stream(_, _) => 1
+    :stop(_, _, _) => -1
     else => 0
   }
 }

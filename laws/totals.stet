@@ -2,7 +2,7 @@
 
 import ../core/grains { unit }
 import ../payouts { Pool }
-import ./agreement { has_same_facts, slack }
+import ./agreement { exact_fraction, has_same_facts, slack }
 import ./books { Books, exact_released, exact_set_aside, flowed }
 import ./ratio { Ratio, drift, is_close, whole }
 import ./reports { Report, has_recorded, has_released, is_acceptable }
@@ -70,6 +70,27 @@ pub proof fn report_keeps_totals(
         whole(amount),
         slack(after) - so_far,
       )
+    }
+    :stop(_, _, _) => {
+      agreement.stop_is_close(before, report, books)
+      ratio.more_slack(report.fraction(), 1, exact_fraction(report), 1 << 63, slack(after) - so_far)
+      releasing_is_close(
+        waited,
+        released,
+        set_aside,
+        so_far,
+        report.fraction(),
+        exact_fraction(report),
+        slack(after) - so_far,
+      )
+      prove identical(
+        books.after(report).releases,
+        waited.releasing(exact_fraction(report)).releases,
+      )
+      prove after.released() == released + report.fraction()
+      prove after.ledger.ownerless()
+        == set_aside + if books.total_stake() == 0 { report.fraction() } else { 0 }
+      prove totals_agree(after, books.after(report))
     }
     :stream(_, _) | :advance => {
       ratio.more_slack(released, 1, exact_released(waited.releases), so_far, slack(after))
