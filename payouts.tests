@@ -292,3 +292,16 @@ test "a share that's all but whole counts as whole, and the pool still covers it
   expect pool.claimable("ann") == 3 and pool.carried("ann") == 0
   expect pool.claimable("ann") + pool.claimable("bob") == pool.paid_in
 }
+
+// The count panics at 2^63, so it mustn't grow by more than this, whatever a stop returns.
+test "a stop counts as just one rounding" (plans: [(u32, u32, u8)]) {
+  var pool = pool_of([])
+  streams =
+    plans.map(((amount, shift, _)) => (Int(amount) << 16, day(256) + (Int(shift) << 26) * 1us))
+  for (amount, until) in streams { pool.stream(amount, at: day(0), until) }
+  for position, (amount, until) in streams {
+    _ = pool.stop_stream(amount, start: day(0), until, at: max(pool.now(), day(plans[position].2)))
+  }
+
+  expect pool.ledger.roundings == streams.size
+}
