@@ -35,10 +35,18 @@ and owns its data, such as an Int or a Text, but not a Str.
 | `set_stake(holder, stake, at)` | Replaces a stake. A holder leaves with 0, and keeps what they earned. |
 | `pay(amount, at)` | Releases a lump sum. |
 | `stream(amount, at, until)` | Starts to release an amount evenly. Streams may overlap. |
+| `stop_stream(amount, start, until, at)` | Stops a running stream, and returns the units that it had yet to release. |
 | `advance_to(time)` | Moves the time on, so that what you read or claim next includes the streams up to then. |
 
 **Report things in the order they happen.** Each report moves the pool's time to `at`, so report a
 stream when it starts, and not in advance. Reports with the same time count in the order they're made.
+
+**To stop a stream,** name it as you reported it, as in
+`rest = pool.stop_stream(700, start: monday, until: monday + 24h * 7, at: friday)`. It counts up to `at`,
+which may be its start, and releases nothing later. The rest is yours again, and comes off `paid_in`.
+Streams with the same rate and end count as the same, and a report stops just one of them. **The rest is
+rounded down,** and any fraction is released at the stop, like a lump sum. So a stream of 100 that's
+stopped a third of the way in returns 66, and has released 34.
 
 **`claim(holder)` returns what `claimable(holder)` shows,** and counts it as claimed. You hand it over.
 A claim isn't a report: it has no time, never moves the pool's, and is never refused. To pay up to
@@ -54,13 +62,15 @@ before that date refused.
 | `claimable(holder)`, `claimed(holder)` | Whole units. |
 | `carried(holder)` | The fraction toward the next unit, shown to nine places. |
 | `stake(holder)`, `total_stake()`, `holders()` | The stakes, and everyone whose stake has ever been set. |
-| `paid_in` | All lump sums and streams, whether released yet or not. |
+| `paid_in` | All lump sums and streams, whether released yet or not, less what stops have returned. |
 | `totals()` | `released`, and its parts: `claimed`, `claimable`, `carried` (the whole units that the holders' fractions and the set-aside one add up to) and `set_aside` (what was released while nobody held a stake). |
 | `set_aside_fraction()` | The fraction of a unit that's set aside beyond `totals().set_aside`, rounded down to nine places. |
 
 A report fails with a `Refusal`, and changes nothing, if it's `:out_of_order`, if a stake or an amount is
 `:negative`, if a stream `:ends_too_soon`, or if it's `:too_large`, which means that the total stake or
-`paid_in` would pass 2^63 - 1. A report with several of those faults gets one of them.
+`paid_in` would pass 2^63 - 1. A stop is refused with `:no_such_stream` if that stream isn't running at its
+time: it was never reported, hasn't started, was stopped already, or has ended, even at that very time. A
+report with several of those faults gets one of them.
 
 A pool lives in memory, and reads no clock. To keep one, see "Saving and restoring" below.
 
@@ -78,8 +88,9 @@ thirds make a whole unit, and nobody is ever short. All the rounding in a pool's
 of a unit, and an amount that close to the next whole unit may count as that unit.
 
 **Speed.** Only `totals()`, `holders()`, making a copy, saving and restoring visit every holder. A stream
-costs a heap operation when it starts and when it ends, and the rest takes constant time. A million
-reports and claims, with 100,000 holders and 40,000 streams running, took about a second and 20 MB.
+costs a heap operation when it starts and when it ends. A stop visits every running stream, which took 3 ms
+with 100,000 of them. The rest takes constant time. A million reports and claims, with 100,000 holders and
+40,000 streams running, took about a second and 20 MB.
 
 ## Saving and restoring
 `save()` returns bytes for you to store, and changes nothing. `restore` gives back the same pool, with
@@ -125,6 +136,10 @@ If you can store the record and the save in one transaction, there's no crash be
 save after every claim or report, so long as you keep all those since the last save. **The total doesn't
 show a missing report,** so after any restore, make the reports since the save again.
 
+**Record a stop before you use the units that it returns.** A save from before it still has the stream
+running, and your total, which only counts claims, won't show that. Unless you make the stop again, the
+holders get those units too. When you do make it again, it returns the same units, so don't take them twice.
+
 **A save isn't secret or signed.** Anyone who has it can read the holders and their amounts, and one
 that's been edited with care may be accepted. **Two pools restored from one save can each pay** the same
 units, and so can the pool that was saved, so run one at a time.
@@ -151,7 +166,13 @@ in fractions, with nothing rounded.
   leaves what everyone has earned as it was.
 - From one stake change to the next, each holder earns their share of what's released in between,
   rounded up by less than a grain for each unit of stake. If nobody holds a stake, all of it is set aside.
-- A lump sum is released at once, and a stream at one rate from its start to its end.
+- A lump sum is released at once, and a stream at one rate from its start to its end or its stop.
+
+**Stops**
+- A stop returns the exact part of the stream's amount that's still to come, rounded down, and `paid_in`
+  goes down by that much. The fraction that's left, which is under a unit, is released then.
+- It takes out just one stream, and every other releases what it would have, to the grain.
+- It finds a running stream just if one has the same end and exactly the same rate, in fractions.
 
 **Totals**
 - Claimed, claimable, carried and set-aside units add up exactly to the units released. Those are never
@@ -186,8 +207,9 @@ in fractions, with nothing rounded.
 - `holders()` lists just those whose stake has been set, once each, in the order they first came.
 - A copy that you ask for starts in just the same state as the original.
 - A report is refused in just the cases above, for a fault that it really has, and then changes nothing.
-- No method of a pool panics or overflows, short of 2^63 stake changes or running out of memory or stack.
-  A restored pool counts on from its save's number of stake changes, which an edit could have raised.
+- No method of a pool panics or overflows, short of running out of memory or stack, or of its count of stake
+  changes and stops reaching 2^63. That a stop adds just 1 is only tested. A restored pool counts on from
+  its save, and an edit to that could raise the count, or make a stop add more.
 
 **Where the proofs stop.** What one call does is proved for holders that are Ints or Texts (just Ints
 for `set_aside_fraction()`), and the laws about many reports for Texts. A holder of your own kind is
@@ -199,14 +221,15 @@ and handing over what a claim returns is up to you.
 - That every amount you can read equals that of a slow model in exact fractions, with no allowance for
   rounding (tests/model.tests). Its holders are a variant, and it meets every kind of refusal.
 - The speed: a million reports and claims (test/large.stet), and that each of those, or any read but
-  `totals()` and `holders()`, takes about as long with 10,000 holders as with 10 (test/scaling.stet). The
-  memory was only measured by hand.
+  `totals()` and `holders()`, takes about as long with 10,000 holders as with 10 (test/scaling.stet). That
+  goes for a stop too. The memory was only measured by hand.
 - That a restored pool saves as the same bytes as one that was never restored (tests/model.tests).
 - Which reason a bad save is refused for, and saving holders of your own kind (tests/saving.tests). That
   each kind of careful edit is refused as damaged (tests/edited.tests).
 - That a save of version 1 opens (tests/version_1.tests), and that the steps above hand over each unit once,
   with a crash between any two (tests/crashes.tests).
-- A save's size, and saving and restoring a million holders (test/million.stet).
+- A save's size, and saving and restoring a million holders, and stops among 100,000 streams
+  (test/million.stet).
 - That a program which saves its own kind of holder passes its own `stet prove` (test/importer.sh).
 - That a program doesn't compile if it copies a pool, passes a time to `claim`, or restores without a total
   (test/misuse.sh). Stet lets test code, and only test code, write `copy pool` all the same.

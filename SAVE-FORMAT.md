@@ -60,3 +60,6 @@ A save is damaged unless it has that form, and all of these hold:
 - What the pool owes is `paid_in`, plus at most `paid_in * 2^60 + stake_changes * 2^63` grains of rounding,
   which is under 2^-128 of a unit. It owes every `banked`, `pending`, `set_aside`, and what each stream
   will release from `now` to its end.
+
+A stop lowers `paid_in` and leaves the rounding as it was. So it adds 1 to `stake_changes`, or more if the
+last check needs that, which only happens after an edited save.
