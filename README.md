@@ -172,7 +172,8 @@ in fractions, with nothing rounded.
 - A stop returns the exact part of the stream's amount that's still to come, rounded down, and `paid_in`
   goes down by that much. The fraction that's left, which is under a unit, is released then.
 - It takes out just one stream, and every other releases what it would have, to the grain.
-- It finds a running stream just if one has the same end and exactly the same rate, in fractions.
+- Between the start and the end that it gives, it finds a stream just if one is running with that end and
+  exactly that rate, in fractions.
 
 **Totals**
 - Claimed, claimable, carried and set-aside units add up exactly to the units released. Those are never

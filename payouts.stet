@@ -639,12 +639,8 @@ proof fn rest_is_exact(amount: Int, length: Int, left: Int) {
   claim 0 <= (amount * left).floor_div(length) <= amount
 
   rest = (amount * left).floor_div(length)
-  prove amount * unit() <= rate * length < amount * unit() + length
   prove amount * unit() * left <= rate * length * left <= (amount * unit() + length) * left
-  prove rest * length <= amount * left <= rest * length + length - 1
-  prove length * left < unit()
   prove rest * unit() * length <= rate * left * length < (rest + 1) * unit() * length
-  prove rest * unit() <= rate * left < (rest + 1) * unit()
 }
 
 // This is why every amount's whole units fit in an Int.

@@ -314,6 +314,7 @@ pub fn leave_out_restarts(pool: Pool<Text>, holder: Text, turns: [Turn]) -> Bool
     invariant restarted.calls.size == turns[..done].sum(one => one.restarts)
 
     for count in 0..turn.restarts {
+      // No restart changes anything, however many come in a row.
       invariant restarting.is_same_as(steady)
       invariant restarted.calls.size == turns[..done].sum(one => one.restarts) + count
 

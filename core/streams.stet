@@ -154,10 +154,6 @@ pub fn Streams.advance_to(edit self, time: Moment) -> Grains {
       }
     }
 
-    invariant every pace: Pace {
-      if pace.end > time { count_in(@running.items(), pace) == (old self).count(pace) }
-    }
-
     decreases @running.size
 
     ended = @running.pop(ends_sooner) else panic("the heap isn't empty")

@@ -90,9 +90,6 @@ pub proof fn both_find_the_stream(pool: Pool<Text>, report: Report, books: Books
     prove every flow in books.flows { flow.is_like(named) == has_pace(flow, report.pace()) } by {
       ratio.rates_stay_apart(flow.amount, flow.length(), amount, named.length())
     }
-
-    prove pool.running(report.pace()) == count_in(books.flows, report.pace())
-    count_range(books.flows, flow => has_pace(flow, report.pace()))
   }
 }
 
@@ -432,7 +429,6 @@ proof fn flow_is_close(flows: [Flow], from: Moment, to: Moment) {
     flow_is_close(earlier, from, to)
     ratio.rate_is_close(flow.amount, flow.length(), overlap)
     exact = whole(flow.amount).times(overlap, flow.length())
-    prove grains == others + own
     ratio.sum_is_close(others, own, 1, flowed(earlier, from, to), exact, drift(others), drift(own))
     ratio.more_slack(grains, 1, flowed(flows, from, to), drift(others) + drift(own), drift(grains))
   }

@@ -105,10 +105,7 @@ pub proof fn rate_is_close(units: Int, length: Int, micros: Int) {
   claim rate * micros >= 0
 
   if units > 0 {
-    prove rate >= 1 << 196
-    prove drift(rate * micros) >= micros
     prove is_close(rate * micros, 1, whole(units).times(micros, length), micros)
-    more_slack(rate * micros, 1, whole(units).times(micros, length), micros, drift(rate * micros))
   }
 }
 
@@ -123,8 +120,6 @@ pub proof fn rates_stay_apart(a: Int, a_length: Int, b: Int, b_length: Int) {
 
   both = a_length * b_length
   prove 0 < both <= 1 << 120
-  prove a * unit() <= a_rate * a_length < a * unit() + a_length
-  prove b * unit() <= b_rate * b_length < b * unit() + b_length
   prove a * b_length * unit() <= a_rate * both < a * b_length * unit() + both
   prove b * a_length * unit() <= b_rate * both < b * a_length * unit() + both
 }
@@ -145,8 +140,4 @@ pub proof fn fraction_is_close(units: Int, length: Int, left: Int) {
   claim grains >= 0
 
   prove units * unit() <= rate * length < units * unit() + length
-  prove units * unit() * left <= rate * length * left <= (units * unit() + length) * left
-  prove length * left <= (1 << 63) * length
-  part = (units * left).floor_mod(length)
-  prove part * unit() <= grains * length <= part * unit() + length * left
 }
