@@ -170,14 +170,14 @@ in fractions, with nothing rounded.
 
 **Stops**
 - A stop returns the exact part of the stream's amount that's still to come, rounded down, and `paid_in`
-  goes down by that much. The fraction that's left, which is under a unit, is released then.
+  goes down by that much. Any fraction of a unit that's left is released then, like a lump sum.
 - It takes out just one stream, and every other releases what it would have, to the grain.
-- Between the start and the end that it gives, it finds a stream just if one is running with that end and
-  exactly that rate, in fractions.
+- A stop that's in order is accepted if a stream with that end and exactly that rate is running, and the
+  start that you name has come. Otherwise it's refused.
 
 **Totals**
-- Claimed, claimable, carried and set-aside units add up exactly to the units released. Those are never
-  more than was paid in, and are all of it once the streams have nothing left.
+- Claimed, claimable, carried and set-aside units add up exactly to the units released. The pool never
+  releases more than `paid_in`, and has released all of that once the streams have nothing left.
 - The units released and the units set aside are the exact amounts, rounded down. One that's within
   2^-128 of the next unit may count as that unit.
 - `set_aside_fraction()` is the rest of the amount that's set aside, rounded down to nine places. That
@@ -189,34 +189,35 @@ in fractions, with nothing rounded.
   not yet claimed. It changes nothing but what that holder has claimed and can claim.
 - Adding or leaving out claims, anywhere in any history, changes nobody's total, and doesn't change which
   reports are refused. A total is the holder's claimed plus claimable units, and their carried fraction.
-- If no report is dated before an earlier `advance_to`, then leaving those out changes nobody's total at
-  the same final time. Otherwise it can, since they're what gets the late report refused.
+- Calling `advance_to` often or just once at the end gives everyone the same total, unless one of those
+  calls gets a late report refused.
 
 **Saves**
 - Any pool can be saved. Restoring that gives the same time, holders, stakes, earnings, claims, streams
-  and set-aside amount, to the grain. With any total but the true one, `restore` refuses it instead, and
-  gives both numbers.
-- Saving and restoring, anywhere in any history and however often, changes no claim's answer, no read and
-  no refusal. Adding up what the claims return always gives the total that `restore` accepts.
-- If an old save is restored with the true total, it counts as claimed every unit that each holder's
-  claims have returned since, so none of those is paid again.
-- Both ways refuse a save that's cut short, has bytes added or has any one byte changed.
+  and set-aside amount, to the grain. If your total isn't the sum of the claims up to that save, `restore`
+  refuses it instead, and gives both numbers.
+- Saving and then restoring that save, anywhere in any history and however often, changes no claim's
+  answer, no read and no refusal.
+- Given the true total, `restore` refuses an old save if any claim since has returned units, so those
+  aren't paid again. **That only covers claims.** It accepts a save that lacks later reports, so the units
+  that a stop returned can still go to the holders, unless you make that stop again.
+- `restore` and `restore_that_can_pay_again` both refuse a save that's cut short, has bytes added or has
+  any one byte changed.
 - No bytes at all make restoring panic, or give a pool whose totals don't add up, that owes more than was
   paid in, or in which someone has claimed more than they earned.
 
 **The rest**
 - `holders()` lists just those whose stake has been set, once each, in the order they first came.
 - A copy that you ask for starts in just the same state as the original.
-- A report is refused in just the cases above, for a fault that it really has, and then changes nothing.
-- No method of a pool panics or overflows, short of running out of memory or stack, or of its count of stake
-  changes and stops reaching 2^63. That a stop adds just 1 is only tested. A restored pool counts on from
-  its save, and an edit to that could raise the count, or make a stop add more.
+- A report is refused in just the cases under "Using it", for a fault that it really has, and then changes nothing.
+- No method of a pool panics or overflows, unless it runs out of memory or stack, or the pool's count of
+  stake changes and stops reaches 2^63. That a stop adds just 1 to the count is only tested. A save that's
+  been edited with care can bring the count to its limit, so that a later stake change or stop panics.
 
-**Where the proofs stop.** What one call does is proved for holders that are Ints or Texts (just Ints
-for `set_aside_fraction()`), and the laws about many reports for Texts. A holder of your own kind is
-read by your own code, which isn't covered. The proofs rely on those of Stet's `big` package and
-standard library, and don't show that a call ends or how long it takes. They take the reports as true,
-and handing over what a claim returns is up to you.
+**Where the proofs stop.** What one call does is proved for holders that are Ints or Texts, and the laws
+about many reports for Texts. Other kinds of holder run the same code, but are only tested. The proofs
+rely on those of Stet's `big` package and standard library, and don't show that a call ends or how long
+it takes. They take the reports as true, and handing over what a claim returns is up to you.
 
 ## What's only tested
 - That every amount you can read equals that of a slow model in exact fractions, with no allowance for
@@ -228,7 +229,7 @@ and handing over what a claim returns is up to you.
 - Which reason a bad save is refused for, and saving holders of your own kind (tests/saving.tests). That
   each kind of careful edit is refused as damaged (tests/edited.tests).
 - That a save of version 1 opens (tests/version_1.tests), and that the steps above hand over each unit once,
-  with a crash between any two (tests/crashes.tests).
+  with a crash between any two (tests/crashes.tests). The crash test has no streams or stops.
 - A save's size, and saving and restoring a million holders, and stops among 100,000 streams
   (test/million.stet).
 - That a program which saves its own kind of holder passes its own `stet prove` (test/importer.sh).
