@@ -189,8 +189,8 @@ in fractions, with nothing rounded.
   not yet claimed. It changes nothing but what that holder has claimed and can claim.
 - Adding or leaving out claims, anywhere in any history, changes nobody's total, and doesn't change which
   reports are refused. A total is the holder's claimed plus claimable units, and their carried fraction.
-- Calling `advance_to` often or just once at the end gives everyone the same total, unless one of those
-  calls gets a late report refused.
+- Calling `advance_to` often or just once at the end gives everyone the same total, so long as no report
+  is dated before an earlier `advance_to`. Such a report would be refused.
 
 **Saves**
 - Any pool can be saved. Restoring that gives the same time, holders, stakes, earnings, claims, streams
@@ -209,7 +209,8 @@ in fractions, with nothing rounded.
 **The rest**
 - `holders()` lists just those whose stake has been set, once each, in the order they first came.
 - A copy that you ask for starts in just the same state as the original.
-- A report is refused in just the cases under "Using it", for a fault that it really has, and then changes nothing.
+- A report is refused in just the cases under "Using it", for a fault that it really has, and then
+  changes nothing.
 - No method of a pool panics or overflows, unless it runs out of memory or stack, or the pool's count of
   stake changes and stops reaches 2^63. That a stop adds just 1 to the count is only tested. A save that's
   been edited with care can bring the count to its limit, so that a later stake change or stop panics.
