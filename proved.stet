@@ -395,6 +395,9 @@ pub fn restart_from_an_old_save(edit pool: Pool<Text>, holder: Text, steps: [Ste
     result.is_same_as(old pool) and result.claimed(holder) == pool.claimed(holder)
   }
 
+  // All that it can lack is time. It owes nothing that's been taken back, and has lost no payout.
+  claim if succeeds { is_further_on(pool, result) }
+
   // It's refused only if it's missed some units.
   claim succeeds == (pool.ledger.all_claimed() == (old pool).ledger.all_claimed())
 
