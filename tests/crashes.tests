@@ -3,7 +3,7 @@
 import payouts { Pool }
 
 type Who = Int where 0 <= it <= 2
-type Event = set_stake(Who, u8) | pay(u8) | claim(Who)
+type Event = set_stake(Who, u8) | pay(u16) | claim(Who)
 
 // Where the program crashes, if it does. A report has nothing to hand over.
 type Crash = nowhere | before_recording | before_saving | before_handing_over
@@ -82,4 +82,17 @@ test "wherever the program crashes, each holder is handed their units once" (
 
     expect stored.received == expected and pool.save() == steady.save()
   }
+}
+
+test "a lump sum that's both in the save and in the log is paid once" {
+  var pool = Pool<Int>.new(Moment.epoch())
+  var stored = Stored { save: pool.save() }
+  stored.carry_out(edit pool, :set_stake(0, 1), crash: :nowhere)
+
+  // The program crashes before it clears its log.
+  stored.carry_out(edit pool, :pay(1000), crash: :before_saving)
+  stored.save = pool.save()
+
+  pool = stored.recover()
+  expect pool.claim(0) == 1000
 }
