@@ -1,83 +1,111 @@
-// Follows README.md's order for claiming, saving and handing over, with crashes anywhere in it.
+// Follows README.md's steps for recording, saving and handing over, with crashes anywhere in them.
 
 import payouts { Pool }
 
 type Who = Int where 0 <= it <= 2
-type Event = set_stake(Who, u8) | pay(u16) | claim(Who)
 
-// Where the program crashes, if it does. A report has nothing to hand over.
-type Crash = nowhere | before_recording | before_saving | before_handing_over
+// A stream releases this many units a day until the end of the week. There are few, so that streams
+// are often alike, and a stop often finds one.
+type Rate = Int where 99 <= it <= 100
+
+type Action = set_stake(Who, u8) | pay(u16) | stream(Rate) | stop(Rate) | advance | claim(Who)
+
+data Event { day: Int, action: Action }
+
+// Where the program crashes, if it does.
+type Crash = nowhere | before_recording | before_saving | before_clearing | before_handing_over
+
+// What a stop returns is handed to the caller, who comes after the holders.
+const caller = 3
 
 // What survives a crash: the last save, and the caller's own records.
 data Stored {
   save: List<u8>,
-  since_save: List<Event> = [],
+  log: List<Event> = [],
   total_claimed: Int = 0,
-  to_hand_over: List<(Who, Int)> = [],
-  received: [Int; 3] = [0; 3],
+  to_hand_over: List<(Int, Int)> = [],
+  received: [Int; 4] = [0; 4],
 }
 
+fn day(count: Int) -> Moment { Moment.epoch() + 24h * count }
+
+// Returns the units that were claimed or taken back.
 fn make(edit pool: Pool<Int>, event: Event) -> Int {
-  match event {
-    :set_stake(who, stake) => pool.set_stake(who, stake, at: pool.now())
-    :pay(amount) => pool.pay(amount, at: pool.now())
+  at = day(event.day)
+  days_left = 7 - event.day % 7
+  until = day(event.day + days_left)
+  match event.action {
+    :set_stake(who, stake) => pool.set_stake(who, stake, at)
+    :pay(amount) => pool.pay(amount, at)
+    :stream(rate) => pool.stream(rate * days_left, at, until)
+    :stop(rate) => return pool.stop_stream(rate * days_left, start: at, until, at)
+    :advance => pool.advance_to(at)
     :claim(who) => return pool.claim(who)
   }
 
   0
 }
 
-fn Stored.store(edit self, pool: Pool<Int>) {
-  @save = pool.save()
-  @since_save.clear()
+fn Event.payee(self) -> Int {
+  if @action is :claim(who) { who } else { caller }
 }
 
-fn Stored.hand_over(edit self) {
-  for (who, units) in copy @to_hand_over { @received[who] += units }
+// Goes through the steps, as far as the crash.
+fn Stored.carry_out(edit self, edit pool: Pool<Int>, event: Event, crash: Crash) {
+  units = make(edit pool, event) catch :no_such_stream { return }
+  if crash is :before_recording { return }
+
+  if event.action is :claim(_) { @total_claimed += units }
+  @log.push(event)
+  @to_hand_over.push((event.payee(), units))
+  @finish(pool, crash)
+}
+
+// The steps from saving on.
+fn Stored.finish(edit self, pool: Pool<Int>, crash: Crash) {
+  if crash is :before_saving { return }
+  @save = pool.save()
+
+  if crash is :before_clearing { return }
+  @log.clear()
+
+  if crash is :before_handing_over { return }
+  for (payee, units) in copy @to_hand_over { @received[payee] += units }
   @to_hand_over.clear()
 }
 
-// Goes through the four steps, as far as the crash.
-fn Stored.carry_out(edit self, edit pool: Pool<Int>, event: Event, crash: Crash) {
-  units = make(edit pool, event)
-  if crash is :before_recording { return }
-
-  @since_save.push(event)
-  @total_claimed += units
-  if event is :claim(who) { @to_hand_over.push((who, units)) }
-  if crash is :before_saving { return }
-
-  @store(pool)
-  if crash is :before_handing_over { return }
-  @hand_over()
-}
-
-fn Stored.recover(edit self) -> Pool<Int> {
+// The program may crash again as it recovers.
+fn Stored.recover(edit self, crash: Crash = :nowhere) -> Pool<Int> {
   var pool = Pool<Int>.restore(@save, @total_claimed) catch :wrong_total(saved, given) {
     expect saved < given
     Pool<Int>.restore_that_can_pay_again(@save)
   }
 
-  for event in @since_save { _ = make(edit pool, event) }
+  for event in @log { _ = make(edit pool, event) }
   expect pool.totals().claimed == @total_claimed
-  @store(pool)
-  @hand_over()
+  @finish(pool, crash)
   pool
 }
 
-test "wherever the program crashes, each holder is handed their units once" (
-  steps: List<(Event, Crash)>,
-) {
-  var pool = Pool<Int>.new(Moment.epoch()), steady = Pool<Int>.new(Moment.epoch())
-  var stored = Stored { save: pool.save() }, expected = [0; 3]
-  for (event, crash) in steps {
-    stored.carry_out(edit pool, event, crash)
-    if crash is not :nowhere { pool = stored.recover() }
+// An action comes up to two days after the last. The program crashes in its steps, and then in each
+// recovery but the last.
+data Turn { wait: Int where 0 <= it <= 2, action: Action, crash: Crash, later_crashes: List<Crash> }
+
+test "wherever the program crashes, each unit is handed over or taken back once" (turns: [Turn]) {
+  var pool = Pool<Int>.new(day(0)), steady = Pool<Int>.new(day(0))
+  var stored = Stored { save: pool.save() }, expected = [0; 4], today = 0
+  for turn in turns {
+    today += turn.wait
+    event = Event { day: today, action: turn.action }
+    stored.carry_out(edit pool, event, turn.crash)
+    if turn.crash is not :nowhere {
+      for crash in turn.later_crashes { _ = stored.recover(crash) }
+      pool = stored.recover()
+    }
 
     // What was never recorded never happened.
-    if crash is not :before_recording {
-      units = make(edit steady, event)
-      if event is :claim(who) { expected[who] += units }
+    if turn.crash is not :before_recording {
+      expected[event.payee()] += make(edit steady, event) catch :no_such_stream { 0 }
     }
 
     expect stored.received == expected and pool.save() == steady.save()
@@ -85,13 +113,10 @@ test "wherever the program crashes, each holder is handed their units once" (
 }
 
 test "a lump sum that's both in the save and in the log is paid once" {
-  var pool = Pool<Int>.new(Moment.epoch())
+  var pool = Pool<Int>.new(day(0))
   var stored = Stored { save: pool.save() }
-  stored.carry_out(edit pool, :set_stake(0, 1), crash: :nowhere)
-
-  // The program crashes before it clears its log.
-  stored.carry_out(edit pool, :pay(1000), crash: :before_saving)
-  stored.save = pool.save()
+  stored.carry_out(edit pool, Event { day: 0, action: :set_stake(0, 1) }, crash: :nowhere)
+  stored.carry_out(edit pool, Event { day: 5, action: :pay(1000) }, crash: :before_clearing)
 
   pool = stored.recover()
   expect pool.claim(0) == 1000
