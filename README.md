@@ -63,12 +63,13 @@ before that date refused.
 | `carried(holder)` | The fraction toward the next unit, shown to nine places. |
 | `stake(holder)`, `total_stake()`, `holders()` | The stakes, and everyone whose stake has ever been set. |
 | `paid_in` | All lump sums and streams, whether released yet or not, less what stops have returned. |
+| `report_count` | How many stake changes, lump sums, streams and stops have been accepted. `advance_to`, claims and refused reports add nothing. |
 | `totals()` | `released`, and its parts: `claimed`, `claimable`, `carried` (the whole units that the holders' fractions and the set-aside one add up to) and `set_aside` (what was released while nobody held a stake). |
 | `set_aside_fraction()` | The fraction of a unit that's set aside beyond `totals().set_aside`, rounded down to nine places. |
 
 A report fails with a `Refusal`, and changes nothing, if it's `:out_of_order`, if a stake or an amount is
-`:negative`, if a stream `:ends_too_soon`, or if it's `:too_large`, which means that the total stake or
-`paid_in` would pass 2^63 - 1. A stop is refused with `:no_such_stream` if that stream isn't running at its
+`:negative`, if a stream `:ends_too_soon`, or if it's `:too_large`, which means that the total stake,
+`paid_in` or `report_count` would pass 2^63 - 1. A stop is refused with `:no_such_stream` if that stream isn't running at its
 time: it was never reported, hasn't started, was stopped already, or has ended, even at that very time. A
 report with several of those faults gets one of them.
 

@@ -38,7 +38,7 @@ pub Refusal is Shown {
     match self {
       :out_of_order => "the time is earlier than one that was already reported"
       :negative => "a stake or an amount can't be negative"
-      :too_large => "the stakes, or the amounts paid in, would add up to more than 2^63 - 1"
+      :too_large => "the total stake, the total paid in or a count of reports would pass 2^63 - 1"
       :ends_too_soon => "a stream has to end after it starts"
       :no_such_stream => "no such stream is running at that time"
     }
@@ -80,7 +80,13 @@ pub unique type Pool<Holder: Key + Copy + Owned> {
   // All the lump sums and streams so far, including what the streams have yet to release, less
   // what stops have returned.
   pub readonly paid_in: Int,
+
+  // How many stake changes, lump sums, streams and stops have been accepted. Advancing the time and
+  // claiming add nothing.
+  pub readonly report_count: Int,
 }
+  claim @report_count >= 0
+
   // What was paid in has been released or is still in a stream. Rounding adds less than 2^60 grains
   // to a stream, and less than 2^63 at a stake change. A stop adds none, but it lowers `paid_in`,
   // so its stream's rounding is counted with the ledger's from then on.
@@ -93,11 +99,11 @@ pub unique type Pool<Holder: Key + Copy + Owned> {
 pub fn Pool.new(start: Moment) -> Pool<Holder> {
   claim never panics
   claim result.now() == start and result.paid_in == 0 and result.released() == 0
-  claim result.ledger.unbanked() == 0 and result.holders().is_empty()
+  claim result.ledger.unbanked() == 0 and result.holders().is_empty() and result.report_count == 0
   claim every holder: Holder { result.stake(holder) == 0 and result.earnings(holder) == 0 }
   claim every pace: Pace { result.running(pace) == 0 }
 
-  Pool { ledger: Ledger.new(), streams: Streams.new(start), paid_in: 0 }
+  Pool { ledger: Ledger.new(), streams: Streams.new(start), paid_in: 0, report_count: 0 }
 }
 
 // Returns a separate pool in the same state, to look ahead with or to go back to. Neither hears of
@@ -106,7 +112,7 @@ pub fn Pool.copy_that_can_pay_again(self) -> Pool<Holder> {
   claim never panics
   claim identical(result, self)
 
-  Pool { ledger: @ledger, streams: @streams, paid_in: @paid_in }
+  Pool { ledger: @ledger, streams: @streams, paid_in: @paid_in, report_count: @report_count }
 }
 
 // Returns bytes that hold all of the pool, for the caller to store. It visits every holder. To save
@@ -211,7 +217,7 @@ fn Pool.from_saved<Holder: Key + Copy + Owned + Bytes<Anywhere>>(saved: SavedPoo
   streams = Streams.from_saved(saved.now, saved.streams) else fail :damaged
   owed = rebuilt.released_grains().add(streams.left())
   if not is_all_paid_in(owed, saved.paid_in, rebuilt.roundings) { fail :damaged }
-  Pool { ledger: rebuilt, streams, paid_in: saved.paid_in }
+  Pool { ledger: rebuilt, streams, paid_in: saved.paid_in, report_count: 0 }
 }
 
 // Whether an amount is what was paid in, apart from the rounding that a Pool's claim allows.
@@ -228,18 +234,21 @@ fn is_all_paid_in(owed: Grains, paid_in: Int, roundings: Int) -> Bool {
 // One who has left keeps what they earned, including the fraction.
 pub fn Pool.set_stake(edit self, holder: Holder, stake: Int, at: Moment) fails Refusal {
   spec total = (old self).total_stake() - (old self).stake(holder) + stake
+  spec is_too_large = total > Int.max_value() or not (old self).can_count()
 
   claim never panics except [ledger.too_many_roundings, "deep recursion"]
-  claim fails == (at < (old self).now() or stake < 0 or total > Int.max_value())
+  claim fails == (at < (old self).now() or stake < 0 or is_too_large)
   claim if fails :out_of_order { at < (old self).now() }
   claim if fails :negative { stake < 0 }
-  claim if fails :too_large { total > Int.max_value() }
+  claim if fails :too_large { is_too_large }
   claim never fails :ends_too_soon
   claim never fails :no_such_stream
   claim if fails { identical(self, old self) }
   claim if succeeds {
     @has_advanced(old self, at) and @paid_in == old @paid_in and @total_stake() == total
   }
+
+  claim @report_count == old @report_count + Int(succeeds)
 
   // No other report adds a holder, and none removes one.
   claim if succeeds {
@@ -265,8 +274,10 @@ pub fn Pool.set_stake(edit self, holder: Holder, stake: Int, at: Moment) fails R
 
   if stake < 0 { fail :negative }
   if not @ledger.has_room_for(holder, stake) { fail :too_large }
+  @check_count()
   @advance_to(at)
   @ledger.set_stake(holder, stake)
+  @report_count += 1
 }
 
 // Releases a lump sum to those who hold a stake at that time.
@@ -275,7 +286,10 @@ pub fn Pool.pay(edit self, amount: Int, at: Moment) fails Refusal {
   claim fails == (at < (old self).now() or not (old self).can_take(amount))
   claim if fails :out_of_order { at < (old self).now() }
   claim if fails :negative { amount < 0 }
-  claim if fails :too_large { old @paid_in + amount > Int.max_value() }
+  claim if fails :too_large {
+    old @paid_in + amount > Int.max_value() or not (old self).can_count()
+  }
+
   claim never fails :ends_too_soon
   claim never fails :no_such_stream
   claim if fails { identical(self, old self) }
@@ -286,11 +300,14 @@ pub fn Pool.pay(edit self, amount: Int, at: Moment) fails Refusal {
   }
 
   claim @ledger.has_same_claims(old @ledger)
+  claim @report_count == old @report_count + Int(succeeds)
 
   @check_amount(amount)
+  @check_count()
   @advance_to(at)
   @ledger.release(grains.from_units(amount))
   @paid_in += amount
+  @report_count += 1
 }
 
 // Starts a stream, which releases an amount evenly between `at` and `until`. Streams may overlap.
@@ -300,7 +317,10 @@ pub fn Pool.stream(edit self, amount: Int, at: Moment, until: Moment) fails Refu
   claim fails == (at < (old self).now() or until <= at or not (old self).can_take(amount))
   claim if fails :out_of_order { at < (old self).now() }
   claim if fails :negative { amount < 0 }
-  claim if fails :too_large { old @paid_in + amount > Int.max_value() }
+  claim if fails :too_large {
+    old @paid_in + amount > Int.max_value() or not (old self).can_count()
+  }
+
   claim if fails :ends_too_soon { until <= at }
   claim never fails :no_such_stream
   claim if fails { identical(self, old self) }
@@ -326,12 +346,15 @@ pub fn Pool.stream(edit self, amount: Int, at: Moment, until: Moment) fails Refu
   }
 
   claim @ledger.has_same_claims(old @ledger)
+  claim @report_count == old @report_count + Int(succeeds)
 
   @check_amount(amount)
   if until <= at { fail :ends_too_soon }
+  @check_count()
   @advance_to(at)
   @streams.start(grains.from_units(amount), until)
   @paid_in += amount
+  @report_count += 1
 }
 
 // Stops one running stream, which is named as it was reported, and returns the whole units that it
@@ -345,10 +368,12 @@ pub fn Pool.stop_stream(edit self, amount: Int, start: Moment, until: Moment, at
   claim never panics except [ledger.too_many_roundings, "deep recursion"]
   claim if at < (old self).now() {
     fails :out_of_order
-  } else if is_running {
+  } else if not is_running {
+    fails :no_such_stream
+  } else if (old self).can_count() {
     succeeds
   } else {
-    fails :no_such_stream
+    fails :too_large
   }
 
   claim if fails { identical(self, old self) }
@@ -383,11 +408,13 @@ pub fn Pool.stop_stream(edit self, amount: Int, start: Moment, until: Moment, at
   }
 
   claim @ledger.has_same_claims(old @ledger)
+  claim @report_count == old @report_count + Int(succeeds)
 
   if at < @now() { fail :out_of_order }
   if not (start <= at < until) { fail :no_such_stream }
   stream = Stream.new(grains.from_units(amount), start, until)
   if not @streams.has(stream) { fail :no_such_stream }
+  @check_count()
 
   @advance_to(at)
   prove stream.pace() == pace and @running(pace) > 0
@@ -401,6 +428,7 @@ pub fn Pool.stop_stream(edit self, amount: Int, start: Moment, until: Moment, at
   prove 0 <= rest <= @paid_in
   @ledger.release(grains.remainder(left))
   @paid_in -= rest
+  @report_count += 1
 
   // The count has to cover the rounding that `paid_in` no longer does, or a save would be refused.
   owed = @ledger.released_grains().add(@streams.left())
@@ -432,6 +460,7 @@ pub fn Pool.claim(edit self, holder: Holder) -> Int {
   // Nothing else changes. If the time moved, a report that's still on its way would be refused.
   claim @now() == (old self).now() and identical(@streams, old @streams)
   claim @ledger.has_shared(old @ledger, 0) and @paid_in == old @paid_in
+  claim @report_count == old @report_count
 
   proof owes_no_more_than_paid_in(self)
   @ledger.claim(holder)
@@ -450,7 +479,7 @@ pub fn Pool.advance_to(edit self, time: Moment) fails Refusal {
       and @paid_in == old @paid_in
   }
 
-  claim @ledger.has_same_claims(old @ledger)
+  claim @ledger.has_same_claims(old @ledger) and @report_count == old @report_count
 
   if time < @now() { fail :out_of_order }
   @ledger.release(@streams.advance_to(time))
@@ -459,6 +488,11 @@ pub fn Pool.advance_to(edit self, time: Moment) fails Refusal {
 fn Pool.check_amount(self, amount: Int) fails Refusal {
   if amount < 0 { fail :negative }
   if amount > Int.max_value() - @paid_in { fail :too_large }
+}
+
+// It would take centuries to reach this limit, but an edited save can start a pool there.
+fn Pool.check_count(self) fails Refusal {
+  if @report_count == Int.max_value() { fail :too_large }
 }
 
 // Returns the latest time that was reported. The methods below answer as of that time, and give 0
@@ -586,7 +620,11 @@ internal spec fn Pool.stop_count(self, rest: Int) -> Int {
   @ledger.stop_count(rounding - (@paid_in - rest) * (1 << 60))
 }
 
-spec fn Pool.can_take(self, amount: Int) -> Bool { 0 <= amount <= Int.max_value() - @paid_in }
+internal spec fn Pool.can_count(self) -> Bool { @report_count < Int.max_value() }
+
+spec fn Pool.can_take(self, amount: Int) -> Bool {
+  0 <= amount <= Int.max_value() - @paid_in and @can_count()
+}
 
 // Whether the time has moved on since `before`, and the streams will carry on as they would have.
 spec fn Pool.has_advanced(self, before: Pool<Holder>, time: Moment) -> Bool {

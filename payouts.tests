@@ -208,7 +208,7 @@ test "each refusal has its own message" {
   expect "{refusal}" == match refusal {
     :out_of_order => "the time is earlier than one that was already reported"
     :negative => "a stake or an amount can't be negative"
-    :too_large => "the stakes, or the amounts paid in, would add up to more than 2^63 - 1"
+    :too_large => "the total stake, the total paid in or a count of reports would pass 2^63 - 1"
     :ends_too_soon => "a stream has to end after it starts"
     :no_such_stream => "no such stream is running at that time"
   }

@@ -1,4 +1,4 @@
-// Restores saves that are behind or ahead of the caller's own records.
+// Counts reports, and restores saves that are behind or ahead of the caller's own records.
 
 import payouts { Pool }
 
@@ -8,6 +8,19 @@ fn pool_with_ann() -> Pool<Text> {
   var pool = Pool<Text>.new(day(0))
   pool.set_stake("ann", 1, at: day(0))
   pool
+}
+
+test "each accepted report adds 1 to the count, and advances, claims and refusals add nothing" {
+  var pool = Pool<Text>.new(day(0))
+  expect pool.report_count == 0
+  for _ in 0..2 { pool.set_stake("ann", 1, at: day(0)) }
+  pool.pay(0, at: day(0))
+
+  pool.advance_to(day(2))
+  expect pool.claim("ann") == 0
+  expect pool.pay(5, at: day(1)) fails :out_of_order
+  expect pool.stop_stream(700, start: day(0), until: day(7), at: day(2)) fails :no_such_stream
+  expect pool.report_count == 3 and pool.copy_that_can_pay_again().report_count == 3
 }
 
 test "a save from before a stop is refused" {
