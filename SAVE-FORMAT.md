@@ -1,12 +1,13 @@
 # The form of a save
-This is version 1. Every later version of the package has to open it, and tests/version_1.tests keeps
-one to check that. A new form gets a new version number, and its own types beside core/form.stet's.
+Saves are written as version 2. Every later version of the package has to open those, and those of
+version 1. tests/version_1.tests and tests/version_2.tests keep one of each to check that. A new form gets
+a new version number, and its own types beside core/form.stet's.
 
 ## The frame
 | Offset | Bytes | What's there |
 |-|-|-|
 | 0 | 8 | The byte `89`, in hex, and then `PAYOUTS` |
-| 8 | 1 | The version, which is 1 |
+| 8 | 1 | The version, which is 1 or 2 |
 | 9 | 8 | The size of the body, n, big-endian |
 | 17 | n | The body |
 | 17 + n | 4 | The CRC-32 (gzip's) of all that comes before it, big-endian |
@@ -33,7 +34,9 @@ grains: 8 bytes of whole units and 32 of fraction. The fields are written in thi
 
 | Record | Field | Its name, in hex | Value |
 |-|-|-|-|
-| The body | `holders` | `34 11` | A list of bytes, one for each holder, in the order they first came. Each is that holder in this same format, so `"cy"` is `43 42 63 79` |
+| The body | `report_count` | `40 c5` | A count of the stake changes, lump sums, streams and stops that have been accepted |
+| | `pool` | `5e e8` | The pool |
+| The pool | `holders` | `34 11` | A list of bytes, one for each holder, in the order they first came. Each is that holder in this same format, so `"cy"` is `43 42 63 79` |
 | | `paid_in` | `09 38` | A count of units |
 | | `now` | `46 b2` | A time |
 | | `streams` | `ca eb` | A list of the running streams, sorted by end and then by rate |
@@ -47,6 +50,8 @@ grains: 8 bytes of whole units and 32 of fraction. The fields are written in thi
 | An account | `stake` | `d5 13` | A count |
 | | `banked` | `a4 99` | The amount that the holder had earned in all, when a stake was last set |
 | | `claimed` | `96 bc` | A count of units |
+
+In version 1, the body is just the pool. It has no `report_count`, which is read as 0.
 
 A holder has earned `banked + stake * share` grains, where `share` is `pending` divided by the total
 stake and rounded up, or 0 if nobody holds a stake.

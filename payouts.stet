@@ -16,7 +16,7 @@
 pub module
 
 import bytes { Anywhere, Bytes }
-import ./core/form { SavedPool }
+import ./core/form { CountedPool, SavedPool }
 import ./core/frame
 import ./core/grains { Grains, unit }
 import ./core/ledger { Ledger }
@@ -123,7 +123,7 @@ pub fn Pool.save<Holder: Key + Copy + Owned + Bytes<Anywhere>>(self) -> List<u8>
   claim if bytes.is_lossless<Holder>() { succeeds and @is_saved_in(result) }
 
   proof owes_no_more_than_paid_in(self)
-  saved = SavedPool {
+  pool = SavedPool {
     now: @now(),
     paid_in: @paid_in,
     holders: form.write_holders(@holders()),
@@ -131,6 +131,7 @@ pub fn Pool.save<Holder: Key + Copy + Owned + Bytes<Anywhere>>(self) -> List<u8>
     streams: @streams.to_saved(),
   }
 
+  saved = CountedPool { pool, report_count: @report_count }
   prove if bytes.is_lossless<Holder>() { @is_saved_as(saved) }
   frame.wrap(bytes.encode(saved))
 }
@@ -181,24 +182,26 @@ pub fn Pool.restore_that_can_pay_again<Holder: Key + Copy + Owned + Bytes<Anywhe
     if original.is_saved_in(save) { succeeds and result.is_same_as(original) }
   }
 
-  body = frame.unwrap(save) catch fault {
+  contents = frame.unwrap(save) catch fault {
     match fault {
       :damaged => fail :damaged
       :later_version(version) => fail :later_version(version)
     }
   }
 
-  Pool<Holder>.from_saved(bytes.try_decode<SavedPool>(body) else fail :damaged)
+  Pool<Holder>.from_saved(form.read_body(contents.version, contents.body) else fail :damaged)
 }
 
-fn Pool.from_saved<Holder: Key + Copy + Owned + Bytes<Anywhere>>(saved: SavedPool) -> Pool<Holder>
-    fails RestoreRefusal {
+fn Pool.from_saved<Holder: Key + Copy + Owned + Bytes<Anywhere>>(
+  counted: CountedPool,
+) -> Pool<Holder> fails RestoreRefusal {
   claim never panics except ["deep recursion"]
   claim if fails { fails :damaged or fails :unreadable_holders }
   claim every original: Pool<Holder> {
-    if original.is_saved_as(saved) { succeeds and result.is_same_as(original) }
+    if original.is_saved_as(counted) { succeeds and result.is_same_as(original) }
   }
 
+  saved = counted.pool
   holders = form.read_holders<Holder>(saved.holders) else fail :unreadable_holders
   rebuilt = Ledger.from_saved(holders, saved.ledger) else {
     // If two different holders were read as one, it's the kind that's wrong and not the save.
@@ -207,7 +210,7 @@ fn Pool.from_saved<Holder: Key + Copy + Owned + Bytes<Anywhere>>(saved: SavedPoo
   }
 
   prove every original: Pool<Holder> {
-    if original.is_saved_as(saved) {
+    if original.is_saved_as(counted) {
       rebuilt.has_shared(original.ledger, 0) and rebuilt.has_same_claims(original.ledger)
     }
   } by {
@@ -217,7 +220,7 @@ fn Pool.from_saved<Holder: Key + Copy + Owned + Bytes<Anywhere>>(saved: SavedPoo
   streams = Streams.from_saved(saved.now, saved.streams) else fail :damaged
   owed = rebuilt.released_grains().add(streams.left())
   if not is_all_paid_in(owed, saved.paid_in, rebuilt.roundings) { fail :damaged }
-  Pool { ledger: rebuilt, streams, paid_in: saved.paid_in, report_count: 0 }
+  Pool { ledger: rebuilt, streams, paid_in: saved.paid_in, report_count: counted.report_count }
 }
 
 // Whether an amount is what was paid in, apart from the rounding that a Pool's claim allows.
@@ -637,10 +640,11 @@ spec fn Pool.has_advanced(self, before: Pool<Holder>, time: Moment) -> Bool {
     }
 }
 
-// Whether the two have the same time, stakes, earnings, claims and streams, to the grain.
+// Whether the two have the same time, count, stakes, earnings, claims and streams, to the grain.
 internal spec fn Pool.is_same_as(self, other: Pool<Holder>) -> Bool {
   @has_advanced(other, other.now())
     and @paid_in == other.paid_in
+    and @report_count == other.report_count
     and @ledger.has_shared(other.ledger, 0)
     and @ledger.has_same_claims(other.ledger)
 }
@@ -649,16 +653,18 @@ internal spec fn Pool.is_saved_in<Holder: Key + Copy + Owned + Bytes<Anywhere>>(
   self,
   save: [u8],
 ) -> Bool {
-  frame.is_intact(save) and any saved: SavedPool {
-    bytes.spells(frame.body_of(save), saved) and @is_saved_as(saved)
+  frame.is_intact(save) and any saved: CountedPool {
+    form.is_written_as(saved, save[8], frame.body_of(save)) and @is_saved_as(saved)
   }
 }
 
 spec fn Pool.is_saved_as<Holder: Key + Copy + Owned + Bytes<Anywhere>>(
   self,
-  saved: SavedPool,
+  counted: CountedPool,
 ) -> Bool {
-  saved.now == @now()
+  saved = counted.pool
+  counted.report_count == @report_count
+    and saved.now == @now()
     and saved.paid_in == @paid_in
     and form.are_written_as(@holders(), saved.holders)
     and @ledger.is_saved_as(@holders(), saved.ledger)

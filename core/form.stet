@@ -1,5 +1,5 @@
-// What's inside a save of version 1, as SAVE-FORMAT.md describes it. Every later version has to
-// read this, so give a new form its own types and version, and leave these as they are.
+// What's inside a save of each version, as SAVE-FORMAT.md describes it. Every later version has to
+// read these, so give a new form its own types and version, and leave these as they are.
 //
 // A save has no running sums. Restoring works them out again, so they can't disagree with their
 // parts.
@@ -27,13 +27,35 @@ pub data SavedLedger {
 
 pub data SavedStream { rate: Amount, end: Moment }
 
-// Each holder is in bytes of its own, so that a save can be sound though they can't be read.
+// The body of version 1. Each holder is in bytes of its own, so that a save can be sound though
+// they can't be read.
 pub data SavedPool is Bytes {
   now: Moment,
   paid_in: Count,
   holders: List<List<u8>>,
   ledger: SavedLedger,
   streams: List<SavedStream>,
+}
+
+// The body of version 2.
+pub data CountedPool is Bytes { pool: SavedPool, report_count: Count }
+
+// Version 1 has no count of reports, so its count is 0.
+pub fn read_body(version: Int, body: [u8]) -> CountedPool? {
+  claim every saved: CountedPool {
+    if is_written_as(saved, version, body) { result == saved }
+  }
+
+  if version == 1 {
+    CountedPool { pool: try bytes.try_decode<SavedPool>(body), report_count: 0 }
+  } else {
+    bytes.try_decode<CountedPool>(body)
+  }
+}
+
+pub spec fn is_written_as(saved: CountedPool, version: Int, body: [u8]) -> Bool {
+  (version == 1 and bytes.spells(body, saved.pool) and saved.report_count == 0)
+    or (version == 2 and bytes.spells(body, saved))
 }
 
 pub fn to_amount(value: Grains) -> Amount {

@@ -20,6 +20,8 @@ data Body is Bytes {
   streams: List<Stream>,
 }
 
+data CountedBody is Bytes { pool: Body, report_count: Int }
+
 fn amount(units: u64, grains: u64 = 0) -> List<u8> {
   concat([units.be_bytes(), [u8(0); 24], grains.be_bytes()])
 }
@@ -43,29 +45,66 @@ fn sound() -> Body {
   }
 }
 
-fn framed(body: [u8]) -> List<u8> {
+fn framed(version: u8, body: [u8]) -> List<u8> {
   var save: List<u8> = [0x89]
   save.extend("PAYOUTS")
-  save.push(1)
+  save.push(version)
   save.put_be64(u64(body.size))
   save.extend(body)
   save.put_be32(crc.crc32(0, save))
   save
 }
 
-fn restored(body: Body) -> Pool<Text> {
-  Pool<Text>.restore_that_can_pay_again(framed(bytes.encode(body)))
+fn encoded(version: u8, body: Body, report_count: Int = 0) -> List<u8> {
+  if version == 1 {
+    bytes.encode(body)
+  } else {
+    bytes.encode(CountedBody { pool: body, report_count })
+  }
+}
+
+fn restored(body: Body, report_count: Int = 0) -> Pool<Text> {
+  Pool<Text>.restore_that_can_pay_again(framed(2, encoded(2, body, report_count)))
 }
 
 fn expect_damaged(body: Body) {
-  expect restored(body) fails :damaged
-  expect Pool<Text>.restore(framed(bytes.encode(body)), total_claimed: 30) fails :damaged
+  for version in u8(1)..=2 {
+    save = framed(version, encoded(version, body))
+    expect Pool<Text>.restore_that_can_pay_again(save) fails :damaged
+    expect Pool<Text>.restore(save, total_claimed: 30) fails :damaged
+  }
 }
 
 test "a save that's written by hand from the form is restored" {
-  pool = restored(sound())
+  version: u8 = each(1, 2)
+  pool = Pool<Text>.restore_that_can_pay_again(framed(version, encoded(version, sound())))
   expect pool.claimed("ann") == 30 and pool.claimable("ann") == 0 and pool.claimable("bob") == 60
-  expect pool.save() == framed(bytes.encode(sound()))
+  expect pool.save() == framed(2, encoded(2, sound()))
+}
+
+test "it's damaged if its body is of the other version, or its count is negative" {
+  expect Pool<Text>.restore_that_can_pay_again(framed(1, encoded(2, sound(), 5))) fails :damaged
+  expect Pool<Text>.restore_that_can_pay_again(framed(2, encoded(1, sound()))) fails :damaged
+  expect restored(sound(), report_count: each(-1, Int.min_value())) fails :damaged
+}
+
+test "a report that would take the count past its limit is refused, and the rest still works" {
+  var pool = restored(sound(), report_count: largest - 1)
+  start = pool.now()
+  pool.stream(6, at: start, until: start + 2s)
+  expect pool.report_count == largest
+
+  before = pool.save()
+  at = start + 1s
+  expect pool.set_stake("cy", 1, at) fails :too_large
+  expect pool.pay(0, at) fails :too_large
+  expect pool.stream(0, at, until: at + 1s) fails :too_large
+  expect pool.stop_stream(6, start, until: start + 2s, at) fails :too_large
+  expect pool.save() == before
+
+  pool.advance_to(at)
+  expect pool.claim("ann") == 1
+  expect_sound(edit pool)
 }
 
 test "it's damaged if it lists a holder twice, or the accounts don't match the holders" {
@@ -180,13 +219,14 @@ test "a stream can be stopped even if the save owes as much rounding as it may, 
 }
 
 test "whichever byte of the body is edited, it's refused or its totals add up" {
-  body = bytes.encode(sound())
+  version: u8 = each(1, 2)
+  body = encoded(version, sound())
   var accepted = 0
   for at, was in body {
     for byte in [0, 1, 0x1f, 0x3f, 0x5f, 0x7f, 0xbf, 0xff, was +% 1, was -% 1] {
       var edited = copy body
       edited[at] = byte
-      var pool = Pool<Text>.restore_that_can_pay_again(framed(edited)) catch _ { continue }
+      var pool = Pool<Text>.restore_that_can_pay_again(framed(version, edited)) catch _ { continue }
       expect_sound(edit pool)
       if byte != was { accepted += 1 }
     }

@@ -47,6 +47,7 @@ type Model {
   now: Int = 0,
   holders: List<Who> = [],
   paid_in: Int = 0,
+  report_count: Int = 0,
   members: List<Member> = Who.all.map(_ => Member {}),
   flows: List<Flow> = [],
   released: Ratio = whole(0),
@@ -179,6 +180,7 @@ fn Model.faults(self, step: Step<Int>, time: Int) -> List<Refusal> {
 // no time.
 fn Model.report(edit self, step: Step<Int>, time: Int) -> Int {
   if step is not :claim(_) { @wait(time - @now) }
+  if step is :set_stake(_, _) | :pay(_) | :stream(_, _) | :stop(_, _, _) { @report_count += 1 }
   match step {
     :set_stake(who, stake) => {
       @members[Int(who)].stake = stake
@@ -253,7 +255,7 @@ fn compare(steps: [Step<Int>]) -> Set<Refusal> {
 
 fn expect_same(pool: Pool<Who>, model: Model) {
   expect pool.now() == moment(model.now) and pool.paid_in == model.paid_in
-  expect pool.holders() == model.holders
+  expect pool.holders() == model.holders and pool.report_count == model.report_count
   expect pool.total_stake() == model.members.sum(member => member.stake)
   for who in Who.all {
     member = model.members[Int(who)]

@@ -141,7 +141,7 @@ test "a save that has any one byte changed is refused" {
     for byte in 0..256 {
       if byte == was { continue }
       changed[at] = u8(byte)
-      expect_refused(changed, if at == 8 and byte > 1 { :later_version(byte) } else { :damaged })
+      expect_refused(changed, if at == 8 and byte > 2 { :later_version(byte) } else { :damaged })
     }
   }
 }

@@ -39,7 +39,7 @@ test "a save of version 1 opens, and the pool carries on" {
   expect pool.now() == day(2) and pool.paid_in == 805 and pool.holders() == ["cy", "zoé"]
   expect pool.stake("cy") == 0 and pool.claimable("cy") == 11 and pool.carried("cy") == 0.111111111
   expect pool.stake("zoé") == 2 and pool.claimed("zoé") == 27 and pool.carried("zoé") == 0.222222222
-  expect pool.set_aside_fraction() == 0.333333333
+  expect pool.set_aside_fraction() == 0.333333333 and pool.report_count == 0
 
   pool.advance_to(day(3))
   expect pool.claimable("zoé") == 133 and pool.carried("zoé") == 0.555555555
@@ -59,17 +59,4 @@ test "a stream in a save of version 1 can be stopped" {
   expect pool.claimable("zoé") == 233
   expect pool.totals()
     == Totals { released: 305, claimed: 27, claimable: 244, carried: 1, set_aside: 33 }
-}
-
-// This one only holds until there's a version 2.
-test "saves are still written as version 1" {
-  var pool = Pool<Text>.new(day(0))
-  pool.stream(100, at: day(0), until: day(3))
-  pool.set_stake("cy", 1, at: day(1))
-  pool.set_stake("zoé", 2, at: day(1))
-  pool.set_stake("cy", 0, at: day(2))
-  pool.stream(700, at: day(2), until: day(9))
-  pool.pay(5, at: day(2))
-  expect pool.claim("zoé") == 27
-  expect pool.save() == kept_save()
 }
