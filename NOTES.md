@@ -1,13 +1,7 @@
 # Notes
 
 ## Open questions
-- **Who gets the fraction when a stream is stopped partway through a unit?** Stop a stream of 100 a third
-  of the way in, and 66 2/3 are left, but a stop returns whole units. Returning 67 would pay out more
-  than the pool was given (rule 5), or take back a fraction that's been earned (rule 2). So it returns 66,
-  and the 2/3 is released at the stop, like a lump sum. The stream has then released 34.
-- **Should `restore` notice a missing stop?** Its total only counts claims, as the ticket's last case has
-  it. So a save from before a stop is accepted with the stream still running, and would release units
-  that the caller has taken back. For now the caller has to make that stop again, like any lost report.
+None.
 
 ## Rules that must always hold
 1. I earn nothing from what was released before I held a stake, or after I left.
@@ -15,16 +9,16 @@
 3. Claimed, claimable, carried and set-aside amounts add up exactly to everything released.
 4. Adding or leaving out claims, anywhere in any history, changes nobody's total, and doesn't change
    which reports are refused.
-5. The pool never pays out more than it was given, counting what stops return. No unit is paid twice,
-   unless the caller asks by name for a copy or a restore that can pay again. Across a restart, that takes
-   a caller who gives the true total of the claims, makes any stops since the save again, and runs one
-   pool at a time.
+5. The pool never pays out more than it was given, counting what stops return. No unit is paid twice, or
+   both returned and paid, unless the caller asks by name for a copy or a restore that can pay again.
+   Across a restart, that takes a caller who gives their true total and count, and runs one pool at a time.
 6. A report that's refused changes nothing.
 7. A payout or a stop takes no longer when there are more holders.
 8. Saving and restoring, anywhere in any history and however often, changes no answer and no refusal.
 9. Any pool that was saved can be restored, by this version and by every later one.
 10. No bytes at all make restoring panic, or give a pool whose totals don't add up.
 11. Stopping a stream changes nothing that any other stream releases.
+12. The checked restore never accepts a save that lacks a counted report, or has one too many.
 
 ## Other rules
 - A stream releases fractions of a unit, microsecond by microsecond. It can be stopped, but not changed.
@@ -41,6 +35,6 @@
 - In the totals, `released` and `set_aside` are rounded down.
 - A save doesn't say what kind its holders are. Any kind that can read them all, and tell them apart,
   will do. So a save with no holders can be restored as any kind.
-- The check of the total only looks at claims. A save that lacks later reports passes it, and so does
-  another pool's save that happens to have the same total.
+- `restore` only compares the total and the count. A save that lacks a later advance passes, and so does
+  another pool's save, or a copy's, that happens to have the same two numbers.
 - An edited save is also refused as damaged if it owes less than was paid in.

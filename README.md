@@ -103,22 +103,30 @@ import io
 
 fn store(pool: Pool<Text>) { io.save("pool.save", pool.save()) }
 
-// `total_claimed` is the sum of all that this pool's claims have ever returned, from your own records.
-fn load(total_claimed: Int) -> Pool<Text> {
-  Pool<Text>.restore(io.read("pool.save"), total_claimed)
+// Both numbers come from your own records. One is the sum of all that this pool's claims have ever
+// returned, and the other is how many stake changes, lump sums, streams and stops it has accepted.
+fn load(total_claimed: Int, report_count: Int) -> Pool<Text> {
+  Pool<Text>.restore(io.read("pool.save"), total_claimed, report_count)
 }
 ```
 
-A save knows nothing of the claims made after it, and the total is what stops it from paying them again.
-So **never take the total from the save, or from a refusal.** `restore_that_can_pay_again(save)` skips
-that check alone. It's for looking at an old save, and for the recovery below.
+A save knows nothing of the claims and reports made after it. Your total stops it from paying those claims
+again, and your count stops it from losing a report, or paying what a stop has returned. So **never take
+either from the save, or from a refusal.** `restore_that_can_pay_again(save)` skips just those two checks.
+It's for looking at an old save, and for the recovery below.
 
 | `RestoreRefusal` | Why |
 |-|-|
 | `:damaged` | It's empty, isn't a save, is cut short, has bytes added or has a byte changed. Or it's been edited into a pool that can't be, such as one that owes more than was paid in. |
 | `:later_version(version)` | A later version of this package wrote it, or its version's byte was changed. |
 | `:unreadable_holders` | Its holders can't be read as the kind that you asked for. |
-| `:wrong_total(saved, given)` | Its claims add up to less or more than your total. This is checked last. |
+| `:wrong_total(saved, given)` | Its claims add up to less or more than your total. |
+| `:wrong_count(saved, given)` | Its count of reports is lower or higher than yours. This is checked last, after the total. |
+
+**A save from before there was a count (version 1) has a count of 0,** whatever reports are in it. So the
+count can't tell one such save from another, or show that it lacks a report, even a stop. Before you
+upgrade, save with the old version after your last report, and clear your log. Then restore that save with
+a count of 0, and count on from there.
 
 **To pay someone, go in this order,** and let each step be safely stored before the next:
 1. Claim.

@@ -55,6 +55,7 @@ pub type RestoreRefusal =
   | later_version(version: Int)
   | unreadable_holders
   | wrong_total(saved: Int, given: Int)
+  | wrong_count(saved: Int, given: Int)
 
 pub RestoreRefusal is Shown {
   fn text(self) -> Text {
@@ -65,6 +66,8 @@ pub RestoreRefusal is Shown {
       :unreadable_holders => "the save's holders can't be read as the kind that was asked for"
       :wrong_total(saved, given) =>
         "the claims in the save add up to {saved}, but the caller's add up to {given}"
+      :wrong_count(saved, given) =>
+        "the save's count of reports is {saved}, but the caller's is {given}"
     }
   }
 }
@@ -137,23 +140,32 @@ pub fn Pool.save<Holder: Key + Copy + Owned + Bytes<Anywhere>>(self) -> List<u8>
 }
 
 // Returns the pool that was saved. `total_claimed` is the sum of all that the pool's claims have
-// ever returned. Take it from your own records, and never from the save or from a refusal, since
-// it's what stops an old save from paying the later claims again.
+// ever returned, and `report_count` is how many reports it has counted. Take both from your own
+// records, and never from the save or from a refusal, since they're what stops an old save from
+// paying units that have since been claimed, or returned by a stop.
 pub fn Pool.restore<Holder: Key + Copy + Owned + Bytes<Anywhere>>(
   save: [u8],
   total_claimed: Int,
+  report_count: Int,
 ) -> Pool<Holder> fails RestoreRefusal {
   claim never panics except ["deep recursion"]
   claim if not frame.is_intact(save) { fails :damaged or fails :later_version(_) }
-  claim if succeeds { result.ledger.all_claimed() == total_claimed }
+  claim if succeeds {
+    result.ledger.all_claimed() == total_claimed and result.report_count == report_count
+  }
+
   claim every original: Pool<Holder> {
     if original.is_saved_in(save) {
-      if original.ledger.all_claimed() == total_claimed {
-        succeeds and result.is_same_as(original)
-      } else {
+      if original.ledger.all_claimed() != total_claimed {
         fails :wrong_total(saved, given)
           and saved == original.ledger.all_claimed()
           and given == total_claimed
+      } else if original.report_count != report_count {
+        fails :wrong_count(saved, given)
+          and saved == original.report_count
+          and given == report_count
+      } else {
+        succeeds and result.is_same_as(original)
       }
     }
   }
@@ -167,16 +179,22 @@ pub fn Pool.restore<Holder: Key + Copy + Owned + Bytes<Anywhere>>(
 
   saved = pool.totals().claimed
   if saved != total_claimed { fail :wrong_total(saved, given: total_claimed) }
+  if pool.report_count != report_count {
+    fail :wrong_count(saved: pool.report_count, given: report_count)
+  }
+
   pool
 }
 
-// Returns the pool that was saved, however many claims have been made since. It will pay those
-// again, so use it to look at an old save, or make them again without handing them over.
+// Returns the pool that was saved, however many claims and reports have been made since. It will
+// pay again what those claimed or took back. So use it to look at an old save, or make them again
+// without handing anything over.
 pub fn Pool.restore_that_can_pay_again<Holder: Key + Copy + Owned + Bytes<Anywhere>>(
   save: [u8],
 ) -> Pool<Holder> fails RestoreRefusal {
   claim never panics except ["deep recursion"]
   claim never fails :wrong_total(_, _)
+  claim never fails :wrong_count(_, _)
   claim if not frame.is_intact(save) { fails :damaged or fails :later_version(_) }
   claim every original: Pool<Holder> {
     if original.is_saved_in(save) { succeeds and result.is_same_as(original) }

@@ -17,6 +17,7 @@ pub fn replay(start: Moment, steps: [Step], holder: Text) -> Pool<Text> {
   spec due = exact_share(exact.releases, holder)
 
   claim result.now() == exact.now and result.paid_in == exact.paid_in
+  claim result.report_count == exact.report_count
   claim result.stake(holder) == exact.stake(holder) and result.total_stake() == exact.total_stake()
 
   // The holder is never short of their exact share, and is less than 2^-128 of a unit over it.
@@ -263,6 +264,7 @@ proof fn both_end_up_level(
 spec fn is_further_on(ahead: Pool<Text>, behind: Pool<Text>) -> Bool {
   behind.now() <= ahead.now()
     and ahead.paid_in == behind.paid_in
+    and ahead.report_count == behind.report_count
     and ahead.ledger.has_shared(
       behind.ledger,
       behind.left_at(behind.now()) - behind.left_at(ahead.now()),
@@ -275,41 +277,45 @@ spec fn is_further_on(ahead: Pool<Text>, behind: Pool<Text>) -> Bool {
     }
 }
 
-// Any pool can be saved, and comes back as it was if the total is right, and not at all otherwise.
-pub fn restarted(pool: Pool<Text>, total_claimed: Int) -> Pool<Text> {
-  claim succeeds == (total_claimed == pool.ledger.all_claimed())
+// Any pool can be saved, and comes back as it was if the total and the count are right, and not at
+// all otherwise.
+pub fn restarted(pool: Pool<Text>, total_claimed: Int, report_count: Int) -> Pool<Text> {
+  claim succeeds
+    == (total_claimed == pool.ledger.all_claimed() and report_count == pool.report_count)
   claim if succeeds { result.is_same_as(pool) }
 
-  Pool<Text>.restore(pool.save(), total_claimed)
+  Pool<Text>.restore(pool.save(), total_claimed, report_count)
 }
 
 // The same goes for holders that are whole numbers.
-pub fn restarted_with_numbers(pool: Pool<Int>, total_claimed: Int) -> Pool<Int> {
-  claim succeeds == (total_claimed == pool.ledger.all_claimed())
+pub fn restarted_with_numbers(pool: Pool<Int>, total_claimed: Int, report_count: Int) -> Pool<Int> {
+  claim succeeds
+    == (total_claimed == pool.ledger.all_claimed() and report_count == pool.report_count)
   claim if succeeds { result.is_same_as(pool) }
 
-  Pool<Int>.restore(pool.save(), total_claimed)
+  Pool<Int>.restore(pool.save(), total_claimed, report_count)
 }
 
 // A step of a history, and how many times the program is restarted just before it.
 pub data Turn { restarts: Size, step: Step }
 
 // Two pools start out the same, and get the same reports and claims, but only the first is ever
-// restarted. Its caller adds up what the claims return. No restart is refused, both pools answer
-// each step alike, and every read is the same in the end.
+// restarted. Its caller adds up what the claims return, and counts the reports. No restart is
+// refused, both pools answer each step alike, and every read is the same in the end.
 pub fn leave_out_restarts(pool: Pool<Text>, holder: Text, turns: [Turn]) -> Bool {
   claim succeeds and result
 
   // It takes each step in turn, and makes each restart.
   claim step_both.calls.size == turns.size
-  claim before step_both(_, _, _, step) { turns.get(step_both.calls.size)?.step == step }
+  claim before step_both(_, _, _, _, step) { turns.get(step_both.calls.size)?.step == step }
   claim restarted.calls.size == turns.sum(turn => turn.restarts)
 
   var restarting = pool.copy_that_can_pay_again(), steady = pool.copy_that_can_pay_again()
-  var total = pool.totals().claimed
+  var total = pool.totals().claimed, report_count = pool.report_count
   for done, turn in turns {
-    // The two never differ by a grain, and the caller's total is always the true one.
+    // The two never differ by a grain, and the caller's total and count are always the true ones.
     invariant restarting.is_same_as(steady) and total == steady.ledger.all_claimed()
+    invariant report_count == steady.report_count
     invariant step_both.calls.size == done
     invariant restarted.calls.size == turns[..done].sum(one => one.restarts)
 
@@ -319,20 +325,30 @@ pub fn leave_out_restarts(pool: Pool<Text>, holder: Text, turns: [Turn]) -> Bool
       invariant restarted.calls.size == turns[..done].sum(one => one.restarts) + count
 
       proof ledger.sums_are_alike(restarting.ledger, steady.ledger)
-      restarting = restarted(restarting, total)
+      restarting = restarted(restarting, total, report_count)
     }
 
-    if not step_both(edit restarting, edit steady, edit total, turn.step) { return false }
+    if not step_both(edit restarting, edit steady, edit total, edit report_count, turn.step) {
+      return false
+    }
   }
 
   read_alike(restarting, steady, holder)
 }
 
-// Gives each pool the step, and adds what's claimed to the total. Returns whether they answer
+// Gives each pool the step, and keeps the caller's total and count. Returns whether they answer
 // alike.
-fn step_both(edit a: Pool<Text>, edit b: Pool<Text>, edit total: Int, step: Step) -> Bool {
+fn step_both(
+  edit a: Pool<Text>,
+  edit b: Pool<Text>,
+  edit total: Int,
+  edit report_count: Int,
+  step: Step,
+) -> Bool {
   proved require a.is_same_as(b) and total == b.ledger.all_claimed()
+  proved require report_count == b.report_count
   claim result and a.is_same_as(b) and total == b.ledger.all_claimed()
+  claim report_count == b.report_count
 
   match step {
     :claim(holder) => {
@@ -346,6 +362,7 @@ fn step_both(edit a: Pool<Text>, edit b: Pool<Text>, edit total: Int, step: Step
       prove first == second
       if first is none {
         proof both_end_up_level(old a, a, old b, b, report)
+        if report.action is not :advance { report_count += 1 }
       }
 
       first == second
@@ -378,6 +395,7 @@ fn read_alike(a: Pool<Text>, b: Pool<Text>, holder: Text) -> Bool {
   proof ledger.sums_are_alike(a.ledger, b.ledger)
   a.now() == b.now()
     and a.paid_in == b.paid_in
+    and a.report_count == b.report_count
     and a.holders() == b.holders()
     and a.total_stake() == b.total_stake()
     and a.stake(holder) == b.stake(holder)
@@ -389,7 +407,7 @@ fn read_alike(a: Pool<Text>, b: Pool<Text>, holder: Text) -> Bool {
 }
 
 // A pool is saved, and then has any history at all before its program stops. If that save is
-// restored with the true total, it knows of every unit that the holder has been paid.
+// restored with the true total and count, it knows of every unit that's been paid or taken back.
 pub fn restart_from_an_old_save(edit pool: Pool<Text>, holder: Text, steps: [Step]) -> Pool<Text> {
   claim if succeeds {
     result.is_same_as(old pool) and result.claimed(holder) == pool.claimed(holder)
@@ -398,8 +416,10 @@ pub fn restart_from_an_old_save(edit pool: Pool<Text>, holder: Text, steps: [Ste
   // All that it can lack is time. It owes nothing that's been taken back, and has lost no payout.
   claim if succeeds { is_further_on(pool, result) }
 
-  // It's refused only if it's missed some units.
-  claim succeeds == (pool.ledger.all_claimed() == (old pool).ledger.all_claimed())
+  // It's refused only if it's missed some units or a report.
+  claim succeeds
+    == (pool.ledger.all_claimed() == (old pool).ledger.all_claimed()
+      and pool.report_count == (old pool).report_count)
 
   // It takes each step in turn.
   claim refusal.calls.size + Pool.claim.calls.size == steps.size
@@ -412,18 +432,22 @@ pub fn restart_from_an_old_save(edit pool: Pool<Text>, holder: Text, steps: [Ste
   }
 
   save = pool.save()
-  var total = pool.totals().claimed
+  var total = pool.totals().claimed, report_count = pool.report_count
   for step in steps {
     invariant total == pool.ledger.all_claimed()
+    invariant report_count == pool.report_count >= (old pool).report_count
+    invariant if report_count == (old pool).report_count { is_further_on(pool, old pool) }
     invariant 0
       <= pool.claimed(holder) - (old pool).claimed(holder)
       <= total - (old pool).ledger.all_claimed()
 
     match step {
       :claim(claimant) => total += pool.claim(claimant)
-      :report(report) => _ = refusal(edit pool, report)
+      :report(report) => if refusal(edit pool, report) is none and report.action is not :advance {
+        report_count += 1
+      }
     }
   }
 
-  Pool<Text>.restore(save, total)
+  Pool<Text>.restore(save, total, report_count)
 }

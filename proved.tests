@@ -36,12 +36,19 @@ test "a save from before a claim is only restored if that claim paid nothing" {
   var pool = Pool<Text>.new(Moment.epoch())
   pool.set_stake("ann", 1, at: pool.now())
   amount = each(0, 100)
-  steps: List<Step> = [:report(at(1, :pay(amount))), :claim("ann")]
+  pool.stream(amount, at: pool.now(), until: pool.now() + 1s)
+  steps: List<Step> = [:report(at(1, :advance)), :claim("ann")]
   if amount == 0 {
     expect restart_from_an_old_save(edit pool, "ann", steps).now() == Moment.epoch()
   } else {
     expect restart_from_an_old_save(edit pool, "ann", steps) fails :wrong_total(0, 100)
   }
+}
+
+test "a save from before a report isn't restored, even if that report paid nothing" {
+  var pool = Pool<Text>.new(Moment.epoch())
+  steps: List<Step> = [:report(at(1, :pay(0))), :claim("ann")]
+  expect restart_from_an_old_save(edit pool, "ann", steps) fails :wrong_count(0, 1)
 }
 
 test "a stop is taken alike with claims or without, and with restarts or without" {

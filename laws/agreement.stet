@@ -12,6 +12,7 @@ import ./reports { Report, has_recorded, has_released, is_acceptable }
 pub spec fn has_same_facts(pool: Pool<Text>, books: Books) -> Bool {
   pool.now() == books.now
     and pool.paid_in == books.paid_in
+    and pool.report_count == books.report_count
     and pool.total_stake() == books.total_stake()
     and every holder: Text { pool.stake(holder) == books.stake(holder) }
     and every flow in books.flows { flow.amount >= 0 and flow.length() > 0 }
@@ -60,6 +61,7 @@ pub spec fn agrees(pool: Pool<Text>, books: Books, holder: Text) -> Bool {
 
 pub proof fn new_pool_agrees(pool: Pool<Text>, holder: Text) {
   require pool.paid_in == 0,
+    pool.report_count == 0,
     pool.total_stake() == 0,
     pool.ledger.roundings == 0,
     pool.released() == 0,
@@ -141,6 +143,7 @@ pub proof fn claim_keeps_agreement(
 ) {
   require agrees(before, books, holder), after.ledger.has_shared(before.ledger, 0)
   require after.now() == before.now(), after.paid_in == before.paid_in
+  require after.report_count == before.report_count
   require every time: Moment { after.left_at(time) == before.left_at(time) }
   require every pace: Pace { after.running(pace) == before.running(pace) }
   claim agrees(after, books, holder)

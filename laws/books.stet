@@ -15,6 +15,7 @@ pub spec data Books {
   flows: [Flow] = [],
   releases: [Release] = [],
   paid_in: Int = 0,
+  report_count: Int = 0,
 }
 
 // Claims have no part in the books.
@@ -26,7 +27,8 @@ pub spec fn exact_books(start: Moment, steps: [Step]) -> Books {
 
 pub spec fn Books.accepts(self, report: Report) -> Bool {
   largest = (1 << 63) - 1
-  report.at >= @now and match report.action {
+  has_room = report.action is :advance or @report_count < largest
+  report.at >= @now and has_room and match report.action {
     :set_stake(holder, stake) => stake >= 0 and @total_stake() - @stake(holder) + stake <= largest
     :pay(amount) => amount >= 0 and @paid_in + amount <= largest
     :stream(amount, until) => amount >= 0 and @paid_in + amount <= largest and until > report.at
@@ -37,7 +39,12 @@ pub spec fn Books.accepts(self, report: Report) -> Bool {
 }
 
 pub spec fn Books.after(self, report: Report) -> Books {
-  books = Books { ..@releasing(flowed(@flows, @now, report.at)), now: report.at }
+  books = Books {
+    ..@releasing(flowed(@flows, @now, report.at)),
+    now: report.at,
+    report_count: @report_count + Int(report.action is not :advance),
+  }
+
   match report.action {
     :set_stake(holder, stake) => Books { ..books, stakes: @stakes.with_entry(holder, stake) }
     :pay(amount) => Books { ..books.releasing(whole(amount)), paid_in: @paid_in + amount }

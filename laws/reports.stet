@@ -48,6 +48,7 @@ pub fn send(edit pool: Pool<Text>, report: Report) fails Refusal {
 
 pub spec fn is_acceptable(pool: Pool<Text>, report: Report) -> Bool {
   report.at >= pool.now()
+    and (report.action is :advance or pool.can_count())
     and (report.action is :stop(_, _, _) or 0 <= report.amount() <= Int.max_value() - pool.paid_in)
     and match report.action {
       :set_stake(holder, stake) =>
@@ -62,6 +63,7 @@ pub spec fn is_acceptable(pool: Pool<Text>, report: Report) -> Bool {
 pub spec fn has_recorded(before: Pool<Text>, after: Pool<Text>, report: Report) -> Bool {
   after.now() == report.at
     and after.paid_in == before.paid_in + report.amount()
+    and after.report_count == before.report_count + Int(report.action is not :advance)
     and after.total_stake() == match report.action {
       :set_stake(holder, stake) => before.total_stake() - before.stake(holder) + stake
       else => before.total_stake()

@@ -27,7 +27,7 @@ fn main() {
   pool.stream(10, at: pool.now(), until: pool.now() + 2s)
   pool.advance_to(pool.now() + 1s)
   total_claimed = pool.claim(ann)
-  Console.print("{Pool<Member>.restore(pool.save(), total_claimed).claimed(ann)}")
+  Console.print("{Pool<Member>.restore(pool.save(), total_claimed, report_count: 2).claimed(ann)}")
 }
 END
 

@@ -6,6 +6,7 @@ import random
 
 const holder_count = 1_000_000
 const stream_count = 100_000
+const stop_count = 20
 
 // The limit that README.md gives.
 fn check_size(pool: Pool<Text>, save: [u8]) {
@@ -18,7 +19,7 @@ fn check_size(pool: Pool<Text>, save: [u8]) {
 // The streams are amounts and ends, and all started at the epoch.
 fn stop_some(edit pool: Pool<Text>, edit streams: List<(Int, Moment)>) {
   began = Clock.monotonic()
-  for _ in 0..20 {
+  for _ in 0..stop_count {
     (amount, until) = streams.pop() else panic("there are plenty")
     paid_in = pool.paid_in
     rest = pool.stop_stream(amount, start: Moment.epoch(), until, at: pool.now())
@@ -26,7 +27,7 @@ fn stop_some(edit pool: Pool<Text>, edit streams: List<(Int, Moment)>) {
     if left != rest or pool.paid_in != paid_in - rest { panic("a stop returned the wrong amount") }
   }
 
-  Console.print("a stop took {(Clock.monotonic() - began) / 20}")
+  Console.print("a stop took {(Clock.monotonic() - began) / stop_count}")
   if Clock.monotonic() - began > 60s { panic("stops have become far too slow") }
 }
 
@@ -37,6 +38,7 @@ fn main() {
   for (amount, until) in streams { pool.stream(amount, at, until) }
 
   for round in 0..2 {
+    report_count = stream_count + (round + 1) * holder_count * 2 + round * stop_count
     for number in 0..holder_count {
       at += 1ms
       pool.set_stake("member {number}", rng.below(1 << 40), at)
@@ -47,7 +49,7 @@ fn main() {
     began = Clock.monotonic()
     save = pool.save()
     saved = Clock.monotonic()
-    restored = Pool<Text>.restore(save, total_claimed: received)
+    restored = Pool<Text>.restore(save, total_claimed: received, report_count)
     Console.print(
       "round {round}: {save.size} bytes, saved in {saved - began}, restored in {Clock.monotonic() - saved}"
     )

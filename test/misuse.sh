@@ -67,9 +67,13 @@ refused claim_with_a_time "takes 1 argument" <<'END'
 pub fn pay_ann(edit pool: Pool<Text>, friday: Moment) -> Int { pool.claim("ann", at: friday) }
 END
 
-# The only way to skip the check of the total is to ask by name.
+# The only way to skip the checks of the total and the count is to ask by name.
 refused restore_without_a_total "total_claimed" <<'END'
-pub fn start(save: [u8]) -> Pool<Text> { Pool<Text>.restore(save) }
+pub fn start(save: [u8]) -> Pool<Text> { Pool<Text>.restore(save, report_count: 0) }
+END
+
+refused restore_without_a_count "report_count" <<'END'
+pub fn start(save: [u8]) -> Pool<Text> { Pool<Text>.restore(save, total_claimed: 0) }
 END
 
 exit $status

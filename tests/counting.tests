@@ -15,18 +15,49 @@ test "each accepted report adds 1 to the count, and advances, claims and refusal
   expect pool.report_count == 0
   for _ in 0..2 { pool.set_stake("ann", 1, at: day(0)) }
   pool.pay(0, at: day(0))
+  save = pool.save()
 
   pool.advance_to(day(2))
   expect pool.claim("ann") == 0
   expect pool.pay(5, at: day(1)) fails :out_of_order
   expect pool.stop_stream(700, start: day(0), until: day(7), at: day(2)) fails :no_such_stream
   expect pool.report_count == 3 and pool.copy_that_can_pay_again().report_count == 3
+  expect Pool<Text>.restore(save, total_claimed: 0, report_count: 3).report_count == 3
 }
 
-test "a save from before a stop is refused" {
+test "a save from before a stop is refused, and is only restored by name" {
   var pool = pool_with_ann()
   pool.stream(1_200_000, at: day(0), until: day(360))
+  expect pool.report_count == 2
   save = pool.save()
   expect pool.stop_stream(1_200_000, start: day(0), until: day(360), at: day(120)) == 800_000
-  expect Pool<Text>.restore(save, total_claimed: 0) fails _
+  expect pool.report_count == 3
+  expect Pool<Text>.restore(save, total_claimed: 0, report_count: 3) fails :wrong_count(
+    saved: 2,
+    given: 3,
+  )
+
+  pool = Pool<Text>.restore_that_can_pay_again(save)
+  expect pool.report_count == 2
+  expect pool.stop_stream(1_200_000, start: day(0), until: day(360), at: day(120)) == 800_000
+  pool.advance_to(day(360))
+  expect pool.claim("ann") == 400_000
+}
+
+test "the count has to be exact, and is checked after the total" {
+  var pool = pool_with_ann()
+  pool.pay(1000, at: day(5))
+  save = pool.save()
+  given = each(Int.min_value(), -2, 0, 1, 3, Int.max_value())
+  expect Pool<Text>.restore(save, total_claimed: 0, report_count: given) fails :wrong_count(
+    saved: 2,
+    given,
+  )
+  expect Pool<Text>.restore(save, total_claimed: 7, report_count: given) fails :wrong_total(
+    saved: 0,
+    given: 7,
+  )
+
+  pool = Pool<Text>.restore(save, total_claimed: 0, report_count: 2)
+  expect pool.claim("ann") == 1000
 }

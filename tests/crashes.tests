@@ -23,6 +23,7 @@ data Stored {
   save: List<u8>,
   log: List<Event> = [],
   total_claimed: Int = 0,
+  report_count: Int = 0,
   to_hand_over: List<(Int, Int)> = [],
   received: [Int; 4] = [0; 4],
 }
@@ -56,6 +57,7 @@ fn Stored.carry_out(edit self, edit pool: Pool<Int>, event: Event, crash: Crash)
   if crash is :before_recording { return }
 
   if event.action is :claim(_) { @total_claimed += units }
+  if event.action is not :claim(_) | :advance { @report_count += 1 }
   @log.push(event)
   @to_hand_over.push((event.payee(), units))
   @finish(pool, crash)
@@ -76,8 +78,8 @@ fn Stored.finish(edit self, pool: Pool<Int>, crash: Crash) {
 
 // The program may crash again as it recovers.
 fn Stored.recover(edit self, crash: Crash = :nowhere) -> Pool<Int> {
-  var pool = Pool<Int>.restore(@save, @total_claimed) catch :wrong_total(saved, given) {
-    expect saved < given
+  var pool = Pool<Int>.restore(@save, @total_claimed, @report_count) catch refusal {
+    expect refusal is :wrong_total(saved, given) | :wrong_count(saved, given) and saved < given
     Pool<Int>.restore_that_can_pay_again(@save)
   }
 

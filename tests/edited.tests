@@ -71,7 +71,7 @@ fn expect_damaged(body: Body) {
   for version in u8(1)..=2 {
     save = framed(version, encoded(version, body))
     expect Pool<Text>.restore_that_can_pay_again(save) fails :damaged
-    expect Pool<Text>.restore(save, total_claimed: 30) fails :damaged
+    expect Pool<Text>.restore(save, total_claimed: 30, report_count: 0) fails :damaged
   }
 }
 
@@ -197,7 +197,8 @@ fn expect_sound(edit pool: Pool<Text>) {
     sums = pool.totals()
     expect sums.released == sums.claimed + sums.claimable + sums.carried + sums.set_aside
     expect sums.claimable == pool.holders().sum(holder => pool.claim(holder))
-    expect Pool<Text>.restore(pool.save(), sums.claimed + sums.claimable).save() == pool.save()
+    total_claimed = sums.claimed + sums.claimable
+    expect Pool<Text>.restore(pool.save(), total_claimed, pool.report_count).save() == pool.save()
   }
 
   expect pool.totals().released == pool.paid_in

@@ -232,7 +232,8 @@ fn compare(steps: [Step<Int>]) -> Set<Refusal> {
     }
 
     if step is :restart {
-      pool = Pool<Who>.restore(pool.save(), model.members.sum(member => member.claimed))
+      total_claimed = model.members.sum(member => member.claimed)
+      pool = Pool<Who>.restore(pool.save(), total_claimed, model.report_count)
       expect_same(pool, model)
       continue
     }
@@ -413,7 +414,10 @@ fn expect_restarts_change_nothing(steps: [Step<Int>]) {
   var at = moment(0), received = 0
   for step in steps {
     if step is :wait(micros) { at += micros * 1us }
-    if step is :restart { pool = Pool<Who>.restore(pool.save(), received) }
+    if step is :restart {
+      pool = Pool<Who>.restore(pool.save(), received, steady.report_count)
+    }
+
     got = answer(edit pool, step, at)
     if step is :claim(_) { received += got.0 }
     expect got == answer(edit steady, step, at) and pool.save() == steady.save()

@@ -16,7 +16,7 @@ fn pool_of(stakes: [(Str, Int)]) -> Pool<Text> {
 // Saves a pool and restores it, and checks that saving it at once gives the same bytes.
 fn restarted(pool: Pool<Text>, total_claimed: Int) -> Pool<Text> {
   save = pool.save()
-  restored = Pool<Text>.restore(save, total_claimed)
+  restored = Pool<Text>.restore(save, total_claimed, pool.report_count)
   expect restored.save() == save
   restored
 }
@@ -57,10 +57,16 @@ test "a save whose claims don't add up to the caller's total is only restored by
   expect pool.claim("ann") == 100
   after = pool.save()
 
-  expect Pool<Text>.restore(before, total_claimed: 100) fails :wrong_total(saved: 0, given: 100)
-  expect Pool<Text>.restore(after, total_claimed: 0) fails :wrong_total(saved: 100, given: 0)
+  expect Pool<Text>.restore(before, total_claimed: 100, report_count: 2) fails :wrong_total(
+    saved: 0,
+    given: 100,
+  )
+  expect Pool<Text>.restore(after, total_claimed: 0, report_count: 2) fails :wrong_total(
+    saved: 100,
+    given: 0,
+  )
 
-  pool = Pool<Text>.restore(after, total_claimed: 100)
+  pool = Pool<Text>.restore(after, total_claimed: 100, report_count: 2)
   expect pool.claim("ann") == 0
   expect Pool<Text>.restore_that_can_pay_again(before).claimable("ann") == 100
 }
@@ -106,8 +112,12 @@ test "odd names and the largest numbers are restored, but not as whole-number ho
   expect pool.claimable("") == 1 and pool.claimable("\"\né") == largest - 1
   expect pool.pay(1, at: day(0)) fails :too_large
 
-  // That comes before the check of the total.
-  expect Pool<Int>.restore(pool.save(), total_claimed: each(0, 1)) fails :unreadable_holders
+  // That comes before the checks of the total and the count.
+  expect Pool<Int>.restore(
+    pool.save(),
+    total_claimed: each(0, 1),
+    report_count: each(3, 4),
+  ) fails :unreadable_holders
   expect Pool<Int>.restore_that_can_pay_again(pool.save()) fails :unreadable_holders
 }
 
@@ -122,10 +132,12 @@ test "the earliest time and the longest stream are restored" {
   expect pool.claim("ann") == largest and restarted(pool, largest).now() == last
 }
 
-// The total is tried right and wrong, since a bad save is refused as one either way.
+// The total and the count are tried right and wrong, since a bad save is refused as one either way.
 fn expect_refused(save: [u8], reason: RestoreRefusal) {
   expect Pool<Text>.restore_that_can_pay_again(save) fails reason
-  for total in [400, 0] { expect Pool<Text>.restore(save, total) fails reason }
+  for (total, count) in [(400, 2), (0, 0)] {
+    expect Pool<Text>.restore(save, total, count) fails reason
+  }
 }
 
 test "a save that's cut short or has a byte added is damaged" {
@@ -159,6 +171,8 @@ test "each reason has its own message" {
     == "the save's holders can't be read as the kind that was asked for"
   expect "{RestoreRefusal.wrong_total(saved: 0, given: 100)}"
     == "the claims in the save add up to 0, but the caller's add up to 100"
+  expect "{RestoreRefusal.wrong_count(saved: 2, given: 3)}"
+    == "the save's count of reports is 2, but the caller's is 3"
   expect "{UnwritableHolder { position: 3 }}"
     == "the holder at position 3 wouldn't read back as itself"
 }

@@ -134,7 +134,7 @@ test "a pool can be restored after any number of streams that were reported by m
   for amount in 1..=200 {
     pool.stream(amount, at: day(0), until)
     expect pool.stop_stream(amount, start: day(0), until, at: day(0)) == amount
-    pool = Pool<Text>.restore(pool.save(), total_claimed: 0)
+    pool = Pool<Text>.restore(pool.save(), total_claimed: 0, report_count: amount * 2)
   }
 
   expect pool.paid_in == 0 and pool.totals().released == 0 and pool.set_aside_fraction() == 0
@@ -146,11 +146,11 @@ test "a save from before a stop has the stream running, and the stop can be made
   before = pool.save()
   expect pool.stop_stream(100, start: day(0), until: day(3), at: day(1)) == 66
 
-  var recovered = Pool<Text>.restore(before, total_claimed: 0)
+  var recovered = Pool<Text>.restore_that_can_pay_again(before)
   expect recovered.paid_in == 100
   expect recovered.stop_stream(100, start: day(0), until: day(3), at: day(1)) == 66
   expect recovered.save() == pool.save()
 
-  var restored = Pool<Text>.restore(pool.save(), total_claimed: 0)
+  var restored = Pool<Text>.restore(pool.save(), total_claimed: 0, report_count: 3)
   expect restored.stop_stream(100, start: day(0), until: day(3), at: day(1)) fails :no_such_stream
 }

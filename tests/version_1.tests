@@ -35,7 +35,7 @@ fn kept_save() -> List<u8> {
 fn day(count: Int) -> Moment { Moment.epoch() + 24h * count }
 
 test "a save of version 1 opens, and the pool carries on" {
-  var pool = Pool<Text>.restore(kept_save(), total_claimed: 27)
+  var pool = Pool<Text>.restore(kept_save(), total_claimed: 27, report_count: 0)
   expect pool.now() == day(2) and pool.paid_in == 805 and pool.holders() == ["cy", "zoé"]
   expect pool.stake("cy") == 0 and pool.claimable("cy") == 11 and pool.carried("cy") == 0.111111111
   expect pool.stake("zoé") == 2 and pool.claimed("zoé") == 27 and pool.carried("zoé") == 0.222222222
@@ -50,13 +50,20 @@ test "a save of version 1 opens, and the pool carries on" {
 }
 
 test "a stream in a save of version 1 can be stopped" {
-  var pool = Pool<Text>.restore(kept_save(), total_claimed: 27)
+  var pool = Pool<Text>.restore(kept_save(), total_claimed: 27, report_count: 0)
   expect pool.stop_stream(700, start: day(2), until: day(9), at: day(4)) == 500
   expect pool.paid_in == 305
 
-  pool = Pool<Text>.restore(pool.save(), total_claimed: 27)
+  pool = Pool<Text>.restore(pool.save(), total_claimed: 27, report_count: 1)
   pool.advance_to(day(9))
   expect pool.claimable("zoé") == 233
   expect pool.totals()
     == Totals { released: 305, claimed: 27, claimable: 244, carried: 1, set_aside: 33 }
+}
+
+test "a save of version 1 has a count of 0" {
+  expect Pool<Text>.restore(kept_save(), total_claimed: 27, report_count: 1) fails :wrong_count(
+    saved: 0,
+    given: 1,
+  )
 }

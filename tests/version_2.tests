@@ -37,7 +37,7 @@ fn kept_save() -> List<u8> {
 fn day(count: Int) -> Moment { Moment.epoch() + 24h * count }
 
 test "a save of version 2 opens, and the pool carries on" {
-  var pool = Pool<Text>.restore(kept_save(), total_claimed: 27)
+  var pool = Pool<Text>.restore(kept_save(), total_claimed: 27, report_count: 6)
   expect pool.now() == day(2) and pool.report_count == 6 and pool.holders() == ["cy", "zoé"]
 
   pool.advance_to(day(9))
