@@ -128,26 +128,37 @@ count can't tell one such save from another, or show that it lacks a report, eve
 upgrade, save with the old version after your last report, and clear your log. Then restore that save with
 a count of 0, and count on from there.
 
-**To pay someone, go in this order,** and let each step be safely stored before the next:
-1. Claim.
-2. Record the holder and the units in your own records, as not yet handed over. That adds to your total.
+**Save a new pool at once. Then take each report, advance and claim through these steps,** and let each be
+safely stored before the next:
+1. Make the call. If it's refused, there's nothing to record.
+2. Record it, all in one write. Add a claim's units to your total, or 1 to your count for a stake change,
+   lump sum, stream or stop. Put the call in your log, with your total and count as they are now. Note any
+   units that a claim or a stop returned as not yet handed over.
 3. Save, replacing the last save in one step, as `io.save` does.
-4. Hand the units over, and mark that in your records.
+4. Clear the log. Keep your total, your count and what's not yet handed over.
+5. Hand the units over, or take back a stop's, and mark that in your records.
 
-| After a crash | What to do |
+You may leave out 3 and 4 together, and save only now and then. But **never save, use what a call returned
+or tell anyone that it's done, until it's recorded.**
+
+**After any crash, even one in these steps,** recover like this:
+1. `restore` with your total and count. If it refuses since the save's total or count is *lower* than yours,
+   use `restore_that_can_pay_again`. If it's higher, your own records have lost something, so don't go on.
+2. Go through your log in order, and make again just the calls in the table. The save has all the others.
+   **Don't record these again, or hand over or take back what they return.**
+3. Check that `totals().claimed` and `report_count` are now your total and count. If not, that save is older
+   than your log, or is another pool's, so don't go on.
+4. Go on from step 3 above. If the crash may have come during a payment, first find out whether that went
+   through. Give each one an id, so that you can ask.
+
+| In the log | Make it again only if |
 |-|-|
-| Between 1 and 2 | Restore with your total. The claim was lost with the pool and nothing was handed over, so it doesn't count. Make it again. |
-| Between 2 and 3 | `restore` refuses if the claim returned any units, since the save's total is too low. Use `restore_that_can_pay_again`, and make the reports and claims since the save again, in order. **Don't record or hand over what those claims return.** Check that `totals().claimed` is now your total, and go on from 3. |
-| Between 3 and 4 | Restore with your total, and hand over what your records say hasn't been. Don't claim it again, since the pool counts it as claimed. |
-| During 4 | The same, but first find out whether the payment went through. Give each one an id, so that you can ask. |
+| A stake change, lump sum, stream or stop | The count that's logged with it is more than the pool's `report_count`. |
+| An advance | Its time is later than the pool's `now()`. |
+| A claim | The total that's logged with it is more than `totals().claimed` was just after restoring. |
 
-If you can store the record and the save in one transaction, there's no crash between 2 and 3. You needn't
-save after every claim or report, so long as you keep all those since the last save. **The total doesn't
-show a missing report,** so after any restore, make the reports since the save again.
-
-**Record a stop before you use the units that it returns.** A save from before it still has the stream
-running, and your total, which only counts claims, won't show that. Unless you make the stop again, the
-holders get those units too. When you do make it again, it returns the same units, so don't take them twice.
+A call that was made but not recorded was lost with the pool, and doesn't count. Take it through the steps
+as a new one.
 
 **A save isn't secret or signed.** Anyone who has it can read the holders and their amounts, and one
 that's been edited with care may be accepted. **Two pools restored from one save can each pay** the same
@@ -238,8 +249,8 @@ it takes. They take the reports as true, and handing over what a claim returns i
 - That a restored pool saves as the same bytes as one that was never restored (tests/model.tests).
 - Which reason a bad save is refused for, and saving holders of your own kind (tests/saving.tests). That
   each kind of careful edit is refused as damaged (tests/edited.tests).
-- That a save of version 1 opens (tests/version_1.tests), and that the steps above hand over each unit once,
-  with a crash between any two (tests/crashes.tests). The crash test has no streams or stops.
+- That a save of version 1 opens (tests/version_1.tests), and that the steps above hand over or take back
+  each unit once, with a crash between any two, or during recovery (tests/crashes.tests).
 - A save's size, and saving and restoring a million holders, and stops among 100,000 streams
   (test/million.stet).
 - That a program which saves its own kind of holder passes its own `stet prove` (test/importer.sh).
