@@ -24,3 +24,36 @@ test "a holder who would stop every later save is known before their stake is se
   pool.set_stake(address("Bob@coop"), each(0, 1), at: day(0))
   expect pool.save() fails UnwritableHolder { position: 1 }
 }
+
+// There's one of these for each way of being read back: as itself, as another, or not at all.
+type Ticket = kept(u8) | changed(u8) | unreadable(u8)
+
+Ticket is StandIn {
+  fn stand_in(self) -> Int {
+    match self {
+      :kept(number) => number
+      :changed(number) => 256 + Int(number)
+      :unreadable(number) => -1 - Int(number)
+    }
+  }
+
+  fn from_stand_in(take number: Int) -> Ticket? { :kept(try u8.of(number % 256)) }
+}
+
+test "a save fails at the first holder for whom the answer was no, and at no other" (
+  tickets: [Ticket],
+) {
+  var careless = Pool<Ticket>.new(day(0)), careful = Pool<Ticket>.new(day(0))
+  for ticket in tickets {
+    careless.set_stake(ticket, 1, at: day(0))
+    expect careful.can_save(ticket) == (ticket is :kept(_))
+    if careful.can_save(ticket) { careful.set_stake(ticket, 1, at: day(0)) }
+  }
+
+  expect Pool<Ticket>.restore_that_can_pay_again(careful.save()).holders() == careful.holders()
+  if careless.holders().find_where(ticket => not careless.can_save(ticket)) is some(position) {
+    expect careless.save() fails UnwritableHolder { position }
+  } else {
+    expect careless.save() == careful.save()
+  }
+}
