@@ -166,9 +166,20 @@ units, and so can the pool that was saved, so run one at a time.
 
 **Holders** that are Ints or Texts need nothing more. Give a type of your own a line such as
 `Member is Bytes`, after `import bytes { Bytes }`, or choose how it's written with a stand-in
-(`stet doc BYTES.StandIn`). Without that, the pool works, but a call to `save` doesn't compile. `save`
-fails with `UnwritableHolder` if a holder wouldn't read back as itself. Before you release a program that
-saves, Stet asks you to run `stet accept`.
+(`stet doc BYTES.StandIn`). Without that, the pool works, but a call to `save` doesn't compile. Before
+you release a program that saves, Stet asks you to run `stet accept`.
+
+**With a type of your own, ask `pool.can_save(holder)` before you first set a holder's stake,** even to 0.
+It changes nothing. The answer is no if that holder wouldn't read back as itself, as "Bob@coop" wouldn't if
+addresses are read in lower case. `set_stake` accepts them all the same, and a holder is never removed, so
+every later `save` would fail with `UnwritableHolder`.
+
+**If you didn't ask, and `save` fails,** keep your last save and your log. The failure has that holder's
+position in `holders()`. Choose a new name for them, which `can_save` accepts and which **isn't in
+`holders()`,** since another holder's name would mix up their stakes and claims. Put it in place of the old
+one all through your log, and do the same for any other holder that `can_save` turns down. Then drop the
+pool, and recover as after a crash. Your total and count stay as they are, and the holder has the same stake,
+earnings and claims under the new name.
 
 **Size.** A save takes at most 200 bytes, plus 51 for each running stream, plus 80 and the name for each
 holder, however many reports and claims there have been. With a million holders it was 72 MB, and took
@@ -249,6 +260,8 @@ it takes. They take the reports as true, and handing over what a claim returns i
 - That a restored pool saves as the same bytes as one that was never restored (tests/model.tests).
 - Which reason a bad save is refused for, and saving holders of your own kind (tests/saving.tests). That
   each kind of careful edit is refused as damaged (tests/edited.tests).
+- That `can_save` turns down just the holders who'd make a save fail, and the way to recover from one
+  (tests/unwritable.tests).
 - That a save of version 1 opens (tests/version_1.tests), and that the steps above hand over or take back
   each unit once, with a crash between any two, or during recovery (tests/crashes.tests).
 - A save's size, and saving and restoring a million holders, and stops among 100,000 streams

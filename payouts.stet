@@ -46,7 +46,7 @@ pub Refusal is Shown {
 }
 
 // A pool wasn't saved, since the holder at this position in `holders()` wouldn't read back as
-// itself. That never happens to an Int or a Text.
+// itself. That never happens to an Int or a Text. For other holders, ask `can_save` first.
 pub type UnwritableHolder = form.UnwritableHolder
 
 // Why a save wasn't restored.
@@ -137,6 +137,15 @@ pub fn Pool.save<Holder: Key + Copy + Owned + Bytes<Anywhere>>(self) -> List<u8>
   saved = CountedPool { pool, report_count: @report_count }
   prove if bytes.is_lossless<Holder>() { @is_saved_as(saved) }
   frame.wrap(bytes.encode(saved))
+}
+
+// Whether the holder would read back from a save as itself. Ask before you first set their stake,
+// even to 0, since a holder is never removed, and one who can't be saved makes every save fail.
+pub fn Pool.can_save<Holder: Key + Copy + Owned + Bytes<Anywhere>>(self, holder: Holder) -> Bool {
+  claim never panics
+  claim if bytes.is_lossless<Holder>() { result }
+
+  form.write_holder(holder) is not none
 }
 
 // Returns the pool that was saved. `total_claimed` is the sum of all that the pool's claims have

@@ -79,7 +79,16 @@ pub UnwritableHolder is Shown {
   }
 }
 
-// A holder that read back as some other would lose its units to that one, or spoil the whole save.
+// Returns none if the holder wouldn't read back as itself. One that read back as some other would
+// lose its units to that one, or spoil the whole save.
+pub fn write_holder<Holder: Key + Bytes<Anywhere>>(holder: Holder) -> List<u8>? {
+  claim if bytes.is_lossless<Holder>() { result is some(one) and bytes.spells(one, holder) }
+
+  written = bytes.encode(holder)
+  if bytes.try_decode<Holder>(written) != holder { return none }
+  written
+}
+
 pub fn write_holders<Holder: Key + Bytes<Anywhere>>(holders: [Holder]) -> List<List<u8>>
     fails UnwritableHolder {
   claim if bytes.is_lossless<Holder>() { succeeds and are_written_as(holders, result) }
@@ -88,9 +97,7 @@ pub fn write_holders<Holder: Key + Bytes<Anywhere>>(holders: [Holder]) -> List<L
   for position, holder in holders {
     invariant if bytes.is_lossless<Holder>() { are_written_as(holders[..position], written) }
 
-    one = bytes.encode(holder)
-    if bytes.try_decode<Holder>(one) != holder { fail UnwritableHolder { position } }
-    written.push(one)
+    written.push(write_holder(holder) else fail UnwritableHolder { position })
   }
 
   written

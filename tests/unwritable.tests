@@ -25,6 +25,26 @@ test "a holder who would stop every later save is known before their stake is se
   expect pool.save() fails UnwritableHolder { position: 1 }
 }
 
+fn make_the_log(edit pool: Pool<Address>, bob: Address) {
+  pool.set_stake(bob, 3, at: day(1))
+  pool.pay(40, at: day(2))
+  expect pool.claim(bob) == 30
+}
+
+test "such a holder is mended by making the log again under a name that's new to the pool" {
+  var pool = Pool<Address>.new(day(0))
+  pool.set_stake(address("bob@coop"), 1, at: day(0))
+  last_save = pool.save()
+  make_the_log(edit pool, bob: address("Bob@coop"))
+  expect pool.save() fails UnwritableHolder { position: 1 }
+
+  pool = Pool<Address>.restore_that_can_pay_again(last_save)
+  make_the_log(edit pool, bob: address("bob.2@coop"))
+  pool = Pool<Address>.restore(pool.save(), total_claimed: 30, report_count: 3)
+  expect pool.claimable(address("bob@coop")) == 10
+  expect pool.stake(address("bob.2@coop")) == 3 and pool.claimable(address("bob.2@coop")) == 0
+}
+
 // There's one of these for each way of being read back: as itself, as another, or not at all.
 type Ticket = kept(u8) | changed(u8) | unreadable(u8)
 
