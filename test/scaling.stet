@@ -1,19 +1,29 @@
 // Checks that a report or a read takes no longer in a crowded pool than in a tiny one. The margin
 // is wide, for the sake of busy machines, but a call that visited every holder or stream would be
-// far over it. A stop may visit every stream, so its crowded pool only has more holders.
+// far over it.
 
 import payouts { Pool }
 
 const margin = 10
 
-type Kind = set_stake | pay | stream | stop_stream | claim | advance_to | reads
+type Kind = set_stake | pay | stream | stop_stream | stop_early | claim | advance_to | reads
 
-// Returns a pool with this many holders, and this many streams that are still running.
-fn pool_of(holders: Int, streams: Int) -> Pool<Int> {
+// What the running streams have in common.
+type Streams = alike | same_end | same_rate
+
+// Returns a pool with this many holders, and as many streams that are still running.
+fn pool_of(size: Int, streams: Streams) -> Pool<Int> {
   at = Moment.epoch()
   var pool = Pool<Int>.new(at)
-  for holder in 0..holders { pool.set_stake(holder, 1 + holder, at) }
-  for _ in 0..streams { pool.stream(1000, at, until: at + 24h) }
+  for holder in 0..size { pool.set_stake(holder, 1 + holder, at) }
+  for days in 1..=size {
+    match streams {
+      :alike => pool.stream(1000, at, until: at + 24h)
+      :same_end => pool.stream(1000 * days, at, until: at + 24h)
+      :same_rate => pool.stream(1000 * days, at, until: at + 24h * days)
+    }
+  }
+
   pool
 }
 
@@ -46,6 +56,10 @@ fn time_calls(edit pool: Pool<Int>, kind: Kind) -> Duration {
           pool.stream(round, at, until: at + 3us)
           _ = pool.stop_stream(round, start: at, until: at + 3us, at: at + 1us)
         }
+        :stop_early => {
+          pool.stream(round, at, until: at + 48h)
+          _ = pool.stop_stream(round, start: at, until: at + 48h, at)
+        }
         :claim => {
           pool.advance_to(at)
           _ = pool.claim(0)
@@ -63,11 +77,14 @@ fn time_calls(edit pool: Pool<Int>, kind: Kind) -> Duration {
 
 fn main() {
   for kind in Kind.all {
-    var tiny = pool_of(10, streams: 10)
-    var crowded = pool_of(10_000, streams: if kind is :stop_stream { 10 } else { 10_000 })
-    quick = time_calls(edit tiny, kind)
-    slow = time_calls(edit crowded, kind)
-    Console.print("{kind.name}: {quick} with 10 holders, and {slow} with 10,000")
-    if slow > quick * margin { panic("a call takes longer when there are more holders") }
+    for streams in Streams.all {
+      var tiny = pool_of(10, streams), crowded = pool_of(10_000, streams)
+      quick = time_calls(edit tiny, kind)
+      slow = time_calls(edit crowded, kind)
+      Console.print("{kind.name}, {streams.name}: {quick} with 10, and {slow} with 10,000")
+      if slow > quick * margin {
+        panic("a call takes longer when there are more holders or streams")
+      }
+    }
   }
 }
