@@ -13,7 +13,8 @@ None.
    both returned and paid, unless the caller asks by name for a copy or a restore that can pay again.
    Across a restart, that takes a caller who gives their true total and count, and runs one pool at a time.
 6. A report that's refused changes nothing.
-7. A payout or a stop takes no longer when there are more holders.
+7. A payout or a stop takes no longer when there are more holders. On average, a stop's time grows no
+   faster than the logarithm of the number of running streams. A stopped stream takes no room in a save.
 8. Saving and restoring, anywhere in any history and however often, changes no answer and no refusal.
 9. Any pool that was saved can be restored, by this version and by every later one.
 10. No bytes at all make restoring panic, or give a pool whose totals don't add up.

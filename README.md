@@ -89,9 +89,10 @@ thirds make a whole unit, and nobody is ever short. All the rounding in a pool's
 of a unit, and an amount that close to the next whole unit may count as that unit.
 
 **Speed.** Only `totals()`, `holders()`, making a copy, saving and restoring visit every holder. A stream
-costs a heap operation when it starts and when it ends. A stop visits every running stream, which took 3 ms
-with 100,000 of them. The rest takes constant time. A million reports and claims, with 100,000 holders and
-40,000 streams running, took about a second and 20 MB.
+costs a heap operation and a lookup when it starts and when it ends. A stop costs a lookup, and now and then
+one clears out the stopped streams, so on average it takes no longer among more of them. Stopping all of
+40,000 took 20 ms. The rest takes constant time. A million reports and claims, with 100,000 holders and
+40,000 streams running, took under a second and about 20 MB.
 
 ## Saving and restoring
 `save()` returns bytes for you to store, and changes nothing. `restore` gives back the same pool, with
@@ -255,8 +256,9 @@ it takes. They take the reports as true, and handing over what a claim returns i
 - That every amount you can read equals that of a slow model in exact fractions, with no allowance for
   rounding (tests/model.tests). Its holders are a variant, and it meets every kind of refusal.
 - The speed: a million reports and claims (test/large.stet), and that each of those, or any read but
-  `totals()` and `holders()`, takes about as long with 10,000 holders as with 10 (test/scaling.stet). That
-  goes for a stop too. The memory was only measured by hand.
+  `totals()` and `holders()`, takes about as long with 10,000 holders and streams as with 10
+  (test/scaling.stet). That 40,000 streams are stopped in under two seconds, and then take no room in a save
+  (test/many_stops.stet). The memory was only measured by hand.
 - That a restored pool saves as the same bytes as one that was never restored (tests/model.tests).
 - Which reason a bad save is refused for, and saving holders of your own kind (tests/saving.tests). That
   each kind of careful edit is refused as damaged (tests/edited.tests).

@@ -245,7 +245,7 @@ fn Pool.from_saved<Holder: Key + Copy + Owned + Bytes<Anywhere>>(
   }
 
   streams = Streams.from_saved(saved.now, saved.streams) else fail :damaged
-  owed = rebuilt.released_grains().add(streams.left())
+  owed = rebuilt.released_grains().add(streams.left)
   if not is_all_paid_in(owed, saved.paid_in, rebuilt.roundings) { fail :damaged }
   Pool { ledger: rebuilt, streams, paid_in: saved.paid_in, report_count: counted.report_count }
 }
@@ -389,7 +389,7 @@ pub fn Pool.stream(edit self, amount: Int, at: Moment, until: Moment) fails Refu
 
 // Stops one running stream, which is named as it was reported, and returns the whole units that it
 // had yet to release. Those are the caller's again. If there's a fraction of a unit besides, it's
-// released at `at`, like a lump sum. This visits every running stream, and no holder.
+// released at `at`, like a lump sum. On average, it takes no longer among more streams.
 pub fn Pool.stop_stream(edit self, amount: Int, start: Moment, until: Moment, at: Moment) -> Int
     fails Refusal {
   spec pace = pace_of(amount * unit(), start, until)
@@ -450,7 +450,7 @@ pub fn Pool.stop_stream(edit self, amount: Int, start: Moment, until: Moment, at
   prove stream.pace() == pace and @running(pace) > 0
   spec advanced = self
   proof ledger.released_is_not_negative(@ledger)
-  left = @streams.stop(stream)  // allow(slow-guard): a stop visits every stream anyway.
+  left = @streams.stop(stream)
   prove 0 <= left.value() <= advanced.left_at(at)
   prove left.value() < (@paid_in + 1) * unit()
   proof rest_is_exact(amount, micros_left(start, until), micros_left(at, until))
@@ -461,7 +461,7 @@ pub fn Pool.stop_stream(edit self, amount: Int, start: Moment, until: Moment, at
   @report_count += 1
 
   // The count has to cover the rounding that `paid_in` no longer does, or a save would be refused.
-  owed = @ledger.released_grains().add(@streams.left())
+  owed = @ledger.released_grains().add(@streams.left)
   rounding = owed.sub(grains.from_units(@paid_in))
   prove rounding.value()
     == (old self).released() + (old self).left_at((old self).now()) - old @paid_in * unit()

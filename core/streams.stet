@@ -1,7 +1,7 @@
 // Releases amounts steadily as time passes.
 //
 // Only the sum of the streams' rates is needed to say what a stretch of time releases, so a stream
-// is touched just twice: when it starts, and when it ends. Only a stop has to search for one.
+// is touched just twice: when it starts, and when it ends or is stopped.
 
 import ./form { SavedStream }
 import ./grains { Grains }
@@ -17,24 +17,50 @@ pub fn Stream.new(amount: Grains, start: Moment, end: Moment) -> Stream {
   Stream { rate: grains.divide_up(amount, (end - start).micros()), end }
 }
 
+// Returns what it has yet to release, at a time that isn't after its end.
+pub fn Stream.left_at(self, time: Moment) -> Grains {
+  require time <= @end
+  claim result.value() == @pace().left_at(time)
+
+  @rate.mul_int((@end - time).micros())
+}
+
 pub type Streams {
   pub readonly now: Moment,
-  running: Heap<Stream> = Heap(),
+
+  // How many of each stream are running.
+  running: Map<Stream, Int> = Map(),
+
+  // The same streams, with the soonest to end first. A heap can't find one, so a stopped stream
+  // stays here until its end comes or the heap is rebuilt.
+  queue: Heap<Stream> = Heap(),
+  stops_since_rebuild: Int = 0,
   total_rate: Grains = grains.zero(),
+
+  // What the streams have yet to release.
+  pub readonly left: Grains = grains.zero(),
 }
-  claim is_heap(@running.items(), ends_sooner)
-  claim every stream in @running.items() { stream.end > @now and stream.rate.value() >= 0 }
-  claim @total_rate.value() == @running.items().sum(stream => stream.rate.value())
+  claim is_heap(@queue.items(), ends_sooner) and 0 <= @stops_since_rebuild < Int.max_value()
+  claim every stream, count in @running {
+    stream.end > @now and stream.rate.value() >= 0 and 0 < count <= @queue.items().count_of(stream)
+  }
+
+  claim @total_rate.value() == rate_of(@running.entry_list())
+  claim @left.value() == left_in(@running.entry_list(), @now)
 
 // The grains that the streams will still have to release at a time.
 pub spec fn Streams.left_at(self, time: Moment) -> Int {
   claim result >= 0
 
-  left_in(@running.items(), time)
+  left_in(@running.entry_list(), time)
 }
 
-spec fn left_in(streams: [Stream], time: Moment) -> Int {
-  streams.sum(stream => stream.rate.value() * micros_left(time, stream.end))
+spec fn left_in(entries: [MapEntry<Stream, Int>], time: Moment) -> Int {
+  entries.sum(entry => entry.value * entry.key.pace().left_at(time))
+}
+
+spec fn rate_of(entries: [MapEntry<Stream, Int>]) -> Int {
+  entries.sum(entry => entry.value * entry.key.rate.value())
 }
 
 pub spec fn micros_left(time: Moment, end: Moment) -> Int { max(end.micros() - time.micros(), 0) }
@@ -54,11 +80,11 @@ pub spec fn Pace.left_at(self, time: Moment) -> Int { @rate * micros_left(time, 
 pub spec fn Streams.count(self, pace: Pace) -> Int {
   claim result >= 0
 
-  count_in(@running.items(), pace)
+  count_in(@running.entry_list(), pace)
 }
 
-spec fn count_in(streams: [Stream], pace: Pace) -> Int {
-  streams.count(stream => stream.pace() == pace)
+spec fn count_in(entries: [MapEntry<Stream, Int>], pace: Pace) -> Int {
+  entries.sum(entry => if entry.key.pace() == pace { entry.value } else { 0 })
 }
 
 pub spec fn Streams.are_saved_as(self, saved: [SavedStream]) -> Bool {
@@ -96,18 +122,18 @@ pub fn Streams.start(edit self, amount: Grains, end: Moment) {
   @add(Stream.new(amount, @now, end))
 }
 
-// Whether such a stream is running. It may visit them all.
+// Whether such a stream is running.
 pub fn Streams.has(self, stream: Stream) -> Bool {
   claim result == (@count(stream.pace()) > 0)
 
-  prove every one in @running.items() { (one == stream) == (one.pace() == stream.pace()) } by {
+  prove every one, _ in @running { (one == stream) == (one.pace() == stream.pace()) } by {
     one.rate.equals_by_value(stream.rate)
   }
 
-  @running.unordered().has(stream)
+  @running.has(stream)
 }
 
-// Takes out one such stream, and returns what it had yet to release. It visits them all.
+// Takes out one such stream, and returns what it had yet to release.
 pub fn Streams.stop(edit self, stream: Stream) -> Grains {
   require @has(stream)
   claim @now == old @now
@@ -120,12 +146,21 @@ pub fn Streams.stop(edit self, stream: Stream) -> Grains {
     @count(pace) == (old self).count(pace) - Int(pace == stream.pace())
   }
 
-  position = @running.unordered().find(stream) else panic("it's running")
-  var others = replace(edit @running, Heap()).into_list()
-  others.remove(position)
-  @running = Heap.of(others, ends_sooner)
+  count = @running[stream]
+  if count == 1 { @running.swap_remove(stream) } else { @running[stream] = count - 1 }
+  left = stream.left_at(@now)
   @total_rate = @total_rate.sub(stream.rate)
-  stream.rate.mul_int((stream.end - @now).micros())
+  @left = @left.sub(left)
+
+  // Stopped streams would otherwise fill the memory. A rebuild visits fewer than two streams for
+  // each stop since the last.
+  @stops_since_rebuild += 1
+  if @stops_since_rebuild > @queue.size / 2 {
+    @queue = Heap.of(list_of(@running), ends_sooner)
+    @stops_since_rebuild = 0
+  }
+
+  left
 }
 
 // Moves the time forward, and returns what the streams released on the way.
@@ -143,28 +178,22 @@ pub fn Streams.advance_to(edit self, time: Moment) -> Grains {
   }
 
   var released = grains.zero()
-  while @running.peek() is some(next) and next.end <= time {
-    invariant every stream in @running.items() { stream.end > @now and stream.rate.value() >= 0 }
-    invariant @total_rate.value() == @running.items().sum(stream => stream.rate.value())
-    invariant released.value() >= 0
-    invariant released.value() + left_in(@running.items(), @now) == (old self).left_at(@now)
-    invariant every later: Moment {
-      if later >= time {
-        left_in(@running.items(), later) == (old self).left_at(later)
-      }
-    }
+  while @queue.peek() is some(next) and next.end <= time {
+    decreases @queue.size
 
-    decreases @running.size
-
-    ended = @running.pop(ends_sooner) else panic("the heap isn't empty")
-    released = released.add(ended.rate.mul_int((ended.end - @now).micros()))
-    @total_rate = @total_rate.sub(ended.rate)
+    // Streams that are alike end together. It's not there if they have, or have all been stopped.
+    ended = @queue.pop(ends_sooner) else panic("the heap isn't empty")
+    count = @running.swap_remove(ended) else continue
+    rate = ended.rate.mul_int(count)
+    released = released.add(rate.mul_int((ended.end - @now).micros()))
+    @total_rate = @total_rate.sub(rate)
   }
 
   // The streams that are left ran the whole way.
-  proof heap_root_is_minimum(@running.items(), ends_sooner)
-  proof unbroken_stretch(@running.items(), @now, time)
+  proof heap_root_is_minimum(@queue.items(), ends_sooner)
+  proof unbroken_stretch(@running.entry_list(), @now, time)
   released = released.add(@total_rate.mul_int((time - @now).micros()))
+  @left = @left.sub(released)
   @now = time
 
   // It equals its absolute value, so it has no minus sign.
@@ -172,24 +201,12 @@ pub fn Streams.advance_to(edit self, time: Moment) -> Grains {
   released
 }
 
-// Returns what the streams have yet to release. It visits them all.
-pub fn Streams.left(self) -> Grains {
-  claim result.value() == @left_at(@now)
-
-  var left = grains.zero()
-  for stream in @running.unordered() {
-    left = left.add(stream.rate.mul_int((stream.end - @now).micros()))
-  }
-
-  left
-}
-
 // Whether the units that are left fit in an Int.
 pub fn Streams.fits_an_int(self) -> Bool {
   claim never panics
   claim result == (@left_at(@now) < 1 << 319)
 
-  grains.checked_whole_units(@left()) is not none
+  grains.checked_whole_units(@left) is not none
 }
 
 // They're sorted, since the heap's own order would show whether the pool had been restored before.
@@ -198,12 +215,12 @@ pub fn Streams.to_saved(self) -> List<SavedStream> {
   claim never panics
   claim @are_saved_as(result) and every stream in result { stream.end > @now }
 
-  prove every stream in @running.items() {
-    stream.rate.value() <= stream.rate.value() * micros_left(@now, stream.end) <= @left_at(@now)
+  streams = list_of(@running)
+  prove every stream in streams {
+    stream.rate.value() <= stream.pace().left_at(@now) <= @left_at(@now)
   }
 
-  var saved =
-    @running.unordered().map(one => SavedStream { rate: form.to_amount(one.rate), end: one.end })
+  var saved = streams.map(one => SavedStream { rate: form.to_amount(one.rate), end: one.end })
   saved.sort_by(stream => (stream.end, stream.rate[..]))
   saved
 }
@@ -234,17 +251,25 @@ fn Streams.add(edit self, take stream: Stream) {
   }
 
   @total_rate = @total_rate.add(stream.rate)
-  @running.push(stream, ends_sooner)
+  @left = @left.add(stream.left_at(@now))
+  @running.increment(stream)
+  @queue.push(stream, ends_sooner)
+}
+
+// Lists each stream as many times as it's running.
+fn list_of(running: Map<Stream, Int>) -> List<Stream> {
+  var streams = List<Stream>()
+  for stream, count in running { streams.grow_by(count, stream) }
+  streams
 }
 
 fn ends_sooner(a: Stream, b: Stream) -> Bool { a.end < b.end }
 
 // While no stream ends, they release at the sum of their rates.
-proof fn unbroken_stretch(streams: [Stream], from: Moment, to: Moment) {
-  require from <= to, every stream in streams { stream.end > to }
-  claim left_in(streams, from) - left_in(streams, to)
-    == streams.sum(stream => stream.rate.value()) * micros_left(from, to)
+proof fn unbroken_stretch(entries: [MapEntry<Stream, Int>], from: Moment, to: Moment) {
+  require from <= to, every entry in entries { entry.key.end > to }
+  claim left_in(entries, from) - left_in(entries, to) == rate_of(entries) * micros_left(from, to)
 
   // This is by induction, which takes the prover a long search to find for itself.
-  if streams.size > 0 { unbroken_stretch(streams[..streams.size - 1], from, to) }
+  if entries.size > 0 { unbroken_stretch(entries[..entries.size - 1], from, to) }
 }

@@ -79,10 +79,50 @@ test "a stop takes out one stream, and the others carry on to the grain" (
 
   _ = all.advance_to(second(1))
   _ = others.advance_to(second(1))
-  left = all.left().sub(others.left())
+  left = all.left.sub(others.left)
   expect all.stop(Stream.new(alike[stopped].0, second(0), alike[stopped].1)) == left
   expect all.to_saved() == others.to_saved()
   for time in 2..=6 {
     expect all.advance_to(second(time)) == others.advance_to(second(time))
+  }
+}
+
+test "stopped streams don't pile up, however far off their ends are" {
+  var streams = Streams.new(second(0))
+  for units in 0..10 { streams.start(grains.from_units(units % 4), second(100)) }
+  for units in 0..1000 {
+    streams.start(grains.from_units(units), second(100))
+    _ = streams.stop(Stream.new(grains.from_units(units), second(0), second(100)))
+    expect streams.queue.size <= 20 and streams.running.size == 4
+  }
+
+  expect grains.whole_units(streams.advance_to(second(100))) == 13
+  expect streams.queue.is_empty() and streams.running.is_empty() and streams.left.is_zero()
+}
+
+fn micro(count: Int) -> Moment { Moment.epoch() + count * 1us }
+
+// The slow list has the units that each stream releases in a microsecond, and its end.
+test "any starts, stops and waits leave the same streams as in a list" (steps: [(u8, u8, u8)]) {
+  var streams = Streams.new(micro(0)), slow = List<(Int, Int)>(), now = 0
+  for (kind, number, length) in steps {
+    (rate, end) = (Int(number % 2), now + 1 + length % 3)
+    amount = grains.from_units(rate * (end - now))
+    stream = Stream.new(amount, micro(now), micro(end))
+    expect streams.has(stream) == slow.has((rate, end))
+    if kind % 5 == 0 {
+      now += 1
+      expect streams.advance_to(micro(now)) == grains.from_units(slow.sum(one => one.0))
+      slow.retain(one => one.1 > now)
+    } else if kind % 5 <= 2 and slow.find((rate, end)) is some(position) {
+      slow.remove(position)
+      expect streams.stop(stream) == amount
+    } else {
+      slow.push((rate, end))
+      streams.start(amount, micro(end))
+    }
+
+    expect streams.to_saved().size == slow.size
+    expect streams.left == grains.from_units(slow.sum(one => one.0 * (one.1 - now)))
   }
 }
