@@ -266,7 +266,7 @@ pub fn Pool.set_stake(edit self, holder: Holder, stake: Int, at: Moment) fails R
   spec total = (old self).total_stake() - (old self).stake(holder) + stake
   spec is_too_large = total > Int.max_value() or not (old self).can_count()
 
-  claim never panics except [ledger.too_many_roundings, "deep recursion"]
+  claim never panics except ["deep recursion"]
   claim fails == (at < (old self).now() or stake < 0 or is_too_large)
   claim if fails :out_of_order { at < (old self).now() }
   claim if fails :negative { stake < 0 }
@@ -395,7 +395,7 @@ pub fn Pool.stop_stream(edit self, amount: Int, start: Moment, until: Moment, at
   spec pace = pace_of(amount * unit(), start, until)
   spec is_running = start <= at < until and (old self).running(pace) > 0
 
-  claim never panics except [ledger.too_many_roundings, "deep recursion"]
+  claim never panics except ["deep recursion"]
   claim if at < (old self).now() {
     fails :out_of_order
   } else if not is_running {
