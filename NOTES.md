@@ -20,12 +20,14 @@ None.
 10. No bytes at all make restoring panic, or give a pool whose totals don't add up.
 11. Stopping a stream changes nothing that any other stream releases.
 12. The checked restore never accepts a save that lacks a counted report, or has one too many.
+13. No report panics because of the save that its pool came from.
 
 ## Other rules
 - A stream releases fractions of a unit, microsecond by microsecond. It can be stopped, but not changed.
 - A stop that gives a negative amount, or an end that isn't after the start, names no running stream. Nor
   does one whose start is after the stop, even if a stream with that rate and end is running.
-- A stop that's out of order is refused for that, whatever stream it names.
+- A stop that's out of order is refused for that, whatever stream it names. One that names no running
+  stream is refused for that, even if a count is full.
 - A stream of no length is refused, and isn't taken for a lump sum. An amount of 0 is accepted.
 - A holder who leaves is never forgotten, so that their fraction is there if they come back. A million
   of them take about 120 MB.

@@ -69,7 +69,8 @@ before that date refused.
 
 A report fails with a `Refusal`, and changes nothing, if it's `:out_of_order`, if a stake or an amount is
 `:negative`, if a stream `:ends_too_soon`, or if it's `:too_large`, which means that the total stake,
-`paid_in` or `report_count` would pass 2^63 - 1. A stop is refused with `:no_such_stream` if that stream isn't running at its
+`paid_in`, `report_count` or the save's count of stake changes and stops would pass 2^63 - 1. In practice,
+only an edited save brings a count that far. A stop is refused with `:no_such_stream` if that stream isn't running at its
 time: it was never reported, hasn't started, was stopped already, or has ended, even at that very time. A
 report with several of those faults gets one of them.
 

@@ -67,4 +67,5 @@ A save is damaged unless it has that form, and all of these hold:
   will release from `now` to its end.
 
 A stop lowers `paid_in` and leaves the rounding as it was. So it adds 1 to `stake_changes`, or more if the
-last check needs that, which only happens after an edited save.
+last check needs that, which only happens after an edited save. A report that would take `stake_changes` or
+`report_count` past 2^63 - 1 is refused.

@@ -264,7 +264,8 @@ fn is_all_paid_in(owed: Grains, paid_in: Int, roundings: Int) -> Bool {
 // One who has left keeps what they earned, including the fraction.
 pub fn Pool.set_stake(edit self, holder: Holder, stake: Int, at: Moment) fails Refusal {
   spec total = (old self).total_stake() - (old self).stake(holder) + stake
-  spec is_too_large = total > Int.max_value() or not (old self).can_count()
+  spec is_too_large =
+    total > Int.max_value() or not (old self).can_count() or not (old self).can_round(1)
 
   claim never panics except ["deep recursion"]
   claim fails == (at < (old self).now() or stake < 0 or is_too_large)
@@ -394,13 +395,14 @@ pub fn Pool.stop_stream(edit self, amount: Int, start: Moment, until: Moment, at
     fails Refusal {
   spec pace = pace_of(amount * unit(), start, until)
   spec is_running = start <= at < until and (old self).running(pace) > 0
+  spec exact_rest = (amount * micros_left(at, until)).floor_div(max(micros_left(start, until), 1))
 
   claim never panics except ["deep recursion"]
   claim if at < (old self).now() {
     fails :out_of_order
   } else if not is_running {
     fails :no_such_stream
-  } else if (old self).can_count() {
+  } else if (old self).can_count() and (old self).can_round((old self).stop_count(exact_rest)) {
     succeeds
   } else {
     fails :too_large
@@ -410,7 +412,7 @@ pub fn Pool.stop_stream(edit self, amount: Int, start: Moment, until: Moment, at
 
   // It returns the exact part of the amount that's still to come, rounded down.
   claim if succeeds {
-    result == (amount * micros_left(at, until)).floor_div(micros_left(start, until))
+    result == exact_rest
       and 0 <= result <= amount
       and @paid_in == old @paid_in - result
       and @now() == at
@@ -446,26 +448,27 @@ pub fn Pool.stop_stream(edit self, amount: Int, start: Moment, until: Moment, at
   if not @streams.has(stream) { fail :no_such_stream }
   @check_count()
 
+  proof ledger.released_is_not_negative(@ledger)
+  proof rest_is_exact(amount, micros_left(start, until), micros_left(at, until))
+  left = stream.left_at(at)
+  rest = grains.whole_units(left)
+
+  // The count has to cover the rounding that `paid_in` no longer will, or a save would be refused.
+  rounding = @ledger.released_grains().add(@streams.left).sub(grains.from_units(@paid_in))
+  uncovered = rounding.sub(Grains.from_int(@paid_in - rest).shl(60))
+  roundings = @ledger.roundings_after_stop(uncovered) else fail :too_large
+
   @advance_to(at)
   prove stream.pace() == pace and @running(pace) > 0
   spec advanced = self
-  proof ledger.released_is_not_negative(@ledger)
-  left = @streams.stop(stream)
+  @streams.stop(stream)
   prove 0 <= left.value() <= advanced.left_at(at)
   prove left.value() < (@paid_in + 1) * unit()
-  proof rest_is_exact(amount, micros_left(start, until), micros_left(at, until))
-  rest = grains.whole_units(left)
   prove 0 <= rest <= @paid_in
   @ledger.release(grains.remainder(left))
+  @ledger.count_stop(roundings)
   @paid_in -= rest
   @report_count += 1
-
-  // The count has to cover the rounding that `paid_in` no longer does, or a save would be refused.
-  owed = @ledger.released_grains().add(@streams.left)
-  rounding = owed.sub(grains.from_units(@paid_in))
-  prove rounding.value()
-    == (old self).released() + (old self).left_at((old self).now()) - old @paid_in * unit()
-  @ledger.count_stop(rounding.sub(Grains.from_int(@paid_in).shl(60)))
   rest
 }
 
@@ -646,8 +649,14 @@ internal spec fn Pool.has_streams_of(self, before: Pool<Holder>, changed: Pace, 
 
 // What a stop that returns `rest` adds to the ledger's count of roundings.
 internal spec fn Pool.stop_count(self, rest: Int) -> Int {
-  rounding = @released() + @left_at(@now()) - @paid_in * unit()
-  @ledger.stop_count(rounding - (@paid_in - rest) * (1 << 60))
+  @ledger.stop_count(@rounding() - (@paid_in - rest) * (1 << 60))
+}
+
+// What the pool owes beyond what was paid in.
+internal spec fn Pool.rounding(self) -> Int { @released() + @left_at(@now()) - @paid_in * unit() }
+
+internal spec fn Pool.can_round(self, more: Int) -> Bool {
+  @ledger.roundings + more <= Int.max_value()
 }
 
 internal spec fn Pool.can_count(self) -> Bool { @report_count < Int.max_value() }

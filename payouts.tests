@@ -293,7 +293,8 @@ test "a share that's all but whole counts as whole, and the pool still covers it
   expect pool.claimable("ann") + pool.claimable("bob") == pool.paid_in
 }
 
-// The count panics at 2^63, so it mustn't grow by more than this, whatever a stop returns.
+// Stops and stake changes are refused once the count is full, so it mustn't grow by more than this,
+// whatever a stop returns.
 test "a stop counts as just one rounding" (plans: [(u32, u32, u8)]) {
   var pool = pool_of([])
   streams =

@@ -84,9 +84,9 @@ pub fn Ledger.release(edit self, amount: Grains) {
   }
 }
 
-// Whether the stakes would still add up to an Int, if the holder had this one.
+// Whether the total stake and the count of roundings would still be Ints, after this stake change.
 pub fn Ledger.has_room_for(self, holder: Holder, stake: Stake) -> Bool {
-  @total_stake - @stake(holder) <= Int.max_value() - stake
+  @total_stake - @stake(holder) <= Int.max_value() - stake and @roundings < Int.max_value()
 }
 
 pub fn Ledger.set_stake(edit self, holder: Holder, stake: Stake) {
@@ -113,7 +113,7 @@ pub fn Ledger.set_stake(edit self, holder: Holder, stake: Stake) {
   @total_stake += increase
   @settled_per_stake = per_stake
   @pending = grains.zero()
-  @roundings = @roundings.checked_add(1) else too_many_roundings()
+  @roundings += 1
   prove @settled_per_stake.value()
     == (old @settled_per_stake).value() + share((old @pending).value(), old @total_stake)
 
@@ -123,18 +123,26 @@ pub fn Ledger.set_stake(edit self, holder: Holder, stake: Stake) {
       + old @total_stake * @settled_per_stake.value()
 }
 
-// Counts a stop, and sees that the count covers this many grains of rounding. One more is enough
-// for that, unless the count came from an edited save.
-pub fn Ledger.count_stop(edit self, rounding: Grains) {
-  claim @has_shared_and_counted(old self, 0, roundings: (old self).stop_count(rounding.value()))
-  claim @has_same_claims(old self) and rounding.value() < @roundings * (1 << 63)
+// Returns what `roundings` has to be after a stop, to cover this many grains of rounding, or none
+// if that's no Int. One more is enough, unless the count came from an edited save.
+pub fn Ledger.roundings_after_stop(self, rounding: Grains) -> Int? {
+  spec count = @roundings + @stop_count(rounding.value())
 
-  needed = rounding.shr(63).to_int() else too_many_roundings()
-  @roundings = max(@roundings, needed).checked_add(1) else too_many_roundings()
+  claim (result is not none) == (count <= Int.max_value())
+  claim if result is some(found) { found == count and rounding.value() < found * (1 << 63) }
+
+  needed = if rounding.sign() < 0 { 0 } else { try rounding.shr(63).to_int() }
+  max(@roundings, needed).checked_add(1)
 }
 
-// It would take centuries, at a billion a second.
-pub fn too_many_roundings() -> never { panic("there have been 2^63 stake changes and stops") }
+// Takes the count that `roundings_after_stop` returned.
+pub fn Ledger.count_stop(edit self, roundings: Int) {
+  require roundings > @roundings
+  claim @has_shared_and_counted(old self, 0, roundings: roundings - old @roundings)
+  claim @has_same_claims(old self)
+
+  @roundings = roundings
+}
 
 // Marks the holder's claimable units as claimed, and returns how many there were.
 pub fn Ledger.claim(edit self, holder: Holder) -> Int {

@@ -59,9 +59,9 @@ test "a ledger comes back from its saved form with every grain" {
 test "a stop counts as one rounding, or as many as it takes to cover an amount" {
   var ledger = Ledger<Text>.new()
   ledger.set_stake("ann", 1)
-  ledger.count_stop(Grains.from_int(each(-5, 0, Int.max_value())))
+  expect ledger.roundings_after_stop(Grains.from_int(each(-5, 0, Int.max_value()))) == 2
+  ledger.count_stop(2)
   expect ledger.roundings == 2
-
-  ledger.count_stop(Grains.from_int(9).shl(63).add_int(1))
-  expect ledger.roundings == 10
+  expect ledger.roundings_after_stop(Grains.from_int(9).shl(63).add_int(1)) == 10
+  expect ledger.roundings_after_stop(Grains.from_int(Int.max_value()).shl(each(63, 64))) is none
 }

@@ -125,6 +125,7 @@ pub fn Streams.start(edit self, amount: Grains, end: Moment) {
 // Whether such a stream is running.
 pub fn Streams.has(self, stream: Stream) -> Bool {
   claim result == (@count(stream.pace()) > 0)
+  claim if result { stream.rate.value() >= 0 }
 
   prove every one, _ in @running { (one == stream) == (one.pace() == stream.pace()) } by {
     one.rate.equals_by_value(stream.rate)
@@ -133,11 +134,10 @@ pub fn Streams.has(self, stream: Stream) -> Bool {
   @running.has(stream)
 }
 
-// Takes out one such stream, and returns what it had yet to release.
-pub fn Streams.stop(edit self, stream: Stream) -> Grains {
+// Takes out one such stream.
+pub fn Streams.stop(edit self, stream: Stream) {
   require @has(stream)
   claim @now == old @now
-  claim result.value() == stream.pace().left_at(@now) and stream.rate.value() >= 0
   claim every time: Moment {
     @left_at(time) == (old self).left_at(time) - stream.pace().left_at(time)
   }
@@ -148,9 +148,8 @@ pub fn Streams.stop(edit self, stream: Stream) -> Grains {
 
   count = @running[stream]
   if count == 1 { @running.swap_remove(stream) } else { @running[stream] = count - 1 }
-  left = stream.left_at(@now)
   @total_rate = @total_rate.sub(stream.rate)
-  @left = @left.sub(left)
+  @left = @left.sub(stream.left_at(@now))
 
   // Stopped streams would otherwise fill the memory. A rebuild visits fewer than two streams for
   // each stop since the last.
@@ -159,8 +158,6 @@ pub fn Streams.stop(edit self, stream: Stream) -> Grains {
     @queue = Heap.of(list_of(@running), ends_sooner)
     @stops_since_rebuild = 0
   }
-
-  left
 }
 
 // Moves the time forward, and returns what the streams released on the way.

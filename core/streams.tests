@@ -79,8 +79,9 @@ test "a stop takes out one stream, and the others carry on to the grain" (
 
   _ = all.advance_to(second(1))
   _ = others.advance_to(second(1))
-  left = all.left.sub(others.left)
-  expect all.stop(Stream.new(alike[stopped].0, second(0), alike[stopped].1)) == left
+  stream = Stream.new(alike[stopped].0, second(0), alike[stopped].1)
+  expect stream.left_at(second(1)) == all.left.sub(others.left)
+  all.stop(stream)
   expect all.to_saved() == others.to_saved()
   for time in 2..=6 {
     expect all.advance_to(second(time)) == others.advance_to(second(time))
@@ -92,7 +93,7 @@ test "stopped streams don't pile up, however far off their ends are" {
   for units in 0..10 { streams.start(grains.from_units(units % 4), second(100)) }
   for units in 0..1000 {
     streams.start(grains.from_units(units), second(100))
-    _ = streams.stop(Stream.new(grains.from_units(units), second(0), second(100)))
+    streams.stop(Stream.new(grains.from_units(units), second(0), second(100)))
     expect streams.queue.size <= 20 and streams.running.size == 4
   }
 
@@ -116,7 +117,7 @@ test "any starts, stops and waits leave the same streams as in a list" (steps: [
       slow.retain(one => one.1 > now)
     } else if kind % 5 <= 2 and slow.find((rate, end)) is some(position) {
       slow.remove(position)
-      expect streams.stop(stream) == amount
+      streams.stop(stream)
     } else {
       slow.push((rate, end))
       streams.start(amount, micro(end))

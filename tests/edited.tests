@@ -219,6 +219,35 @@ test "a stream can be stopped even if the save owes as much rounding as it may, 
   expect_sound(edit pool)
 }
 
+test "the last rounding that can be counted is taken, unless a stop would need more than one" {
+  var body = sound()
+  body.paid_in = 1 << 40
+  body.holders = []
+  body.ledger = Ledger {
+    accounts: [],
+    pending: amount(0),
+    set_aside: amount(0),
+    stake_changes: largest - 1,
+  }
+
+  body.streams = [Stream { rate: amount(1 << 40), end: day + 1 }]
+  needs_more = each(true, false)
+  if needs_more { body.ledger.set_aside[24] = 1 << 6 }  // That's 2^126 grains.
+
+  var pool = restored(body)
+  now = pool.now()
+  if needs_more {
+    expect pool.stop_stream(1 << 40, start: now, until: now + 1us, at: now) fails :too_large
+    expect pool.save() == restored(body).save()
+    pool.set_stake("ann", 1, at: now)
+  } else {
+    expect pool.stop_stream(1 << 40, start: now, until: now + 1us, at: now) == 1 << 40
+  }
+
+  expect pool.set_stake("ann", 2, at: now) fails :too_large
+  expect_sound(edit pool)
+}
+
 test "whichever byte of the body is edited, it's refused or its totals add up" {
   version: u8 = each(1, 2)
   body = encoded(version, sound())
