@@ -176,6 +176,27 @@ pub fn Streams.advance_to(edit self, time: Moment) -> Grains {
 
   var released = grains.zero()
   while @queue.peek() is some(next) and next.end <= time {
+    invariant every stream, count in @running {
+      stream.end > @now
+        and stream.rate.value() >= 0
+        and 0 < count <= @queue.items().count_of(stream)
+    }
+
+    invariant @total_rate.value() == rate_of(@running.entry_list())
+    invariant released.value() >= 0
+    invariant released.value() + left_in(@running.entry_list(), @now) == (old self).left_at(@now)
+    invariant every later: Moment {
+      if later >= time {
+        left_in(@running.entry_list(), later) == (old self).left_at(later)
+      }
+    }
+
+    invariant every pace: Pace {
+      if pace.end > time {
+        count_in(@running.entry_list(), pace) == (old self).count(pace)
+      }
+    }
+
     decreases @queue.size
 
     // Streams that are alike end together. It's not there if they have, or have all been stopped.
@@ -218,6 +239,11 @@ pub fn Streams.to_saved(self) -> List<SavedStream> {
   }
 
   var saved = streams.map(one => SavedStream { rate: form.to_amount(one.rate), end: one.end })
+  prove every pace: Pace {
+    saved.count(one => big_endian(one.rate) == pace.rate and one.end == pace.end)
+      == streams.count(one => one.pace() == pace)
+  }
+
   saved.sort_by(stream => (stream.end, stream.rate[..]))
   saved
 }
@@ -255,8 +281,34 @@ fn Streams.add(edit self, take stream: Stream) {
 
 // Lists each stream as many times as it's running.
 fn list_of(running: Map<Stream, Int>) -> List<Stream> {
+  proved require every _, count in running { count > 0 }
+  claim every stream in result { running.has(stream) }
+  claim every stream, count in running { result.count_of(stream) >= count }
+  claim every time: Moment {
+    result.sum(stream => stream.pace().left_at(time)) == left_in(running.entry_list(), time)
+  }
+
+  claim every pace: Pace {
+    result.count(stream => stream.pace() == pace) == count_in(running.entry_list(), pace)
+  }
+
   var streams = List<Stream>()
-  for stream, count in running { streams.grow_by(count, stream) }
+  for stream, count in running {
+    invariant every one in streams { running.has(one) }
+    invariant every one, times in running { _rest.has(one) or streams.count_of(one) >= times }
+    invariant every time: Moment {
+      streams.sum(one => one.pace().left_at(time)) + left_in(_rest.entry_list(), time)
+        == left_in(running.entry_list(), time)
+    }
+
+    invariant every pace: Pace {
+      streams.count(one => one.pace() == pace) + count_in(_rest.entry_list(), pace)
+        == count_in(running.entry_list(), pace)
+    }
+
+    streams.grow_by(count, stream)
+  }
+
   streams
 }
 
@@ -268,5 +320,15 @@ proof fn unbroken_stretch(entries: [MapEntry<Stream, Int>], from: Moment, to: Mo
   claim left_in(entries, from) - left_in(entries, to) == rate_of(entries) * micros_left(from, to)
 
   // This is by induction, which takes the prover a long search to find for itself.
-  if entries.size > 0 { unbroken_stretch(entries[..entries.size - 1], from, to) }
+  if entries.last() is some(last) {
+    earlier = entries[..entries.size - 1]
+    unbroken_stretch(earlier, from, to)
+    rate = last.value * last.key.rate.value()
+    prove rate_of(entries) == rate_of(earlier) + rate
+    prove left_in(entries, from)
+      == left_in(earlier, from) + last.value * last.key.pace().left_at(from)
+    prove left_in(entries, to) == left_in(earlier, to) + last.value * last.key.pace().left_at(to)
+    prove last.value * last.key.pace().left_at(from) - last.value * last.key.pace().left_at(to)
+      == rate * micros_left(from, to)
+  }
 }
