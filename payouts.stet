@@ -452,11 +452,15 @@ pub fn Pool.stop_stream(edit self, amount: Int, start: Moment, until: Moment, at
   proof rest_is_exact(amount, micros_left(start, until), micros_left(at, until))
   left = stream.left_at(at)
   rest = grains.whole_units(left)
+  prove rest == exact_rest
 
   // The count has to cover the rounding that `paid_in` no longer will, or a save would be refused.
   rounding = @ledger.released_grains().add(@streams.left).sub(grains.from_units(@paid_in))
+  prove rounding.value() == (old self).rounding()
   uncovered = rounding.sub(Grains.from_int(@paid_in - rest).shl(60))
   roundings = @ledger.roundings_after_stop(uncovered) else fail :too_large
+  prove roundings == @ledger.roundings + @stop_count(rest)
+  prove rounding.value() <= (@paid_in - rest) * (1 << 60) + roundings * (1 << 63)
 
   @advance_to(at)
   prove stream.pace() == pace and @running(pace) > 0
@@ -469,6 +473,7 @@ pub fn Pool.stop_stream(edit self, amount: Int, start: Moment, until: Moment, at
   @ledger.count_stop(roundings)
   @paid_in -= rest
   @report_count += 1
+  prove @ledger.released() + @streams.left_at(at) - @paid_in * unit() == rounding.value()
   rest
 }
 

@@ -6,6 +6,7 @@ import ./core/ledger { share }
 import ./core/streams { Pace }
 import ./laws/agreement { agrees }
 import ./laws/books { exact_books, exact_released, exact_set_aside, exact_share }
+import ./laws/counts { has_few_roundings }
 import ./laws/ratio { is_all_but_exact, is_whole_part }
 import ./laws/reports { Report, Step, has_recorded, has_released, is_acceptable, send, take_step }
 import ./laws/totals { totals_agree }
@@ -42,6 +43,9 @@ pub fn replay(start: Moment, steps: [Step], holder: Text) -> Pool<Text> {
     // So are the amounts released and set aside.
     invariant totals_agree(pool, exact_books(start, steps[..done]))
 
+    // No count comes near its limit.
+    invariant has_few_roundings(pool) and pool.report_count <= done
+
     spec before = pool
     spec so_far = exact_books(start, steps[..done])
     match step {
@@ -51,10 +55,12 @@ pub fn replay(start: Moment, steps: [Step], holder: Text) -> Pool<Text> {
       }
       :report(report) => {
         proof agreement.both_find_the_stream(pool, report, so_far)
+        proof counts.there_is_room(pool, report)
         prove so_far.accepts(report) == is_acceptable(pool, report)
         if is_taken(edit pool, report) {
           proof agreement.report_keeps_agreement(before, pool, report, so_far, holder)
           proof totals.report_keeps_totals(before, pool, report, so_far)
+          proof counts.report_keeps_roundings_few(before, pool, report)
         }
       }
     }
@@ -294,6 +300,13 @@ pub fn restarted_with_numbers(pool: Pool<Int>, total_claimed: Int, report_count:
   claim if succeeds { result.is_same_as(pool) }
 
   Pool<Int>.restore(pool.save(), total_claimed, report_count)
+}
+
+// A caller whose holders are texts or whole numbers needn't ask.
+pub fn can_save_both(texts: Pool<Text>, text: Text, numbers: Pool<Int>, number: Int) -> Bool {
+  claim result
+
+  texts.can_save(text) and numbers.can_save(number)
 }
 
 // A step of a history, and how many times the program is restarted just before it.
