@@ -205,8 +205,8 @@ in fractions, with nothing rounded.
 - A stop returns the exact part of the stream's amount that's still to come, rounded down, and `paid_in`
   goes down by that much. Any fraction of a unit that's left is released then, like a lump sum.
 - It takes out just one stream, and every other releases what it would have, to the grain.
-- A stop that's in order is accepted if a stream with that end and exactly that rate is running, and the
-  start that you name has come. Otherwise it's refused.
+- A stop that's in order is accepted if a stream with that end and exactly that rate is running, the
+  start that you name has come, and the counts have room. Otherwise it's refused.
 
 **Totals**
 - Claimed, claimable, carried and set-aside units add up exactly to the units released. The pool never
@@ -226,14 +226,17 @@ in fractions, with nothing rounded.
   is dated before an earlier `advance_to`. Such a report would be refused.
 
 **Saves**
-- Any pool can be saved. Restoring that gives the same time, holders, stakes, earnings, claims, streams
-  and set-aside amount, to the grain. If your total isn't the sum of the claims up to that save, `restore`
-  refuses it instead, and gives both numbers.
+- Any pool can be saved. Restoring that gives the same time, count, holders, stakes, earnings, claims,
+  streams and set-aside amount, to the grain. If your total isn't the sum of the claims up to that save,
+  `restore` refuses it instead, and gives both numbers. If the total is right, it does the same for a count
+  that's lower or higher than the save's.
+- `can_save` says yes for every Int and Text.
 - Saving and then restoring that save, anywhere in any history and however often, changes no claim's
   answer, no read and no refusal.
-- Given the true total, `restore` refuses an old save if any claim since has returned units, so those
-  aren't paid again. **That only covers claims.** It accepts a save that lacks later reports, so the units
-  that a stop returned can still go to the holders, unless you make that stop again.
+- Given the true total and count, `restore` accepts an old save only if no report has been counted since,
+  and no claim has returned units. Then all that it can lack is time, so it pays nothing that's been claimed,
+  or that a stop has returned. That takes a count that has run from that save on, so it doesn't cover reports
+  that were made before there was one.
 - `restore` and `restore_that_can_pay_again` both refuse a save that's cut short, has bytes added or has
   any one byte changed.
 - No bytes at all make restoring panic, or give a pool whose totals don't add up, that owes more than was
@@ -244,9 +247,9 @@ in fractions, with nothing rounded.
 - A copy that you ask for starts in just the same state as the original.
 - A report is refused in just the cases under "Using it", for a fault that it really has, and then
   changes nothing.
-- No method of a pool panics or overflows, unless it runs out of memory or stack, or the pool's count of
-  stake changes and stops reaches 2^63. That a stop adds just 1 to the count is only tested. A save that's
-  been edited with care can bring the count to its limit, so that a later stake change or stop panics.
+- Each accepted stake change, lump sum, stream and stop adds 1 to `report_count`, which starts at 0. Advances,
+  claims and refused reports add nothing.
+- No method of a pool panics or overflows, whatever save it came from, unless it runs out of memory or stack.
 
 **Where the proofs stop.** What one call does is proved for holders that are Ints or Texts, and the laws
 about many reports for Texts. Other kinds of holder run the same code, but are only tested. The proofs
@@ -265,11 +268,12 @@ it takes. They take the reports as true, and handing over what a claim returns i
   each kind of careful edit is refused as damaged (tests/edited.tests).
 - That `can_save` turns down just the holders who'd make a save fail, and the way to recover from one
   (tests/unwritable.tests).
-- That a save of version 1 opens (tests/version_1.tests), and that the steps above hand over or take back
-  each unit once, with a crash between any two, or during recovery (tests/crashes.tests).
+- That the kept saves open, and that version 1's count is 0 (tests/version_1.tests, tests/version_2.tests).
+- That the steps above hand over or take back each unit once, with a crash between any two, or during
+  recovery (tests/crashes.tests).
 - A save's size, and saving and restoring a million holders, and stops among 100,000 streams
   (test/million.stet).
 - That a program which saves its own kind of holder passes its own `stet prove` (test/importer.sh).
 - That a program doesn't compile if it copies a pool, passes a time to `claim`, or restores without a total
-  (test/misuse.sh). Stet lets test code, and only test code, write `copy pool` all the same.
+  or a count (test/misuse.sh). Stet lets test code, and only test code, write `copy pool` all the same.
 - Each refusal's message.
