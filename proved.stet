@@ -326,8 +326,10 @@ pub fn leave_out_restarts(pool: Pool<Text>, holder: Text, turns: [Turn]) -> Bool
   var restarting = pool.copy_that_can_pay_again(), steady = pool.copy_that_can_pay_again()
   var total = pool.totals().claimed, report_count = pool.report_count
   for done, turn in turns {
-    // The two never differ by a grain, and the caller's total and count are always the true ones.
+    // The two never differ by a grain, and the caller's total is always the true one.
     invariant restarting.is_same_as(steady) and total == steady.ledger.all_claimed()
+
+    // So is the caller's count.
     invariant report_count == steady.report_count
     invariant step_both.calls.size == done
     invariant restarted.calls.size == turns[..done].sum(one => one.restarts)

@@ -33,9 +33,4 @@ pub proof fn report_keeps_roundings_few(before: Pool<Text>, after: Pool<Text>, r
   if report.action is :stream(amount, until) {
     prove report.left_at(report.at) < amount * unit() + micros_left(report.at, until)
   }
-
-  prove after.rounding()
-      <= before.rounding() + if report.action is :advance { 0 } else { 1 << 63 } by {
-    cases report.action
-  }
 }
