@@ -70,9 +70,9 @@ before that date refused.
 A report fails with a `Refusal`, and changes nothing, if it's `:out_of_order`, if a stake or an amount is
 `:negative`, if a stream `:ends_too_soon`, or if it's `:too_large`, which means that the total stake,
 `paid_in`, `report_count` or the save's count of stake changes and stops would pass 2^63 - 1. In practice,
-only an edited save brings a count that far. A stop is refused with `:no_such_stream` if that stream isn't running at its
-time: it was never reported, hasn't started, was stopped already, or has ended, even at that very time. A
-report with several of those faults gets one of them.
+only an edited save brings a count that far. A stop is refused with `:no_such_stream` if that stream isn't
+running at its time: it was never reported, hasn't started, was stopped already, or has ended, even at that
+very time. A report with several of those faults gets one of them.
 
 A pool lives in memory, and reads no clock. To keep one, see "Saving and restoring" below.
 
@@ -150,8 +150,8 @@ or tell anyone that it's done, until it's recorded.**
    **Don't record these again, or hand over or take back what they return.**
 3. Check that `totals().claimed` and `report_count` are now your total and count. If not, that save is older
    than your log, or is another pool's, so don't go on.
-4. Go on from step 3 above. If the crash may have come during a payment, first find out whether that went
-   through. Give each one an id, so that you can ask.
+4. Save, clear the log and hand over what hasn't been, as above. If the crash may have come during a payment,
+   first find out whether that went through. Give each one an id, so that you can ask.
 
 | In the log | Make it again only if |
 |-|-|
@@ -178,10 +178,10 @@ every later `save` would fail with `UnwritableHolder`.
 
 **If you didn't ask, and `save` fails,** keep your last save and your log. The failure has that holder's
 position in `holders()`. Choose a new name for them, which `can_save` accepts and which **isn't in
-`holders()`,** since another holder's name would mix up their stakes and claims. Put it in place of the old
-one all through your log, and do the same for any other holder that `can_save` turns down. Then drop the
-pool, and recover as after a crash. Your total and count stay as they are, and the holder has the same stake,
-earnings and claims under the new name.
+`holders()` or your log,** since a name that's in use would mix up two holders' stakes and claims. Put it in
+place of the old one all through your log, and do the same for any other holder that `can_save` turns down.
+Then drop the pool, and recover as after a crash. Your total and count stay as they are, and the holder has
+the same stake, earnings and claims under the new name.
 
 **Size.** A save takes at most 200 bytes, plus 51 for each running stream, plus 80 and the name for each
 holder, however many reports and claims there have been. With a million holders it was 72 MB, and took

@@ -199,8 +199,10 @@ pub fn Streams.advance_to(edit self, time: Moment) -> Grains {
 
     decreases @queue.size
 
-    // Streams that are alike end together. It's not there if they have, or have all been stopped.
     ended = @queue.pop(ends_sooner) else panic("the heap isn't empty")
+
+    // Streams that are alike all end at their first entry, so the rest are skipped like stopped
+    // ones.
     count = @running.swap_remove(ended) else continue
     rate = ended.rate.mul_int(count)
     released = released.add(rate.mul_int((ended.end - @now).micros()))

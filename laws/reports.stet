@@ -51,10 +51,8 @@ pub spec fn is_acceptable(pool: Pool<Text>, report: Report) -> Bool {
     and (report.action is :advance or pool.can_count())
     and (report.action is :stop(_, _, _) or 0 <= report.amount() <= Int.max_value() - pool.paid_in)
     and match report.action {
-      :set_stake(holder, stake) => 0
-          <= stake
-          <= Int.max_value() - pool.total_stake() + pool.stake(holder)
-        and pool.can_round(1)
+      :set_stake(holder, stake) => pool.can_round(1)
+        and 0 <= stake <= Int.max_value() - pool.total_stake() + pool.stake(holder)
       :stream(_, until) => until > report.at
       :stop(_, start, until) => start <= report.at < until
         and pool.running(report.pace()) > 0

@@ -23,7 +23,7 @@ Member is StandIn {
 fn main() {
   ann = Member { code: "ann" }
   var pool = Pool<Member>.new(Moment.epoch())
-  pool.set_stake(ann, 1, at: pool.now())
+  if pool.can_save(ann) { pool.set_stake(ann, 1, at: pool.now()) }
   pool.stream(10, at: pool.now(), until: pool.now() + 2s)
   pool.advance_to(pool.now() + 1s)
   total_claimed = pool.claim(ann)
