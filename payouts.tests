@@ -1,12 +1,4 @@
-const largest = Int.max_value()
-
-fn day(count: Int) -> Moment { Moment.epoch() + 24h * count }
-
-fn pool_of(stakes: [(Str, Int)]) -> Pool<Text> {
-  var pool = Pool<Text>.new(day(0))
-  for (holder, stake) in stakes { pool.set_stake(holder, stake, at: day(0)) }
-  pool
-}
+import ./tests/helpers { day, largest, pool_of }
 
 test "a lump sum and a stream are shared by stake, and the fraction is carried" {
   var pool = pool_of([("ann", 1), ("bob", 2)])

@@ -5,12 +5,12 @@ import random
 
 type Order = first_to_last | last_to_first | shuffled
 
-fn day(count: Int) -> Moment { Moment.epoch() + 24h * count }
-
 fn stop_all(order: Order) {
-  var pool = Pool<Text>.new(day(0)), amounts = List.filled_by(40_000, i => 360 * (i + 1))
-  pool.set_stake("ann", 1, at: day(0))
-  for amount in amounts { pool.stream(amount, at: day(0), until: day(360)) }
+  start = Moment.epoch()
+  until = start + 24h * 360
+  var pool = Pool<Text>.new(start), amounts = List.filled_by(40_000, i => 360 * (i + 1))
+  pool.set_stake("ann", 1, at: start)
+  for amount in amounts { pool.stream(amount, at: start, until) }
 
   var rng = random.new(1)
   match order {
@@ -21,7 +21,7 @@ fn stop_all(order: Order) {
 
   began = Clock.monotonic()
   for amount in amounts {
-    rest = pool.stop_stream(amount, start: day(0), until: day(360), at: day(1))
+    rest = pool.stop_stream(amount, start, until, at: start + 24h)
     if rest != amount / 360 * 359 { panic("a stop returned the wrong amount") }
     if Clock.monotonic() - began >= 2s { panic("the stops take two seconds or more") }
   }
@@ -29,7 +29,7 @@ fn stop_all(order: Order) {
   Console.print("{order.name}: {Clock.monotonic() - began}")
   if pool.save().size > 200 + 80 + "ann".size { panic("stopped streams take room in a save") }
 
-  pool.advance_to(day(360))
+  pool.advance_to(until)
   if pool.claimable("ann") != 800_020_000 { panic("Ann didn't get the first day of each stream") }
 }
 

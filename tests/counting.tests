@@ -1,14 +1,7 @@
 // Counts reports, and restores saves that are behind or ahead of the caller's own records.
 
 import payouts { Pool }
-
-fn day(count: Int) -> Moment { Moment.epoch() + 24h * count }
-
-fn pool_with_ann() -> Pool<Text> {
-  var pool = Pool<Text>.new(day(0))
-  pool.set_stake("ann", 1, at: day(0))
-  pool
-}
+import ./helpers { day, pool_of }
 
 test "each accepted report adds 1 to the count, and advances, claims and refusals add nothing" {
   var pool = Pool<Text>.new(day(0))
@@ -26,7 +19,7 @@ test "each accepted report adds 1 to the count, and advances, claims and refusal
 }
 
 test "a save from before a stop is refused, and is only restored by name" {
-  var pool = pool_with_ann()
+  var pool = pool_of([("ann", 1)])
   pool.stream(1_200_000, at: day(0), until: day(360))
   expect pool.report_count == 2
   save = pool.save()
@@ -45,7 +38,7 @@ test "a save from before a stop is refused, and is only restored by name" {
 }
 
 test "the count has to be exact, and is checked after the total" {
-  var pool = pool_with_ann()
+  var pool = pool_of([("ann", 1)])
   pool.pay(1000, at: day(5))
   save = pool.save()
   given = each(Int.min_value(), -2, 0, 1, 3, Int.max_value())

@@ -1,6 +1,7 @@
 // Follows README.md's steps for recording, saving and handing over, with crashes anywhere in them.
 
 import payouts { Pool }
+import ./helpers { day }
 
 type Who = Int where 0 <= it <= 2
 
@@ -30,8 +31,6 @@ data Stored {
   to_hand_over: List<(Int, Int)> = [],
   received: [Int; 4] = [0; 4],
 }
-
-fn day(count: Int) -> Moment { Moment.epoch() + 24h * count }
 
 // Returns the units that were claimed or taken back.
 fn make(edit pool: Pool<Int>, event: Event) -> Int {

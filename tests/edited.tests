@@ -4,9 +4,10 @@
 import bytes { Bytes }
 import crc
 import payouts { Pool }
+import ./helpers { largest }
 
-const largest = Int.max_value()
-const day = 86_400_000_000
+// The time of the saves below, which is day 1 in microseconds.
+const saved_at = 86_400_000_000
 
 data Account { stake: Int, banked: List<u8>, claimed: Int }
 data Ledger { accounts: List<Account>, pending: List<u8>, set_aside: List<u8>, stake_changes: Int }
@@ -29,7 +30,7 @@ fn amount(units: u64, grains: u64 = 0) -> List<u8> {
 // Ann has earned 30 and claimed it, and Bob has earned 60. A stream of nothing is running.
 fn sound() -> Body {
   Body {
-    now: day,
+    now: saved_at,
     paid_in: 100,
     holders: [bytes.encode("ann"), bytes.encode("bob")],
     ledger: Ledger {
@@ -41,7 +42,7 @@ fn sound() -> Body {
       set_aside: amount(10),
       stake_changes: 0,
     },
-    streams: [Stream { rate: amount(0), end: day + 1 }],
+    streams: [Stream { rate: amount(0), end: saved_at + 1 }],
   }
 }
 
@@ -125,7 +126,7 @@ test "it's damaged if a stake is negative, or the stakes are too large" {
 
 test "it's damaged if a stream has already ended" {
   var body = sound()
-  body.streams[0].end = each(day, day - 1, -(1 << 59))
+  body.streams[0].end = each(saved_at, saved_at - 1, -(1 << 59))
   expect_damaged(body)
 }
 
@@ -209,7 +210,7 @@ test "a stream can be stopped even if the save owes as much rounding as it may, 
   body.paid_in = 1 << 40
   body.holders = []
   body.ledger = Ledger { accounts: [], pending: amount(0), set_aside: amount(0), stake_changes: 0 }
-  body.streams = [Stream { rate: amount(1 << 40), end: day + 1 }]
+  body.streams = [Stream { rate: amount(1 << 40), end: saved_at + 1 }]
   if each(true, false) { body.ledger.set_aside[27] = 1 << 4 }  // That's 2^100 grains.
 
   var pool = restored(body)
@@ -230,7 +231,7 @@ test "the last rounding that can be counted is taken, unless a stop would need m
     stake_changes: largest - 1,
   }
 
-  body.streams = [Stream { rate: amount(1 << 40), end: day + 1 }]
+  body.streams = [Stream { rate: amount(1 << 40), end: saved_at + 1 }]
   needs_more = each(true, false)
   if needs_more { body.ledger.set_aside[24] = 1 << 6 }  // That's 2^126 grains.
 
@@ -277,7 +278,7 @@ test "whatever its accounts hold, it's refused or its totals add up" (
   body.ledger.accounts =
     accounts.map(((stake, banked, claimed)) => Account { stake, banked: amount(banked), claimed })
   body.ledger.pending = amount(pending)
-  body.streams = [Stream { rate: amount(rate), end: day + length }]
+  body.streams = [Stream { rate: amount(rate), end: saved_at + length }]
   body.paid_in = accounts.sum(account => Int(account.1)) + pending + 10 + Int(rate) * length
   var pool = restored(body) catch :damaged { return }
   expect_sound(edit pool)

@@ -5,8 +5,7 @@ import big { Integer }
 import bytes { Bytes }
 import payouts { Pool, Refusal, Totals }
 import random
-
-const largest = Int.max_value()
+import ./helpers { largest }
 
 data Ratio { top: Integer, bottom: Integer }
 

@@ -2,16 +2,7 @@
 
 import bytes { Bytes }
 import payouts { Pool, RestoreRefusal, Totals, UnwritableHolder }
-
-const largest = Int.max_value()
-
-fn day(count: Int) -> Moment { Moment.epoch() + 24h * count }
-
-fn pool_of(stakes: [(Str, Int)]) -> Pool<Text> {
-  var pool = Pool<Text>.new(day(0))
-  for (holder, stake) in stakes { pool.set_stake(holder, stake, at: day(0)) }
-  pool
-}
+import ./helpers { day, largest, pool_of }
 
 // Saves a pool and restores it, and checks that saving it at once gives the same bytes.
 fn restarted(pool: Pool<Text>, total_claimed: Int) -> Pool<Text> {

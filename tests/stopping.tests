@@ -1,16 +1,7 @@
 // Stops streams early, as a program that imports the package would.
 
 import payouts { Pool, Totals }
-
-const largest = Int.max_value()
-
-fn day(count: Int) -> Moment { Moment.epoch() + 24h * count }
-
-fn pool_of(stakes: [(Str, Int)]) -> Pool<Text> {
-  var pool = Pool<Text>.new(day(0))
-  for (holder, stake) in stakes { pool.set_stake(holder, stake, at: day(0)) }
-  pool
-}
+import ./helpers { day, largest, pool_of }
 
 test "a stream counts up to its stop, and the rest is returned" {
   var pool = pool_of([("ann", 1), ("bob", 3)])

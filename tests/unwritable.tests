@@ -1,6 +1,7 @@
 // Asks whether holders can be saved, when some of them wouldn't read back as themselves.
 
 import payouts { Pool, UnwritableHolder }
+import ./helpers { day }
 
 data Address { text: Text }
 
@@ -10,8 +11,6 @@ Address is StandIn {
 }
 
 fn address(text: Str) -> Address { Address { text } }
-
-fn day(count: Int) -> Moment { Moment.epoch() + 24h * count }
 
 test "a holder who would stop every later save is known before their stake is set" {
   var pool = Pool<Address>.new(day(0))

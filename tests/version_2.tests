@@ -2,6 +2,7 @@
 
 import codec
 import payouts { Pool, Totals }
+import ./helpers { day }
 
 const kept_hex: List<Text> = [
   // The frame's start
@@ -33,8 +34,6 @@ const kept_hex: List<Text> = [
 fn kept_save() -> List<u8> {
   codec.from_hex(kept_hex.join("").replace(" ", "")) else panic("it's all hex")
 }
-
-fn day(count: Int) -> Moment { Moment.epoch() + 24h * count }
 
 test "a save of version 2 opens, and the pool carries on" {
   var pool = Pool<Text>.restore(kept_save(), total_claimed: 27, report_count: 6)
