@@ -1,4 +1,5 @@
 import codec
+import ../tests/helpers { with_checksum }
 
 test "a frame has the magic, the version, the size, the body and a checksum" {
   expect codec.hex(wrap("hi"))
@@ -14,8 +15,7 @@ fn edited(at: Int, byte: u8) -> List<u8> {
   var save = wrap("hi")
   save.truncate(save.size - 4)
   save[at] = byte
-  save.put_be32(crc.crc32(0, save))
-  save
+  with_checksum(save)
 }
 
 test "the magic, the version and the size are checked, even if the checksum is right" {

@@ -1,10 +1,10 @@
 // Restores saves that have been edited with care, so that their size and checksum are right. The
 // records here follow SAVE-FORMAT.md, but can hold what a save mustn't.
 
-import bytes { Bytes }
-import crc
+import bytes { Anywhere, Bytes }
 import payouts { Pool }
-import ./helpers { largest }
+import ./helpers { day, largest, with_checksum }
+import ./version_1
 
 // The time of the saves below, which is day 1 in microseconds.
 const saved_at = 86_400_000_000
@@ -46,14 +46,24 @@ fn sound() -> Body {
   }
 }
 
+// Nobody has ever held a stake, and nothing has been released or is running.
+fn without_holders(paid_in: Int) -> Body {
+  Body {
+    now: saved_at,
+    paid_in,
+    holders: [],
+    ledger: Ledger { accounts: [], pending: amount(0), set_aside: amount(0), stake_changes: 0 },
+    streams: [],
+  }
+}
+
 fn framed(version: u8, body: [u8]) -> List<u8> {
   var save: List<u8> = [0x89]
   save.extend("PAYOUTS")
   save.push(version)
   save.put_be64(u64(body.size))
   save.extend(body)
-  save.put_be32(crc.crc32(0, save))
-  save
+  with_checksum(save)
 }
 
 fn encoded(version: u8, body: Body, report_count: Int = 0) -> List<u8> {
@@ -62,6 +72,11 @@ fn encoded(version: u8, body: Body, report_count: Int = 0) -> List<u8> {
   } else {
     bytes.encode(CountedBody { pool: body, report_count })
   }
+}
+
+// Returns what's inside a save's frame.
+fn decoded<T: Owned + Bytes<Anywhere>>(save: [u8]) -> T {
+  bytes.try_decode<T>(save[17..save.size - 4]) else panic("the save has that form")
 }
 
 fn restored(body: Body, report_count: Int = 0) -> Pool<Text> {
@@ -153,16 +168,9 @@ test "it's damaged if it owes more than was paid in, wherever that is" {
 }
 
 test "it may owe as much as rounding can add, and not a grain more" {
-  var body = sound()
-  body.paid_in = 1
-  body.ledger = Ledger {
-    accounts: [],
-    pending: amount(0),
-    set_aside: amount(1, 9 << 60),
-    stake_changes: 1,
-  }
-
-  body.holders = []
+  var body = without_holders(paid_in: 1)
+  body.ledger.set_aside = amount(1, 9 << 60)
+  body.ledger.stake_changes = 1
   expect restored(body).totals().set_aside == 1
 
   body.ledger.set_aside = amount(1, (9 << 60) + 1)
@@ -206,10 +214,7 @@ fn expect_sound(edit pool: Pool<Text>) {
 }
 
 test "a stream can be stopped even if the save owes as much rounding as it may, or none" {
-  var body = sound()
-  body.paid_in = 1 << 40
-  body.holders = []
-  body.ledger = Ledger { accounts: [], pending: amount(0), set_aside: amount(0), stake_changes: 0 }
+  var body = without_holders(paid_in: 1 << 40)
   body.streams = [Stream { rate: amount(1 << 40), end: saved_at + 1 }]
   if each(true, false) { body.ledger.set_aside[27] = 1 << 4 }  // That's 2^100 grains.
 
@@ -221,16 +226,8 @@ test "a stream can be stopped even if the save owes as much rounding as it may, 
 }
 
 test "the last rounding that can be counted is taken, unless a stop would need more than one" {
-  var body = sound()
-  body.paid_in = 1 << 40
-  body.holders = []
-  body.ledger = Ledger {
-    accounts: [],
-    pending: amount(0),
-    set_aside: amount(0),
-    stake_changes: largest - 1,
-  }
-
+  var body = without_holders(paid_in: 1 << 40)
+  body.ledger.stake_changes = largest - 1
   body.streams = [Stream { rate: amount(1 << 40), end: saved_at + 1 }]
   needs_more = each(true, false)
   if needs_more { body.ledger.set_aside[24] = 1 << 6 }  // That's 2^126 grains.
@@ -247,6 +244,20 @@ test "the last rounding that can be counted is taken, unless a stop would need m
 
   expect pool.set_stake("ann", 2, at: now) fails :too_large
   expect_sound(edit pool)
+}
+
+test "with the most stake changes that a save can have, another or a stop is too large" {
+  var body = decoded<Body>(version_1.kept_save())
+  body.ledger.stake_changes = largest
+  var pool = Pool<Text>.restore(framed(1, encoded(1, body)), total_claimed: 27, report_count: 0)
+  expect pool.set_stake("cy", 1, at: day(4)) fails :too_large
+  expect pool.stop_stream(700, start: day(2), until: day(9), at: day(4)) fails :too_large
+  expect pool.now() == day(2) and pool.report_count == 0
+
+  pool.pay(5, at: day(2))
+  pool = Pool<Text>.restore(pool.save(), total_claimed: 27, report_count: 1)
+  pool.advance_to(day(9))
+  expect pool.claimable("zoé") == 738
 }
 
 test "whichever byte of the body is edited, it's refused or its totals add up" {

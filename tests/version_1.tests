@@ -1,9 +1,7 @@
 // Keeps a save of version 1, which every later version has to open. Never change its bytes.
 
-import codec
-import crc
 import payouts { Pool, Totals }
-import ./helpers { day }
+import ./helpers { day, from_hex_lines }
 
 const kept_hex: List<Text> = [
   // The frame's start
@@ -30,9 +28,7 @@ const kept_hex: List<Text> = [
   "bf667251",
 ]
 
-fn kept_save() -> List<u8> {
-  codec.from_hex(kept_hex.join("").replace(" ", "")) else panic("it's all hex")
-}
+pub fn kept_save() -> List<u8> { from_hex_lines(kept_hex) }
 
 test "a save of version 1 opens, and the pool carries on" {
   var pool = Pool<Text>.restore(kept_save(), total_claimed: 27, report_count: 0)
@@ -66,33 +62,4 @@ test "a save of version 1 has a count of 0" {
     saved: 0,
     given: 1,
   )
-}
-
-// Returns the kept save with 2^63 - 1 stake changes in place of 3, and its size and checksum
-// mended.
-fn with_the_most_stake_changes() -> List<u8> {
-  hex = kept_hex[1..kept_hex.size - 1].map(part => if part == "03" {
-    "1fffffffffffffff7f"
-  } else {
-    part[..]
-  })
-
-  body = codec.from_hex(hex.join("").replace(" ", "")) else panic("it's all hex")
-  var save = copy kept_save()[..9]
-  save.put_be64(u64(body.size))
-  save.extend(body)
-  save.put_be32(crc.crc32(0, save))
-  save
-}
-
-test "with the most stake changes that a save can have, another or a stop is too large" {
-  var pool = Pool<Text>.restore(with_the_most_stake_changes(), total_claimed: 27, report_count: 0)
-  expect pool.set_stake("cy", 1, at: day(4)) fails :too_large
-  expect pool.stop_stream(700, start: day(2), until: day(9), at: day(4)) fails :too_large
-  expect pool.now() == day(2) and pool.report_count == 0
-
-  pool.pay(5, at: day(2))
-  pool = Pool<Text>.restore(pool.save(), total_claimed: 27, report_count: 1)
-  pool.advance_to(day(9))
-  expect pool.claimable("zoé") == 738
 }

@@ -1,8 +1,7 @@
 // Keeps a save of version 2, which every later version has to open. Never change its bytes.
 
-import codec
 import payouts { Pool, Totals }
-import ./helpers { day }
+import ./helpers { day, from_hex_lines }
 
 const kept_hex: List<Text> = [
   // The frame's start
@@ -31,9 +30,7 @@ const kept_hex: List<Text> = [
   "879dedb8",
 ]
 
-fn kept_save() -> List<u8> {
-  codec.from_hex(kept_hex.join("").replace(" ", "")) else panic("it's all hex")
-}
+pub fn kept_save() -> List<u8> { from_hex_lines(kept_hex) }
 
 test "a save of version 2 opens, and the pool carries on" {
   var pool = Pool<Text>.restore(kept_save(), total_claimed: 27, report_count: 6)
