@@ -275,41 +275,32 @@ fn expect_same(pool: Pool<Who>, model: Model) {
 // Small numbers often make shares that are exactly whole, which is where rounding would show.
 type Small = Int where 0 <= it <= 7
 
-fn widened(step: Step<Small>) -> Step<Int> {
+// These can also be negative or too large, since a stake or an amount of 8 stands for the largest
+// Int.
+type Careless = Int where -2 <= it <= 8
+
+// Turns a step whose numbers are Small or Careless into one that can be taken.
+fn widened<N: Plain>(step: Step<N>, to_int: fn(N) -> Int) -> Step<Int> {
   match step {
-    :set_stake(who, stake) => :set_stake(who, stake)
-    :pay(amount) => :pay(amount)
-    :stream(amount, length) => :stream(amount, length)
-    :stop(amount, length, age) => :stop(amount, length, age)
+    :set_stake(who, stake) => :set_stake(who, stretched(to_int(stake)))
+    :pay(amount) => :pay(stretched(to_int(amount)))
+    :stream(amount, length) => :stream(stretched(to_int(amount)), to_int(length))
+    :stop(amount, length, age) => :stop(stretched(to_int(amount)), to_int(length), to_int(age))
     :claim(who) => :claim(who)
     :advance => :advance
-    :wait(micros) => :wait(micros)
+    :wait(micros) => :wait(to_int(micros))
     :restart => :restart
   }
 }
 
-test "the pool agrees with exact fractions" (steps: List<Step<Small>>) {
-  expect compare(aimed(steps.map(step => widened(step)))).is_empty()
-}
-
-// A stake or an amount of 8 stands for the largest Int.
-type Careless = Int where -2 <= it <= 8
-
-fn stretched(number: Careless) -> Int {
+fn stretched(number: Int) -> Int {
   if number == 8 { largest } else { number }
 }
 
-fn careless(step: Step<Careless>) -> Step<Int> {
-  match step {
-    :set_stake(who, stake) => :set_stake(who, stretched(stake))
-    :pay(amount) => :pay(stretched(amount))
-    :stream(amount, length) => :stream(stretched(amount), length)
-    :stop(amount, length, age) => :stop(stretched(amount), length, age)
-    :claim(who) => :claim(who)
-    :advance => :advance
-    :wait(micros) => :wait(micros)
-    :restart => :restart
-  }
+fn careless(step: Step<Careless>) -> Step<Int> { widened(step, number => number) }
+
+test "the pool agrees with exact fractions" (steps: List<Step<Small>>) {
+  expect compare(aimed(steps.map(step => widened(step, number => number)))).is_empty()
 }
 
 test "it refuses what the model does, and carries on as if nothing was said" (
