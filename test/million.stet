@@ -6,12 +6,12 @@ import random
 
 const holder_count = 1_000_000
 const stream_count = 100_000
-const stop_count = 20
+const stop_count = 2_000
 
 // The limit that README.md gives.
-fn check_size(pool: Pool<Text>, save: [u8]) {
+fn check_size(pool: Pool<Text>, save: [u8], running_count: Int) {
   names = pool.holders().sum(holder => holder.size)
-  if save.size > 200 + 80 * holder_count + names + 51 * stream_count {
+  if save.size > 200 + 80 * holder_count + names + 51 * running_count {
     panic("the save is too large")
   }
 }
@@ -28,7 +28,9 @@ fn stop_some(edit pool: Pool<Text>, edit streams: List<(Int, Moment)>) {
   }
 
   Console.print("a stop took {(Clock.monotonic() - began) / stop_count}")
-  if Clock.monotonic() - began > 60s { panic("stops have become far too slow") }
+
+  // They take a few milliseconds in all, and would take many seconds if each visited every stream.
+  if Clock.monotonic() - began > 1s { panic("stops have become far too slow") }
 }
 
 fn main() {
@@ -56,7 +58,7 @@ fn main() {
 
     // Each takes about a second.
     if Clock.monotonic() - began > 60s { panic("saving and restoring have become far too slow") }
-    check_size(pool, save)
+    check_size(pool, save, running_count: streams.size)
     if restored.save() != save or restored.totals() != pool.totals() {
       panic("the pool has changed")
     }
