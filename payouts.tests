@@ -263,6 +263,16 @@ test "the largest stakes and amounts are paid out to the unit" {
     == Totals { released: largest, claimed: largest, claimable: 0, carried: 0, set_aside: 0 }
 }
 
+test "a claim makes no room for more to be paid in, but a lump sum of 0 needs none" {
+  var pool = pool_of([("ann", 1)])
+  pool.pay(largest, at: day(0))
+  expect pool.claim("ann") == largest
+  expect pool.pay(1, at: day(0)) fails :too_large
+
+  pool.pay(0, at: day(0))
+  expect pool.report_count == 3
+}
+
 // This is the one difference from exact fractions, which README.md describes. It takes totals
 // that are chosen for it: Ann's exact share is 1 / (the product of all five) short of a whole
 // number.

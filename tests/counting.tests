@@ -37,6 +37,19 @@ test "a save from before a stop is refused, and is only restored by name" {
   expect pool.claim("ann") == 400_000
 }
 
+test "a save from before an advance is restored, and takes reports from its own time on" {
+  var pool = pool_of([("ann", 1)])
+  pool.stream(1000, at: day(0), until: day(10))
+  save = pool.save()
+  pool.advance_to(day(5))
+
+  pool = Pool<Text>.restore(save, total_claimed: 0, report_count: 2)
+  expect pool.now() == day(0)
+  pool.set_stake("bob", 1, at: day(2))
+  pool.advance_to(day(10))
+  expect pool.claimable("ann") == 600 and pool.claimable("bob") == 400
+}
+
 test "the count has to be exact, and is checked after the total" {
   var pool = pool_of([("ann", 1)])
   pool.pay(1000, at: day(5))

@@ -5,6 +5,7 @@ import bytes { Anywhere, Bytes }
 import payouts { Pool }
 import ./helpers { day, largest, with_checksum }
 import ./version_1
+import ./version_2
 
 // The time of the saves below, which is day 1 in microseconds.
 const saved_at = 86_400_000_000
@@ -121,6 +122,18 @@ test "a report that would take the count past its limit is refused, and the rest
   pool.advance_to(at)
   expect pool.claim("ann") == 1
   expect_sound(edit pool)
+}
+
+test "with a full count of reports, a stop's other faults come first" {
+  body = decoded<CountedBody>(version_2.kept_save()).pool
+  save = framed(2, encoded(2, body, report_count: largest))
+  var pool = Pool<Text>.restore(save, total_claimed: 27, report_count: largest)
+  expect pool.stop_stream(699, start: day(2), until: day(9), at: day(4)) fails :no_such_stream
+  expect pool.stop_stream(700, start: day(2), until: day(9), at: day(4)) fails :too_large
+  expect pool.stop_stream(700, start: day(2), until: day(9), at: day(1)) fails :out_of_order
+
+  pool.advance_to(day(9))
+  expect pool.claimable("zoé") == 733
 }
 
 test "it's damaged if it lists a holder twice, or the accounts don't match the holders" {

@@ -195,6 +195,16 @@ test "holders can be any texts" (names: List<Text>) {
   expect Pool<Text>.restore_that_can_pay_again(pool.save()).holders() == pool.holders()
 }
 
+test "a save with no holders is restored with another kind" {
+  var texts = pool_of([])
+  texts.pay(50, at: day(0))
+
+  var numbers = Pool<Int>.restore(texts.save(), total_claimed: 0, report_count: 1)
+  numbers.set_stake(7, 1, at: day(0))
+  numbers.pay(10, at: day(0))
+  expect numbers.claimable(7) == 10 and numbers.totals().set_aside == 50
+}
+
 type Member { branch: Text, number: Int }
 Member is Bytes
 
@@ -209,6 +219,27 @@ test "holders can be of the caller's own kind" {
   restored = Pool<Member>.restore_that_can_pay_again(pool.save())
   expect restored.holders() == [south, north] and restored.claimable(north) == 6
   expect Pool<Int>.restore_that_can_pay_again(pool.save()) fails :unreadable_holders
+}
+
+data CardV1 { number: Int }
+CardV1 is Bytes
+
+data Card { number: Int, branch: Text }
+
+Card is Bytes {
+  version = 2
+  is_saved = true
+
+  fn upgrade(take old: CardV1) -> Card { Card { number: old.number, branch: "north" } }
+}
+
+test "holders are upgraded to a later version of their kind" {
+  var pool = Pool<CardV1>.new(day(0))
+  pool.set_stake(CardV1 { number: 7 }, 1, at: day(0))
+  pool.pay(100, at: day(0))
+
+  restored = Pool<Card>.restore(pool.save(), total_claimed: 0, report_count: 2)
+  expect restored.claimable(Card { number: 7, branch: "north" }) == 100
 }
 
 data Forgetful { number: Int, branch: Text = "" }

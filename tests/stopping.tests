@@ -36,6 +36,28 @@ test "streams that are alike are stopped one at a time" {
   expect pool.claimable("ann") == 500
 }
 
+test "a stopped stream doesn't end a later one with the same rate and end" {
+  var pool = pool_of([("ann", 1)])
+  pool.stream(700, at: day(0), until: day(7))
+  expect pool.stop_stream(700, start: day(0), until: day(7), at: day(2)) == 500
+  pool.stream(400, at: day(3), until: day(7))
+
+  pool.advance_to(day(7))
+  expect pool.claimable("ann") == 600 and pool.paid_in == 600 and pool.report_count == 4
+}
+
+test "a stream that's stopped in a copy carries on in the original" {
+  var pool = pool_of([("ann", 1)])
+  pool.stream(700, at: day(0), until: day(7))
+  var other = pool.copy_that_can_pay_again()
+  expect other.stop_stream(700, start: day(0), until: day(7), at: day(2)) == 500
+
+  other.advance_to(day(7))
+  pool.advance_to(day(7))
+  expect other.claimable("ann") == 200 and other.report_count == 3
+  expect pool.claimable("ann") == 700 and pool.report_count == 2
+}
+
 test "a stop that's late, or names no running stream, changes nothing" {
   var pool = pool_of([("ann", 1)])
   pool.stream(1000, at: day(0), until: day(10))
@@ -104,6 +126,19 @@ test "a fraction that can't be returned is released at the stop" {
     == Totals { released: 34, claimed: 0, claimable: 33, carried: 1, set_aside: 0 }
   expect pool.carried("ann") == 0.333333333
   expect (if has_holder { pool.carried("bob") } else { pool.set_aside_fraction() }) == 0.666666666
+}
+
+test "the fractions that stops release add up, and go to whoever holds a stake then" {
+  var pool = pool_of([("ann", 1)])
+  for _ in 0..3 { pool.stream(1, at: day(0), until: day(3)) }
+  pool.set_stake("ann", 0, at: day(1))
+  pool.set_stake("bob", 1, at: day(1))
+  for _ in 0..3 {
+    expect pool.stop_stream(1, start: day(0), until: day(3), at: day(1)) == 0
+  }
+
+  expect pool.claimable("ann") == 1 and pool.carried("ann") == 0
+  expect pool.claimable("bob") == 2 and pool.carried("bob") == 0
 }
 
 test "the longest stream can be stopped a microsecond from either end" {
