@@ -16,6 +16,7 @@
 pub module
 
 import bytes { Anywhere, Bytes }
+import ./core/allowance
 import ./core/form { CountedPool, SavedPool }
 import ./core/frame
 import ./core/grains { Grains, unit }
@@ -90,13 +91,12 @@ pub unique type Pool<Holder: Key + Copy + Owned> {
 }
   claim @report_count >= 0
 
-  // What was paid in has been released or is still in a stream. Rounding adds less than 2^60 grains
-  // to a stream, and less than 2^63 at a stake change. A stop adds none, but it lowers `paid_in`,
-  // so its stream's rounding is counted with the ledger's from then on.
+  // What was paid in has been released or is still in a stream. Rounding adds to that, but only
+  // within the allowance.
   claim @paid_in >= 0
   claim 0
     <= @ledger.released() + @streams.left_at(@streams.now) - @paid_in * unit()
-    <= @paid_in * (1 << 60) + @ledger.roundings * (1 << 63)
+    <= allowance.limit(@paid_in, @ledger.roundings)
 
 // Returns a pool with no holders, which takes reports from `start` on.
 pub fn Pool.new(start: Moment) -> Pool<Holder> {
@@ -245,27 +245,18 @@ fn Pool.from_saved<Holder: Key + Copy + Owned + Bytes<Anywhere>>(
   }
 
   streams = Streams.from_saved(saved.now, saved.streams) else fail :damaged
-  owed = rebuilt.released_grains().add(streams.left)
-  if not is_all_paid_in(owed, saved.paid_in, rebuilt.roundings) { fail :damaged }
+  excess = allowance.excess(owed: rebuilt.released_grains().add(streams.left), saved.paid_in)
+  if not allowance.covers(excess, saved.paid_in, rebuilt.roundings) { fail :damaged }
   Pool { ledger: rebuilt, streams, paid_in: saved.paid_in, report_count: counted.report_count }
-}
-
-// Whether an amount is what was paid in, apart from the rounding that a Pool's claim allows.
-fn is_all_paid_in(owed: Grains, paid_in: Int, roundings: Int) -> Bool {
-  claim result
-    == (0 <= owed.value() - paid_in * unit() <= paid_in * (1 << 60) + roundings * (1 << 63))
-
-  rounding = owed.sub(grains.from_units(paid_in))
-  most = Grains.from_int(paid_in).shl(60).add(Grains.from_int(roundings).shl(63))
-  rounding.compare(grains.zero()) >= 0 and rounding.compare(most) <= 0
 }
 
 // Replaces a holder's stake. A holder joins with their first stake, and leaves with a stake of 0.
 // One who has left keeps what they earned, including the fraction.
 pub fn Pool.set_stake(edit self, holder: Holder, stake: Int, at: Moment) fails Refusal {
   spec total = (old self).total_stake() - (old self).stake(holder) + stake
-  spec is_too_large =
-    total > Int.max_value() or not (old self).can_count() or not (old self).can_round(1)
+  spec is_too_large = total > Int.max_value()
+    or not (old self).has_room_for_report()
+    or not (old self).has_room_for_roundings(1)
 
   claim never panics except ["deep recursion"]
   claim fails == (at < (old self).now() or stake < 0 or is_too_large)
@@ -304,8 +295,9 @@ pub fn Pool.set_stake(edit self, holder: Holder, stake: Int, at: Moment) fails R
   }
 
   if stake < 0 { fail :negative }
-  if not @ledger.has_room_for(holder, stake) { fail :too_large }
-  @check_count()
+  if not @ledger.has_room_for_stake(holder, stake) { fail :too_large }
+  if not @ledger.has_room_for_rounding() { fail :too_large }
+  @check_report_count()
   @advance_to(at)
   @ledger.set_stake(holder, stake)
   @report_count += 1
@@ -318,7 +310,7 @@ pub fn Pool.pay(edit self, amount: Int, at: Moment) fails Refusal {
   claim if fails :out_of_order { at < (old self).now() }
   claim if fails :negative { amount < 0 }
   claim if fails :too_large {
-    old @paid_in + amount > Int.max_value() or not (old self).can_count()
+    old @paid_in + amount > Int.max_value() or not (old self).has_room_for_report()
   }
 
   claim never fails :ends_too_soon
@@ -334,7 +326,7 @@ pub fn Pool.pay(edit self, amount: Int, at: Moment) fails Refusal {
   claim @report_count == old @report_count + Int(succeeds)
 
   @check_amount(amount)
-  @check_count()
+  @check_report_count()
   @advance_to(at)
   @ledger.release(grains.from_units(amount))
   @paid_in += amount
@@ -349,7 +341,7 @@ pub fn Pool.stream(edit self, amount: Int, at: Moment, until: Moment) fails Refu
   claim if fails :out_of_order { at < (old self).now() }
   claim if fails :negative { amount < 0 }
   claim if fails :too_large {
-    old @paid_in + amount > Int.max_value() or not (old self).can_count()
+    old @paid_in + amount > Int.max_value() or not (old self).has_room_for_report()
   }
 
   claim if fails :ends_too_soon { until <= at }
@@ -381,7 +373,7 @@ pub fn Pool.stream(edit self, amount: Int, at: Moment, until: Moment) fails Refu
 
   @check_amount(amount)
   if until <= at { fail :ends_too_soon }
-  @check_count()
+  @check_report_count()
   @advance_to(at)
   @streams.start(grains.from_units(amount), until)
   @paid_in += amount
@@ -402,7 +394,8 @@ pub fn Pool.stop_stream(edit self, amount: Int, start: Moment, until: Moment, at
     fails :out_of_order
   } else if not is_running {
     fails :no_such_stream
-  } else if (old self).can_count() and (old self).can_round((old self).stop_count(exact_rest)) {
+  } else if (old self).has_room_for_report()
+      and (old self).has_room_for_roundings((old self).roundings_added_by_stop(exact_rest)) {
     succeeds
   } else {
     fails :too_large
@@ -432,10 +425,10 @@ pub fn Pool.stop_stream(edit self, amount: Int, start: Moment, until: Moment, at
   // holder.
   claim if succeeds {
     0 <= pace.left_at(at) - result * unit() < unit()
-      and @ledger.has_shared_and_counted(
+      and @ledger.has_shared_with_roundings(
         old @ledger,
         (old self).flow_until(at) + pace.left_at(at) - result * unit(),
-        roundings: (old self).stop_count(result),
+        roundings: (old self).roundings_added_by_stop(result),
       )
   }
 
@@ -446,34 +439,25 @@ pub fn Pool.stop_stream(edit self, amount: Int, start: Moment, until: Moment, at
   if not (start <= at < until) { fail :no_such_stream }
   stream = Stream.new(grains.from_units(amount), start, until)
   if not @streams.has(stream) { fail :no_such_stream }
-  @check_count()
+  @check_report_count()
 
-  proof ledger.released_is_not_negative(@ledger)
-  proof rest_is_exact(amount, micros_left(start, until), micros_left(at, until))
   left = stream.left_at(at)
+  proof rest_is_exact(amount, micros_left(start, until), micros_left(at, until))
   rest = grains.whole_units(left)
-  prove rest == exact_rest
-
-  // The count has to cover the rounding that `paid_in` no longer will, or a save would be refused.
-  rounding = @ledger.released_grains().add(@streams.left).sub(grains.from_units(@paid_in))
-  prove rounding.value() == (old self).rounding()
-  uncovered = rounding.sub(Grains.from_int(@paid_in - rest).shl(60))
-  roundings = @ledger.roundings_after_stop(uncovered) else fail :too_large
-  prove roundings == @ledger.roundings + @stop_count(rest)
-  prove rounding.value() <= (@paid_in - rest) * (1 << 60) + roundings * (1 << 63)
+  prove rest == exact_rest and stream.pace() == pace
+  roundings = @roundings_after_stop(rest) else fail :too_large
 
   @advance_to(at)
-  prove stream.pace() == pace and @running(pace) > 0
   spec advanced = self
   @streams.stop(stream)
-  prove 0 <= left.value() <= advanced.left_at(at)
-  prove left.value() < (@paid_in + 1) * unit()
-  prove 0 <= rest <= @paid_in
   @ledger.release(grains.remainder(left))
-  @ledger.count_stop(roundings)
+  @ledger.raise_roundings_to(roundings)
   @paid_in -= rest
   @report_count += 1
-  prove @ledger.released() + @streams.left_at(at) - @paid_in * unit() == rounding.value()
+
+  // The pool had the rest to give back, and its excess is as it was, so that's still allowed.
+  proof rest_was_paid_in(advanced, left.value())
+  prove @ledger.released() + @streams.left_at(at) - @paid_in * unit() == (old self).excess()
   rest
 }
 
@@ -529,8 +513,24 @@ fn Pool.check_amount(self, amount: Int) fails Refusal {
 }
 
 // It would take centuries to reach this limit, but an edited save can start a pool there.
-fn Pool.check_count(self) fails Refusal {
+fn Pool.check_report_count(self) fails Refusal {
   if @report_count == Int.max_value() { fail :too_large }
+}
+
+// Returns the ledger's count of roundings after a stop that returns `rest`, or none if that's no
+// Int.
+fn Pool.roundings_after_stop(self, rest: Int) -> Int? {
+  spec count = @ledger.roundings + @roundings_added_by_stop(rest)
+
+  require rest >= 0
+
+  claim (result is not none) == (count <= Int.max_value())
+  claim if result is some(found) {
+    found == count and @excess() <= allowance.limit(@paid_in - rest, found)
+  }
+
+  excess = allowance.excess(owed: @ledger.released_grains().add(@streams.left), @paid_in)
+  allowance.roundings_after_stop(excess, @paid_in - rest, @ledger.roundings)
 }
 
 // Returns the latest time that was reported. The methods below answer as of that time, and give 0
@@ -653,21 +653,21 @@ internal spec fn Pool.has_streams_of(self, before: Pool<Holder>, changed: Pace, 
 }
 
 // What a stop that returns `rest` adds to the ledger's count of roundings.
-internal spec fn Pool.stop_count(self, rest: Int) -> Int {
-  @ledger.stop_count(@rounding() - (@paid_in - rest) * (1 << 60))
+internal spec fn Pool.roundings_added_by_stop(self, rest: Int) -> Int {
+  allowance.roundings_added_by_stop(@excess(), @paid_in - rest, @ledger.roundings)
 }
 
 // What the pool owes beyond what was paid in.
-internal spec fn Pool.rounding(self) -> Int { @released() + @left_at(@now()) - @paid_in * unit() }
+internal spec fn Pool.excess(self) -> Int { @released() + @left_at(@now()) - @paid_in * unit() }
 
-internal spec fn Pool.can_round(self, more: Int) -> Bool {
+internal spec fn Pool.has_room_for_roundings(self, more: Int) -> Bool {
   @ledger.roundings + more <= Int.max_value()
 }
 
-internal spec fn Pool.can_count(self) -> Bool { @report_count < Int.max_value() }
+internal spec fn Pool.has_room_for_report(self) -> Bool { @report_count < Int.max_value() }
 
 spec fn Pool.can_take(self, amount: Int) -> Bool {
-  0 <= amount <= Int.max_value() - @paid_in and @can_count()
+  0 <= amount <= Int.max_value() - @paid_in and @has_room_for_report()
 }
 
 // Whether the time has moved on since `before`, and the streams will carry on as they would have.
@@ -726,6 +726,13 @@ proof fn rest_is_exact(amount: Int, length: Int, left: Int) {
   rest = (amount * left).floor_div(length)
   prove amount * unit() * left <= rate * length * left <= (amount * unit() + length) * left
   prove rest * unit() * length <= rate * left * length < (rest + 1) * unit() * length
+}
+
+proof fn rest_was_paid_in<Holder: Key + Copy + Owned>(pool: Pool<Holder>, left: Int) {
+  require 0 <= left <= pool.left_at(pool.now())
+  claim 0 <= left.floor_div(unit()) <= pool.paid_in
+
+  ledger.released_is_not_negative(pool.ledger)
 }
 
 // This is why every amount's whole units fit in an Int.

@@ -117,7 +117,7 @@ fn sets_a_stake(step: Step) -> Bool {
 }
 
 spec fn has_only_shared(before: Pool<Text>, after: Pool<Text>) -> Bool {
-  after.ledger.has_shared_and_counted(
+  after.ledger.has_shared_with_roundings(
     before.ledger,
     after.released() - before.released(),
     roundings: after.ledger.roundings - before.ledger.roundings,

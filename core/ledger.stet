@@ -29,8 +29,7 @@ pub type Ledger<Holder: Key + Copy + Owned> {
   // What the holders had earned between them when a stake last changed.
   settled: Grains = grains.zero(),
 
-  // A stake change makes one rounding permanent, and so does a stop. Each is under 2^63 grains, so
-  // this count limits how much rounding there can have been.
+  // One for each stake change and stop, as a rule. It sets the allowance (core/allowance.stet).
   pub readonly roundings: Int = 0,
 }
   claim @total_stake == @accounts.values().sum(account => account.stake)
@@ -84,13 +83,15 @@ pub fn Ledger.release(edit self, amount: Grains) {
   }
 }
 
-// Whether the total stake and the count of roundings would still be Ints, after this stake change.
-pub fn Ledger.has_room_for(self, holder: Holder, stake: Stake) -> Bool {
-  @total_stake - @stake(holder) <= Int.max_value() - stake and @roundings < Int.max_value()
+// Whether the total stake would still be an Int, after this stake change.
+pub fn Ledger.has_room_for_stake(self, holder: Holder, stake: Stake) -> Bool {
+  @total_stake - @stake(holder) <= Int.max_value() - stake
 }
 
+pub fn Ledger.has_room_for_rounding(self) -> Bool { @roundings < Int.max_value() }
+
 pub fn Ledger.set_stake(edit self, holder: Holder, stake: Stake) {
-  require @has_room_for(holder, stake)
+  require @has_room_for_stake(holder, stake), @has_room_for_rounding()
   claim every other: Holder {
     @stake(other) == if other == holder { stake } else { (old self).stake(other) }
   }
@@ -123,22 +124,10 @@ pub fn Ledger.set_stake(edit self, holder: Holder, stake: Stake) {
       + old @total_stake * @settled_per_stake.value()
 }
 
-// Returns what `roundings` has to be after a stop, to cover this many grains of rounding, or none
-// if that's no Int. One more is enough, unless the count came from an edited save.
-pub fn Ledger.roundings_after_stop(self, rounding: Grains) -> Int? {
-  spec count = @roundings + @stop_count(rounding.value())
-
-  claim (result is not none) == (count <= Int.max_value())
-  claim if result is some(found) { found == count and rounding.value() < found * (1 << 63) }
-
-  needed = if rounding.sign() < 0 { 0 } else { try rounding.shr(63).to_int() }
-  max(@roundings, needed).checked_add(1)
-}
-
-// Takes the count that `roundings_after_stop` returned.
-pub fn Ledger.count_stop(edit self, roundings: Int) {
+// Takes the count that `allowance.roundings_after_stop` returned.
+pub fn Ledger.raise_roundings_to(edit self, roundings: Int) {
   require roundings > @roundings
-  claim @has_shared_and_counted(old self, 0, roundings: roundings - old @roundings)
+  claim @has_shared_with_roundings(old self, 0, roundings: roundings - old @roundings)
   claim @has_same_claims(old self)
 
   @roundings = roundings
@@ -424,18 +413,13 @@ pub spec fn Ledger.all_claimable(self) -> Int {
   @accounts.keys().sum(holder => @earnings(holder).floor_div(unit()) - @claimed(holder))
 }
 
-// What a stop adds to `roundings`, if that has to cover this many grains.
-pub spec fn Ledger.stop_count(self, rounding: Int) -> Int {
-  max(rounding.floor_div(1 << 63) - @roundings, 0) + 1
-}
-
 // Whether `amount` has been released since `before`, with no change of holders or stakes.
 pub spec fn Ledger.has_shared(self, before: Ledger<Holder>, amount: Int) -> Bool {
-  @has_shared_and_counted(before, amount, roundings: 0)
+  @has_shared_with_roundings(before, amount, roundings: 0)
 }
 
-// The same, but stops have counted this many roundings.
-pub spec fn Ledger.has_shared_and_counted(
+// The same, but stops have added this many roundings.
+pub spec fn Ledger.has_shared_with_roundings(
   self,
   before: Ledger<Holder>,
   amount: Int,

@@ -56,12 +56,10 @@ test "a ledger comes back from its saved form with every grain" {
   expect restored.to_saved() == saved
 }
 
-test "a stop counts as one rounding, or as many as it takes to cover an amount" {
+test "a stake change counts as one rounding, and a stop raises the count" {
   var ledger = Ledger<Text>.new()
   ledger.set_stake("ann", 1)
-  expect ledger.roundings_after_stop(Grains.from_int(each(-5, 0, Int.max_value()))) == 2
-  ledger.count_stop(2)
+  expect ledger.roundings == 1
+  ledger.raise_roundings_to(2)
   expect ledger.roundings == 2
-  expect ledger.roundings_after_stop(Grains.from_int(9).shl(63).add_int(1)) == 10
-  expect ledger.roundings_after_stop(Grains.from_int(Int.max_value()).shl(each(63, 64))) is none
 }

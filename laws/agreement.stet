@@ -1,5 +1,6 @@
 // Shows that a pool stays in step with the exact books, one report at a time.
 
+import ../core/allowance { per_rounding }
 import ../core/grains { unit }
 import ../core/ledger { share }
 import ../core/streams { Pace, micros_left }
@@ -39,7 +40,7 @@ spec fn rate(flow: Flow) -> Int { (flow.amount * unit()).ceil_div(max(flow.lengt
 // The most that the pool's rounding can come to, in grains. All that's been released may have come
 // from streams, and each rounding that the ledger counts adds less than 2^63.
 pub spec fn slack(pool: Pool<Text>) -> Int {
-  drift(pool.released()) + pool.ledger.roundings * (1 << 63)
+  drift(pool.released()) + pool.ledger.roundings * per_rounding()
 }
 
 spec fn parts(pool: Pool<Text>) -> Int { max(pool.total_stake(), 1) }
@@ -112,7 +113,8 @@ pub proof fn stop_is_close(pool: Pool<Text>, report: Report, books: Books) {
   require has_same_facts(pool, books), is_acceptable(pool, report), report.action is :stop(_, _, _)
 
   claim identical(books.after(report).releases, waited.releasing(exact_fraction(report)).releases)
-  claim is_close(report.fraction(), 1, exact_fraction(report), 1 << 63) and report.fraction() >= 0
+  claim is_close(report.fraction(), 1, exact_fraction(report), per_rounding())
+    and report.fraction() >= 0
 
   both_find_the_stream(pool, report, books)
   if report.action is :stop(amount, start, end) {
@@ -202,7 +204,7 @@ pub proof fn slack_grows(before: Pool<Text>, after: Pool<Text>, report: Report) 
     has_released(before, after, report)
 
   claim if report.action is :set_stake(_, _) | :stop(_, _, _) {
-    slack(after) >= so_far + (1 << 63)
+    slack(after) >= so_far + per_rounding()
   } else {
     slack(after) >= so_far
   }
@@ -292,7 +294,13 @@ proof fn share_stays_close(
     }
     :stop(_, _, _) => {
       stop_is_close(before, report, books)
-      ratio.more_slack(report.fraction(), 1, exact_fraction(report), 1 << 63, slack(after) - so_far)
+      ratio.more_slack(
+        report.fraction(),
+        1,
+        exact_fraction(report),
+        per_rounding(),
+        slack(after) - so_far,
+      )
       sharing_is_close(
         Books { ..waited, now: report.at },
         holder,
@@ -373,7 +381,7 @@ proof fn rounding_is_small(banked: Int, stake: Int, amount: Int, total: Int) {
   require 0 <= stake <= total < 1 << 63
   claim banked * max(total, 1) + stake * amount
     <= (banked + stake * share(amount, total)) * max(total, 1)
-    <= banked * max(total, 1) + stake * amount + (1 << 63) * max(total, 1)
+    <= banked * max(total, 1) + stake * amount + per_rounding() * max(total, 1)
 }
 
 // What the agreement means for the holder's earnings.
@@ -393,14 +401,14 @@ pub proof fn earnings_are_close(pool: Pool<Text>, books: Books, holder: Text) {
     exact_share(books.releases, holder),
     slack(pool),
     pool.earnings(holder),
-    1 << 63,
+    per_rounding(),
     1,
   )
   ratio.more_slack(
     pool.earnings(holder),
     1,
     exact_share(books.releases, holder),
-    slack(pool) + (1 << 63),
+    slack(pool) + per_rounding(),
     (1 << 128) - 1,
   )
 }

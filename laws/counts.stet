@@ -1,6 +1,7 @@
 // Shows that a pool which wasn't restored from an edited save has room to count its roundings. The
 // exact books have none, so they'd otherwise accept a report that the pool refuses.
 
+import ../core/allowance { per_rounding }
 import ../core/grains { unit }
 import ../core/streams { micros_left }
 import ../payouts { Pool }
@@ -8,14 +9,14 @@ import ./reports { Report, has_recorded, has_released, is_acceptable }
 
 // No report has added more than 1 to the ledger's count, or more rounding than that covers.
 pub spec fn has_few_roundings(pool: Pool<Text>) -> Bool {
-  pool.ledger.roundings <= pool.report_count and pool.rounding() <= pool.report_count * (1 << 63)
+  pool.ledger.roundings <= pool.report_count and pool.excess() <= pool.report_count * per_rounding()
 }
 
 pub proof fn there_is_room(pool: Pool<Text>, report: Report) {
   require has_few_roundings(pool), pool.report_count < 1 << 62
-  claim pool.can_round(1)
+  claim pool.has_room_for_roundings(1)
   claim if report.action is :stop(_, start, until) and start <= report.at < until {
-    pool.can_round(pool.stop_count(-report.amount()))
+    pool.has_room_for_roundings(pool.roundings_added_by_stop(-report.amount()))
   }
 
   if report.action is :stop(amount, start, until) and start <= report.at < until {

@@ -1,6 +1,7 @@
 // Exact fractions of a unit, and what it means for a count of grains to be close to one. Only
 // proofs use these, so the fractions are never reduced.
 
+import ../core/allowance { per_rounding }
 import ../core/grains { unit }
 
 pub spec data Ratio { top: Int, bottom: Int }
@@ -135,7 +136,7 @@ pub proof fn fraction_is_close(units: Int, length: Int, left: Int) {
     grains,
     1,
     Ratio { top: (units * left).floor_mod(length), bottom: length },
-    1 << 63,
+    per_rounding(),
   )
   claim grains >= 0
 

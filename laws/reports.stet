@@ -48,15 +48,15 @@ pub fn send(edit pool: Pool<Text>, report: Report) fails Refusal {
 
 pub spec fn is_acceptable(pool: Pool<Text>, report: Report) -> Bool {
   report.at >= pool.now()
-    and (report.action is :advance or pool.can_count())
+    and (report.action is :advance or pool.has_room_for_report())
     and (report.action is :stop(_, _, _) or 0 <= report.amount() <= Int.max_value() - pool.paid_in)
     and match report.action {
-      :set_stake(holder, stake) => pool.can_round(1)
+      :set_stake(holder, stake) => pool.has_room_for_roundings(1)
         and 0 <= stake <= Int.max_value() - pool.total_stake() + pool.stake(holder)
       :stream(_, until) => until > report.at
       :stop(_, start, until) => start <= report.at < until
         and pool.running(report.pace()) > 0
-        and pool.can_round(pool.stop_count(-report.amount()))
+        and pool.has_room_for_roundings(pool.roundings_added_by_stop(-report.amount()))
       :pay(_) | :advance => true
     }
 }
@@ -102,10 +102,10 @@ pub spec fn has_released(before: Pool<Text>, after: Pool<Text>, report: Report) 
         after.earnings(holder) == before.earnings_at(holder, report.at)
       }
     :pay(amount) => after.ledger.has_shared(before.ledger, flow + amount * unit())
-    :stop(_, _, _) => after.ledger.has_shared_and_counted(
+    :stop(_, _, _) => after.ledger.has_shared_with_roundings(
       before.ledger,
       flow + report.fraction(),
-      roundings: before.stop_count(-report.amount()),
+      roundings: before.roundings_added_by_stop(-report.amount()),
     )
     :stream(_, _) | :advance => after.ledger.has_shared(before.ledger, flow)
   }

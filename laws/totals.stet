@@ -1,5 +1,6 @@
 // Shows that a pool's totals stay close to those of the exact books, one report at a time.
 
+import ../core/allowance { per_rounding }
 import ../core/grains { unit }
 import ../payouts { Pool }
 import ./agreement { exact_fraction, has_same_facts, slack }
@@ -73,7 +74,13 @@ pub proof fn report_keeps_totals(
     }
     :stop(_, _, _) => {
       agreement.stop_is_close(before, report, books)
-      ratio.more_slack(report.fraction(), 1, exact_fraction(report), 1 << 63, slack(after) - so_far)
+      ratio.more_slack(
+        report.fraction(),
+        1,
+        exact_fraction(report),
+        per_rounding(),
+        slack(after) - so_far,
+      )
       releasing_is_close(
         waited,
         released,
@@ -130,7 +137,7 @@ pub proof fn totals_are_close(pool: Pool<Text>, books: Books) {
   claim ratio.is_all_but_exact(pool.ledger.ownerless(), set_aside)
 
   credited = pool.ledger.credited()
-  ratio.rounded_is_close(pool.released(), 1, released, slack(pool), credited, 1 << 63, 1)
+  ratio.rounded_is_close(pool.released(), 1, released, slack(pool), credited, per_rounding(), 1)
   ratio.more_slack(pool.ledger.ownerless(), 1, set_aside, slack(pool), (1 << 128) - 1)
   ratio.closeness_in_units(credited, released)
 }
