@@ -35,8 +35,8 @@ grains: 8 bytes of whole units and 32 of fraction. The fields are written in thi
 | Record | Field | Its name, in hex | Value |
 |-|-|-|-|
 | The body | `report_count` | `40 c5` | A count of the stake changes, lump sums, streams and stops that have been accepted |
-| | `pool` | `5e e8` | The pool |
-| The pool | `holders` | `34 11` | A list of bytes, one for each holder, in the order they first came. Each is that holder in this same format, so `"cy"` is `43 42 63 79` |
+| | `pool` | `5e e8` | The state |
+| The state | `holders` | `34 11` | A list of bytes, one for each holder, in the order they first came. Each is that holder in this same format, so `"cy"` is `43 42 63 79` |
 | | `paid_in` | `09 38` | A count of units |
 | | `now` | `46 b2` | A time |
 | | `streams` | `ca eb` | A list of the running streams, sorted by end and then by rate |
@@ -51,7 +51,7 @@ grains: 8 bytes of whole units and 32 of fraction. The fields are written in thi
 | | `banked` | `a4 99` | The amount that the holder had earned in all, when a stake was last set |
 | | `claimed` | `96 bc` | A count of units |
 
-In version 1, the body is just the pool. It has no `report_count`, which is read as 0.
+In version 1, the body is just the state. It has no `report_count`, which is read as 0.
 
 A holder has earned `banked + stake * share` grains, where `share` is `pending` divided by the total
 stake and rounded up, or 0 if nobody holds a stake.

@@ -17,7 +17,7 @@ pub module
 
 import bytes { Anywhere, Bytes }
 import ./core/allowance
-import ./core/form { CountedPool, SavedPool }
+import ./core/form { Body, State }
 import ./core/frame
 import ./core/grains { Grains, unit }
 import ./core/ledger { Ledger }
@@ -126,7 +126,7 @@ pub fn Pool.save<Holder: Key + Copy + Owned + Bytes<Anywhere>>(self) -> List<u8>
   claim if bytes.is_lossless<Holder>() { succeeds and @is_saved_in(result) }
 
   proof owes_no_more_than_paid_in(self)
-  pool = SavedPool {
+  state = State {
     now: @now(),
     paid_in: @paid_in,
     holders: form.write_holders(@holders()),
@@ -134,9 +134,9 @@ pub fn Pool.save<Holder: Key + Copy + Owned + Bytes<Anywhere>>(self) -> List<u8>
     streams: @streams.to_saved(),
   }
 
-  saved = CountedPool { pool, report_count: @report_count }
-  prove if bytes.is_lossless<Holder>() { @is_saved_as(saved) }
-  frame.wrap(bytes.encode(saved))
+  body = Body { pool: state, report_count: @report_count }
+  prove if bytes.is_lossless<Holder>() { @is_saved_as(body) }
+  frame.wrap(bytes.encode(body))
 }
 
 // Whether the holder would read back from a save as itself. Ask before you first set their stake,
@@ -186,8 +186,8 @@ pub fn Pool.restore<Holder: Key + Copy + Owned + Bytes<Anywhere>>(
     ledger.sums_are_alike(pool.ledger, original.ledger)
   }
 
-  saved = pool.totals().claimed
-  if saved != total_claimed { fail :wrong_total(saved, given: total_claimed) }
+  saved_total = pool.totals().claimed
+  if saved_total != total_claimed { fail :wrong_total(saved: saved_total, given: total_claimed) }
   if pool.report_count != report_count {
     fail :wrong_count(saved: pool.report_count, given: report_count)
   }
@@ -216,38 +216,38 @@ pub fn Pool.restore_that_can_pay_again<Holder: Key + Copy + Owned + Bytes<Anywhe
     }
   }
 
-  Pool<Holder>.from_saved(form.read_body(contents.version, contents.body) else fail :damaged)
+  body = form.read_body(contents.version, contents.body) else fail :damaged
+  Pool<Holder>.from_body(body)
 }
 
-fn Pool.from_saved<Holder: Key + Copy + Owned + Bytes<Anywhere>>(
-  counted: CountedPool,
-) -> Pool<Holder> fails RestoreRefusal {
+fn Pool.from_body<Holder: Key + Copy + Owned + Bytes<Anywhere>>(body: Body) -> Pool<Holder>
+    fails RestoreRefusal {
   claim never panics except ["deep recursion"]
   claim if fails { fails :damaged or fails :unreadable_holders }
   claim every original: Pool<Holder> {
-    if original.is_saved_as(counted) { succeeds and result.is_same_as(original) }
+    if original.is_saved_as(body) { succeeds and result.is_same_as(original) }
   }
 
-  saved = counted.pool
-  holders = form.read_holders<Holder>(saved.holders) else fail :unreadable_holders
-  rebuilt = Ledger.from_saved(holders, saved.ledger) else {
+  state = body.pool
+  holders = form.read_holders<Holder>(state.holders) else fail :unreadable_holders
+  rebuilt = Ledger.from_saved(holders, state.ledger) else {
     // If two different holders were read as one, it's the kind that's wrong and not the save.
-    if Set.of(holders).size < Set.of(saved.holders).size { fail :unreadable_holders }
+    if Set.of(holders).size < Set.of(state.holders).size { fail :unreadable_holders }
     fail :damaged
   }
 
   prove every original: Pool<Holder> {
-    if original.is_saved_as(counted) {
+    if original.is_saved_as(body) {
       rebuilt.has_shared(original.ledger, 0) and rebuilt.has_same_claims(original.ledger)
     }
   } by {
-    ledger.saved_alike(rebuilt, original.ledger, holders, saved.ledger)
+    ledger.saved_alike(rebuilt, original.ledger, holders, state.ledger)
   }
 
-  streams = Streams.from_saved(saved.now, saved.streams) else fail :damaged
-  excess = allowance.excess(owed: rebuilt.released_grains().add(streams.left), saved.paid_in)
-  if not allowance.covers(excess, saved.paid_in, rebuilt.roundings) { fail :damaged }
-  Pool { ledger: rebuilt, streams, paid_in: saved.paid_in, report_count: counted.report_count }
+  streams = Streams.from_saved(state.now, state.streams) else fail :damaged
+  excess = allowance.excess(owed: rebuilt.released_grains().add(streams.left), state.paid_in)
+  if not allowance.covers(excess, state.paid_in, rebuilt.roundings) { fail :damaged }
+  Pool { ledger: rebuilt, streams, paid_in: state.paid_in, report_count: body.report_count }
 }
 
 // Replaces a holder's stake. A holder joins with their first stake, and leaves with a stake of 0.
@@ -694,24 +694,21 @@ internal spec fn Pool.is_saved_in<Holder: Key + Copy + Owned + Bytes<Anywhere>>(
   self,
   save: [u8],
 ) -> Bool {
-  frame.is_intact(save) and any saved: CountedPool {
-    form.is_written_as(saved, save[8], frame.body_of(save)) and @is_saved_as(saved)
+  frame.is_intact(save) and any body: Body {
+    form.is_written_as(body, save[8], frame.body_of(save)) and @is_saved_as(body)
   }
 }
 
-spec fn Pool.is_saved_as<Holder: Key + Copy + Owned + Bytes<Anywhere>>(
-  self,
-  counted: CountedPool,
-) -> Bool {
-  saved = counted.pool
-  counted.report_count == @report_count
-    and saved.now == @now()
-    and saved.paid_in == @paid_in
-    and form.are_written_as(@holders(), saved.holders)
-    and @ledger.is_saved_as(@holders(), saved.ledger)
-    and ledger.is_restorable(@holders(), saved.ledger)
-    and @streams.are_saved_as(saved.streams)
-    and every stream in saved.streams { stream.end > saved.now }
+spec fn Pool.is_saved_as<Holder: Key + Copy + Owned + Bytes<Anywhere>>(self, body: Body) -> Bool {
+  state = body.pool
+  body.report_count == @report_count
+    and state.now == @now()
+    and state.paid_in == @paid_in
+    and form.are_written_as(@holders(), state.holders)
+    and @ledger.is_saved_as(@holders(), state.ledger)
+    and ledger.is_restorable(@holders(), state.ledger)
+    and @streams.are_saved_as(state.streams)
+    and every stream in state.streams { stream.end > state.now }
 }
 
 // A rate is rounded up, but never by enough to change the whole units that a stream has left.

@@ -8,6 +8,17 @@ import big
 import bytes { Anywhere, Bytes }
 import ./grains { Grains }
 
+// All that a save says of a pool, apart from its count of reports. In version 1, it's the whole
+// body.
+pub type State = SavedPool
+
+// What's inside the frame of version 2, which is the state and that count. A save of any version is
+// read as one of these.
+pub type Body = CountedPool
+
+// Importers record the types below by their names and this file's. If one were renamed or moved,
+// they'd all have to run `stet accept` again, so the code uses the two aliases above instead.
+
 pub type Count = Int where it >= 0
 
 // Grains, as a big-endian number. Its width is fixed so that a save doesn't grow with its amounts,
@@ -27,8 +38,7 @@ pub data SavedLedger {
 
 pub data SavedStream { rate: Amount, end: Moment }
 
-// The body of version 1. Each holder is in bytes of its own, so that a save can be sound though
-// they can't be read.
+// Each holder is in bytes of its own, so that a save can be sound though they can't be read.
 pub data SavedPool is Bytes {
   now: Moment,
   paid_in: Count,
@@ -37,25 +47,25 @@ pub data SavedPool is Bytes {
   streams: List<SavedStream>,
 }
 
-// The body of version 2.
+// The field `pool` holds a State, and not a Pool. A field's name is part of the saved form.
 pub data CountedPool is Bytes { pool: SavedPool, report_count: Count }
 
 // Version 1 has no count of reports, so its count is 0.
-pub fn read_body(version: Int, body: [u8]) -> CountedPool? {
-  claim every saved: CountedPool {
-    if is_written_as(saved, version, body) { result == saved }
+pub fn read_body(version: Int, written: [u8]) -> Body? {
+  claim every body: Body {
+    if is_written_as(body, version, written) { result == body }
   }
 
   if version == 1 {
-    CountedPool { pool: try bytes.try_decode<SavedPool>(body), report_count: 0 }
+    Body { pool: try bytes.try_decode<State>(written), report_count: 0 }
   } else {
-    bytes.try_decode<CountedPool>(body)
+    bytes.try_decode<Body>(written)
   }
 }
 
-pub spec fn is_written_as(saved: CountedPool, version: Int, body: [u8]) -> Bool {
-  (version == 1 and bytes.spells(body, saved.pool) and saved.report_count == 0)
-    or (version == 2 and bytes.spells(body, saved))
+pub spec fn is_written_as(body: Body, version: Int, written: [u8]) -> Bool {
+  (version == 1 and bytes.spells(written, body.pool) and body.report_count == 0)
+    or (version == 2 and bytes.spells(written, body))
 }
 
 pub fn to_amount(value: Grains) -> Amount {
