@@ -12,8 +12,12 @@
 // Amounts are whole units of the caller's choosing, such as cents. Each report says when it
 // happened, and reports have to come in that order. Those with the same time count in the order in
 // which they're made. A claim isn't a report, and has no time of its own.
+//
+// This file has the reports, the claim and the reads. Saving and restoring are in pool/saving.stet.
 
 pub module
+
+part pool/saving, pool/definitions, pool/lemmas
 
 import bytes { Anywhere, Bytes }
 import ./core/allowance
@@ -42,33 +46,6 @@ pub Refusal is Shown {
       :too_large => "the total stake, the total paid in or a count of reports would pass 2^63 - 1"
       :ends_too_soon => "a stream has to end after it starts"
       :no_such_stream => "no such stream is running at that time"
-    }
-  }
-}
-
-// A pool wasn't saved, since the holder at this position in `holders()` wouldn't read back as
-// itself. That never happens to an Int or a Text. For other holders, ask `can_save` first.
-pub type UnwritableHolder = form.UnwritableHolder
-
-// Why a save wasn't restored.
-pub type RestoreRefusal =
-  | damaged
-  | later_version(version: Int)
-  | unreadable_holders
-  | wrong_total(saved: Int, given: Int)
-  | wrong_count(saved: Int, given: Int)
-
-pub RestoreRefusal is Shown {
-  fn text(self) -> Text {
-    match self {
-      :damaged => "the save is damaged, or isn't a save of a pool"
-      :later_version(version) =>
-        "the save is of version {version}, which is later than this package knows"
-      :unreadable_holders => "the save's holders can't be read as the kind that was asked for"
-      :wrong_total(saved, given) =>
-        "the claims in the save add up to {saved}, but the caller's add up to {given}"
-      :wrong_count(saved, given) =>
-        "the save's count of reports is {saved}, but the caller's is {given}"
     }
   }
 }
@@ -107,147 +84,6 @@ pub fn Pool.new(start: Moment) -> Pool<Holder> {
   claim every pace: Pace { result.running(pace) == 0 }
 
   Pool { ledger: Ledger.new(), streams: Streams.new(start), paid_in: 0, report_count: 0 }
-}
-
-// Returns a separate pool in the same state, to look ahead with or to go back to. Neither hears of
-// the other's reports or claims, so hand over what's claimed from only one of them.
-pub fn Pool.copy_that_can_pay_again(self) -> Pool<Holder> {
-  claim never panics
-  claim identical(result, self)
-
-  Pool { ledger: @ledger, streams: @streams, paid_in: @paid_in, report_count: @report_count }
-}
-
-// Returns bytes that hold all of the pool, for the caller to store. It visits every holder. To save
-// holders of your own type, give that a line such as `Member is Bytes`.
-pub fn Pool.save<Holder: Key + Copy + Owned + Bytes<Anywhere>>(self) -> List<u8>
-    fails UnwritableHolder {
-  claim never panics except ["deep recursion"]
-  claim if bytes.is_lossless<Holder>() { succeeds and @is_saved_in(result) }
-
-  proof owes_no_more_than_paid_in(self)
-  state = State {
-    now: @now(),
-    paid_in: @paid_in,
-    holders: form.write_holders(@holders()),
-    ledger: @ledger.to_saved(),
-    streams: @streams.to_saved(),
-  }
-
-  body = Body { pool: state, report_count: @report_count }
-  prove if bytes.is_lossless<Holder>() { @is_saved_as(body) }
-  frame.wrap(bytes.encode(body))
-}
-
-// Whether the holder would read back from a save as itself. Ask before you first set their stake,
-// even to 0, since a holder is never removed, and one who can't be saved makes every save fail.
-pub fn Pool.can_save<Holder: Key + Copy + Owned + Bytes<Anywhere>>(self, holder: Holder) -> Bool {
-  claim never panics
-  claim if bytes.is_lossless<Holder>() { result }
-
-  form.write_holder(holder) is not none
-}
-
-// Returns the pool that was saved. `total_claimed` is the sum of all that the pool's claims have
-// ever returned, and `report_count` is how many reports it has counted. Take both from your own
-// records, and never from the save or from a refusal, since they're what stops an old save from
-// paying units that have since been claimed, or returned by a stop.
-pub fn Pool.restore<Holder: Key + Copy + Owned + Bytes<Anywhere>>(
-  save: [u8],
-  total_claimed: Int,
-  report_count: Int,
-) -> Pool<Holder> fails RestoreRefusal {
-  claim never panics except ["deep recursion"]
-  claim if not frame.is_intact(save) { fails :damaged or fails :later_version(_) }
-  claim if succeeds {
-    result.ledger.all_claimed() == total_claimed and result.report_count == report_count
-  }
-
-  claim every original: Pool<Holder> {
-    if original.is_saved_in(save) {
-      if original.ledger.all_claimed() != total_claimed {
-        fails :wrong_total(saved, given)
-          and saved == original.ledger.all_claimed()
-          and given == total_claimed
-      } else if original.report_count != report_count {
-        fails :wrong_count(saved, given)
-          and saved == original.report_count
-          and given == report_count
-      } else {
-        succeeds and result.is_same_as(original)
-      }
-    }
-  }
-
-  pool = Pool<Holder>.restore_that_can_pay_again(save)
-  prove every original: Pool<Holder> {
-    if pool.is_same_as(original) { pool.ledger.all_claimed() == original.ledger.all_claimed() }
-  } by {
-    ledger.sums_are_alike(pool.ledger, original.ledger)
-  }
-
-  saved_total = pool.totals().claimed
-  if saved_total != total_claimed { fail :wrong_total(saved: saved_total, given: total_claimed) }
-  if pool.report_count != report_count {
-    fail :wrong_count(saved: pool.report_count, given: report_count)
-  }
-
-  pool
-}
-
-// Returns the pool that was saved, however many claims and reports have been made since. It will
-// pay again what those claimed or took back. So use it to look at an old save, or make them again
-// without handing anything over.
-pub fn Pool.restore_that_can_pay_again<Holder: Key + Copy + Owned + Bytes<Anywhere>>(
-  save: [u8],
-) -> Pool<Holder> fails RestoreRefusal {
-  claim never panics except ["deep recursion"]
-  claim never fails :wrong_total(_, _)
-  claim never fails :wrong_count(_, _)
-  claim if not frame.is_intact(save) { fails :damaged or fails :later_version(_) }
-  claim every original: Pool<Holder> {
-    if original.is_saved_in(save) { succeeds and result.is_same_as(original) }
-  }
-
-  contents = frame.unwrap(save) catch fault {
-    match fault {
-      :damaged => fail :damaged
-      :later_version(version) => fail :later_version(version)
-    }
-  }
-
-  body = form.read_body(contents.version, contents.body) else fail :damaged
-  Pool<Holder>.from_body(body)
-}
-
-fn Pool.from_body<Holder: Key + Copy + Owned + Bytes<Anywhere>>(body: Body) -> Pool<Holder>
-    fails RestoreRefusal {
-  claim never panics except ["deep recursion"]
-  claim if fails { fails :damaged or fails :unreadable_holders }
-  claim every original: Pool<Holder> {
-    if original.is_saved_as(body) { succeeds and result.is_same_as(original) }
-  }
-
-  state = body.pool
-  holders = form.read_holders<Holder>(state.holders) else fail :unreadable_holders
-  rebuilt = Ledger.from_saved(holders, state.ledger) else {
-    // If two different holders were read as one, it's the kind that's wrong and not the save.
-    if Set.of(holders).size < Set.of(state.holders).size { fail :unreadable_holders }
-    fail :damaged
-  }
-
-  prove every original: Pool<Holder> {
-    if original.is_saved_as(body) {
-      rebuilt.has_shared(original.ledger, 0) and rebuilt.has_same_claims(original.ledger)
-    }
-  } by {
-    ledger.saved_alike(rebuilt, original.ledger, holders, state.ledger)
-  }
-
-  streams = Streams.from_saved(state.now, state.streams) else fail :damaged
-  excess = allowance.excess(owed: rebuilt.released_grains().add(streams.left), state.paid_in)
-  if not allowance.covers(excess, state.paid_in, rebuilt.roundings) { fail :damaged }
-  Pool { ledger: rebuilt, streams, paid_in: state.paid_in, report_count: body.report_count }
 }
 
 // Replaces a holder's stake. A holder joins with their first stake, and leaves with a stake of 0.
@@ -507,32 +343,6 @@ pub fn Pool.advance_to(edit self, time: Moment) fails Refusal {
   @ledger.release(@streams.advance_to(time))
 }
 
-fn Pool.check_amount(self, amount: Int) fails Refusal {
-  if amount < 0 { fail :negative }
-  if amount > Int.max_value() - @paid_in { fail :too_large }
-}
-
-// It would take centuries to reach this limit, but an edited save can start a pool there.
-fn Pool.check_report_count(self) fails Refusal {
-  if @report_count == Int.max_value() { fail :too_large }
-}
-
-// Returns the ledger's count of roundings after a stop that returns `rest`, or none if that's no
-// Int.
-fn Pool.roundings_after_stop(self, rest: Int) -> Int? {
-  spec count = @ledger.roundings + @roundings_added_by_stop(rest)
-
-  require rest >= 0
-
-  claim (result is not none) == (count <= Int.max_value())
-  claim if result is some(found) {
-    found == count and @excess() <= allowance.limit(@paid_in - rest, found)
-  }
-
-  excess = allowance.excess(owed: @ledger.released_grains().add(@streams.left), @paid_in)
-  allowance.roundings_after_stop(excess, @paid_in - rest, @ledger.roundings)
-}
-
 // Returns the latest time that was reported. The methods below answer as of that time, and give 0
 // for a holder that the pool has never heard of.
 pub fn Pool.now(self) -> Moment {
@@ -621,118 +431,37 @@ pub fn Pool.totals(self) -> Totals {
   @ledger.totals()
 }
 
-// The claims are written in terms of these definitions. Their amounts are grains
-// (core/grains.stet).
+// Returns a separate pool in the same state, to look ahead with or to go back to. Neither hears of
+// the other's reports or claims, so hand over what's claimed from only one of them.
+pub fn Pool.copy_that_can_pay_again(self) -> Pool<Holder> {
+  claim never panics
+  claim identical(result, self)
 
-internal spec fn Pool.released(self) -> Int { @ledger.released() }
-
-// All that the holder has earned, claimed or not.
-internal spec fn Pool.earnings(self, holder: Holder) -> Int { @ledger.earnings(holder) }
-
-// What that will be at a time, if nothing else is reported first.
-internal spec fn Pool.earnings_at(self, holder: Holder, time: Moment) -> Int {
-  @ledger.banked(holder)
-    + @stake(holder) * ledger.share(@ledger.unbanked() + @flow_until(time), @total_stake())
+  Pool { ledger: @ledger, streams: @streams, paid_in: @paid_in, report_count: @report_count }
 }
 
-internal spec fn Pool.left_at(self, time: Moment) -> Int { @streams.left_at(time) }
+fn Pool.check_amount(self, amount: Int) fails Refusal {
+  if amount < 0 { fail :negative }
+  if amount > Int.max_value() - @paid_in { fail :too_large }
+}
 
-// What the streams release between now and a time.
-internal spec fn Pool.flow_until(self, time: Moment) -> Int { @left_at(@now()) - @left_at(time) }
+// It would take centuries to reach this limit, but an edited save can start a pool there.
+fn Pool.check_report_count(self) fails Refusal {
+  if @report_count == Int.max_value() { fail :too_large }
+}
 
-// How many such streams are running.
-internal spec fn Pool.running(self, pace: Pace) -> Int { @streams.count(pace) }
+// Returns the ledger's count of roundings after a stop that returns `rest`, or none if that's no
+// Int.
+fn Pool.roundings_after_stop(self, rest: Int) -> Int? {
+  spec count = @ledger.roundings + @roundings_added_by_stop(rest)
 
-// Whether it has the streams of `before` that haven't ended since, and `more` of one kind.
-internal spec fn Pool.has_streams_of(self, before: Pool<Holder>, changed: Pace, more: Int) -> Bool {
-  every pace: Pace {
-    if pace.end > @now() {
-      @running(pace) == before.running(pace) + if pace == changed { more } else { 0 }
-    }
+  require rest >= 0
+
+  claim (result is not none) == (count <= Int.max_value())
+  claim if result is some(found) {
+    found == count and @excess() <= allowance.limit(@paid_in - rest, found)
   }
-}
 
-// What a stop that returns `rest` adds to the ledger's count of roundings.
-internal spec fn Pool.roundings_added_by_stop(self, rest: Int) -> Int {
-  allowance.roundings_added_by_stop(@excess(), @paid_in - rest, @ledger.roundings)
-}
-
-// What the pool owes beyond what was paid in.
-internal spec fn Pool.excess(self) -> Int { @released() + @left_at(@now()) - @paid_in * unit() }
-
-internal spec fn Pool.has_room_for_roundings(self, more: Int) -> Bool {
-  @ledger.roundings + more <= Int.max_value()
-}
-
-internal spec fn Pool.has_room_for_report(self) -> Bool { @report_count < Int.max_value() }
-
-spec fn Pool.can_take(self, amount: Int) -> Bool {
-  0 <= amount <= Int.max_value() - @paid_in and @has_room_for_report()
-}
-
-// Whether the time has moved on since `before`, and the streams will carry on as they would have.
-spec fn Pool.has_advanced(self, before: Pool<Holder>, time: Moment) -> Bool {
-  @now() == time
-    and every later: Moment {
-      if later >= time { @left_at(later) == before.left_at(later) }
-    }
-    and every pace: Pace {
-      if pace.end > time { @running(pace) == before.running(pace) }
-    }
-}
-
-// Whether the two have the same time, count, stakes, earnings, claims and streams, to the grain.
-internal spec fn Pool.is_same_as(self, other: Pool<Holder>) -> Bool {
-  @has_advanced(other, other.now())
-    and @paid_in == other.paid_in
-    and @report_count == other.report_count
-    and @ledger.has_shared(other.ledger, 0)
-    and @ledger.has_same_claims(other.ledger)
-}
-
-internal spec fn Pool.is_saved_in<Holder: Key + Copy + Owned + Bytes<Anywhere>>(
-  self,
-  save: [u8],
-) -> Bool {
-  frame.is_intact(save) and any body: Body {
-    form.is_written_as(body, save[8], frame.body_of(save)) and @is_saved_as(body)
-  }
-}
-
-spec fn Pool.is_saved_as<Holder: Key + Copy + Owned + Bytes<Anywhere>>(self, body: Body) -> Bool {
-  state = body.pool
-  body.report_count == @report_count
-    and state.now == @now()
-    and state.paid_in == @paid_in
-    and form.are_written_as(@holders(), state.holders)
-    and @ledger.is_saved_as(@holders(), state.ledger)
-    and ledger.is_restorable(@holders(), state.ledger)
-    and @streams.are_saved_as(state.streams)
-    and every stream in state.streams { stream.end > state.now }
-}
-
-// A rate is rounded up, but never by enough to change the whole units that a stream has left.
-proof fn rest_is_exact(amount: Int, length: Int, left: Int) {
-  spec rate = (amount * unit()).ceil_div(length)
-
-  require 0 < left <= length <= 1 << 60, rate >= 0
-
-  claim (rate * left).floor_div(unit()) == (amount * left).floor_div(length)
-  claim 0 <= (amount * left).floor_div(length) <= amount
-
-  rest = (amount * left).floor_div(length)
-  prove amount * unit() * left <= rate * length * left <= (amount * unit() + length) * left
-  prove rest * unit() * length <= rate * left * length < (rest + 1) * unit() * length
-}
-
-proof fn rest_was_paid_in<Holder: Key + Copy + Owned>(pool: Pool<Holder>, left: Int) {
-  require 0 <= left <= pool.left_at(pool.now())
-  claim 0 <= left.floor_div(unit()) <= pool.paid_in
-
-  ledger.released_is_not_negative(pool.ledger)
-}
-
-// This is why every amount's whole units fit in an Int.
-proof fn owes_no_more_than_paid_in<Holder: Key + Copy + Owned>(pool: Pool<Holder>) {
-  claim 0 <= pool.ledger.credited().floor_div(unit()) <= pool.paid_in
+  excess = allowance.excess(owed: @ledger.released_grains().add(@streams.left), @paid_in)
+  allowance.roundings_after_stop(excess, @paid_in - rest, @ledger.roundings)
 }
