@@ -3,6 +3,8 @@
 // The ledger keeps a running amount earned per unit of stake. A release only moves that amount, and
 // a holder's account is only touched when that holder's stake changes or they claim.
 
+part ledger/saving, ledger/definitions, ledger/lemmas
+
 import ./form { SavedAccount, SavedLedger }
 import ./grains { Grains, unit }
 
@@ -259,87 +261,7 @@ pub fn Ledger.fits_an_int(self) -> Bool {
   grains.checked_whole_units(@earned_by_all().add(@set_aside)) is not none
 }
 
-// Returns all but the holders themselves. The accounts are in the order of `holders()`.
-pub fn Ledger.to_saved(self) -> SavedLedger {
-  require @fits_an_int()
-  claim never panics except ["deep recursion"]
-  claim @is_saved_as(@holders(), result) and is_restorable(@holders(), result)
-
-  spec rate = @settled_per_stake.value()
-  proof earnings_add_up(@accounts.values(), rate)
-  prove @settled.value() == @accounts.values().sum(account => account.earnings(rate))
-  prove @released() <= @credited() < 1 << 320
-  prove every _, account in @accounts { account.earnings(rate) <= @settled.value() }
-  var accounts = List<SavedAccount>()
-  for _, account in @accounts {
-    invariant accounts.size == @accounts.size - _rest.size()
-    invariant every i in 0..accounts.size { @accounts.values()[i].is_saved_as(accounts[i], rate) }
-
-    banked = account.earned(@settled_per_stake)
-    prove 0 <= banked.value() < 1 << 320 and account.claimed >= 0
-    accounts.push(SavedAccount {
-      stake: account.stake,
-      banked: form.to_amount(banked),
-      claimed: account.claimed,
-    })
-  }
-
-  prove @total_stake == accounts.sum(account => account.stake)
-  SavedLedger {
-    accounts,
-    pending: form.to_amount(@pending),
-    set_aside: form.to_amount(@set_aside),
-    stake_changes: @roundings,
-  }
-}
-
-// Returns none if no ledger would be saved like that. The amount per unit of stake starts again
-// from 0, so an account's offset is just what it had banked.
-pub fn Ledger.from_saved(holders: [Holder], saved: SavedLedger) -> Ledger<Holder>? {
-  claim never panics except ["deep recursion"]
-  claim (result is not none) == is_restorable(holders, saved)
-  claim if result is some(ledger) { ledger.is_saved_as(holders, saved) }
-
-  if holders.size != saved.accounts.size { return none }
-
-  var accounts = Map<Holder, Account>(), total_stake = 0, settled = grains.zero()
-  for position, account in saved.accounts {
-    invariant accounts.keys() == holders[..position]
-    invariant every i in 0..position {
-      accounts.get(holders[i]) is some(one) and one.is_saved_as(saved.accounts[i], 0)
-    }
-
-    invariant are_distinct(holders[..position])
-    invariant total_stake == saved.accounts[..position].sum(one => one.stake)
-    invariant total_stake == accounts.values().sum(one => one.stake)
-    invariant settled.value() == saved.accounts[..position].sum(one => big_endian(one.banked))
-    invariant settled.value() == accounts.values().sum(one => one.offset.value())
-
-    if accounts.has(holders[position]) { return none }
-    offset = form.to_grains(account.banked)
-    total_stake = try total_stake.checked_add(account.stake)
-    settled = settled.add(offset)
-    accounts[holders[position]] = Account { stake: account.stake, offset, claimed: account.claimed }
-  }
-
-  pending = form.to_grains(saved.pending)
-  if total_stake == 0 and not pending.is_zero() { return none }
-
-  per_stake = share_of(pending, total_stake)
-  prove every i in 0..holders.size { accounts.values()[i].is_saved_as(saved.accounts[i], 0) }
-  if accounts.any((_, account) => account.is_overpaid(per_stake)) { return none }
-
-  set_aside = form.to_grains(saved.set_aside)
-  Ledger { accounts, total_stake, pending, set_aside, settled, roundings: saved.stake_changes }
-}
-
 fn Account.earned(self, per_stake: Grains) -> Grains { per_stake.mul_int(@stake).add(@offset) }
-
-fn Account.is_overpaid(self, per_stake: Grains) -> Bool {
-  claim result == (@claimed * unit() > @earnings(per_stake.value()))
-
-  grains.from_units(@claimed).compare(@earned(per_stake)) > 0
-}
 
 fn Ledger.earned_by_all(self) -> Grains { @pending_per_stake().mul_int(@total_stake).add(@settled) }
 
@@ -360,201 +282,4 @@ fn share_of(amount: Grains, total_stake: Stake) -> Grains {
   claim result.value() == share(amount.value(), total_stake)
 
   if total_stake == 0 { grains.zero() } else { grains.divide_up(amount, total_stake) }
-}
-
-// The claims are written in terms of these definitions. Their amounts are grains.
-
-// What a unit of stake earns from an amount.
-pub spec fn share(amount: Int, total_stake: Int) -> Int {
-  if total_stake <= 0 { 0 } else { amount.ceil_div(total_stake) }
-}
-
-// The holders, once this one's stake has been set. A newcomer goes last.
-pub spec fn with_holder<Holder: Exact + Equal>(holders: [Holder], holder: Holder) -> [Holder] {
-  if holders.has(holder) { holders } else { holders + [holder] }
-}
-
-spec fn Account.earnings(self, per_stake: Int) -> Int { @stake * per_stake + @offset.value() }
-
-// What the holder had earned when a stake last changed.
-pub spec fn Ledger.banked(self, holder: Holder) -> Int {
-  account = @accounts.get(holder) else return 0
-  account.earnings(@settled_per_stake.value())
-}
-
-// What's been released to holders since then.
-pub spec fn Ledger.unbanked(self) -> Int { @pending.value() }
-
-pub spec fn Ledger.earnings(self, holder: Holder) -> Int {
-  @banked(holder) + @stake(holder) * share(@unbanked(), @total_stake)
-}
-
-pub spec fn Ledger.ownerless(self) -> Int { @set_aside.value() }
-
-// All that's been released, with the rounding up to the last stake change.
-pub spec fn Ledger.released(self) -> Int { @settled.value() + @unbanked() + @ownerless() }
-
-// The same, with the rounding since then too.
-pub spec fn Ledger.credited(self) -> Int {
-  claim result >= 0 by {
-    earnings_add_up(
-      @accounts.values(),
-      @settled_per_stake.value() + share(@unbanked(), @total_stake),
-    )
-  }
-
-  @settled.value() + @total_stake * share(@unbanked(), @total_stake) + @ownerless()
-}
-
-// These add up what each holder would be told, one by one.
-pub spec fn Ledger.all_claimed(self) -> Int { @accounts.keys().sum(holder => @claimed(holder)) }
-
-pub spec fn Ledger.all_claimable(self) -> Int {
-  @accounts.keys().sum(holder => @earnings(holder).floor_div(unit()) - @claimed(holder))
-}
-
-// Whether `amount` has been released since `before`, with no change of holders or stakes.
-pub spec fn Ledger.has_shared(self, before: Ledger<Holder>, amount: Int) -> Bool {
-  @has_shared_with_roundings(before, amount, roundings: 0)
-}
-
-// The same, but stops have added this many roundings.
-pub spec fn Ledger.has_shared_with_roundings(
-  self,
-  before: Ledger<Holder>,
-  amount: Int,
-  roundings: Int,
-) -> Bool {
-  to_holders = if before.total_stake == 0 { 0 } else { amount }
-  @released() == before.released() + amount
-    and @unbanked() == before.unbanked() + to_holders
-    and @ownerless() == before.ownerless() + amount - to_holders
-    and @total_stake == before.total_stake
-    and @roundings == before.roundings + roundings
-    and @holders() == before.holders()
-    and every holder: Holder {
-      @stake(holder) == before.stake(holder) and @banked(holder) == before.banked(holder)
-    }
-}
-
-pub spec fn Ledger.has_same_claims(self, before: Ledger<Holder>) -> Bool {
-  every holder: Holder { @claimed(holder) == before.claimed(holder) }
-}
-
-// Whether a ledger can be made of these, by the rules in SAVE-FORMAT.md.
-pub spec fn is_restorable<Holder: Exact + Equal>(holders: [Holder], saved: SavedLedger) -> Bool {
-  total_stake = saved.accounts.sum(account => account.stake)
-  pending = big_endian(saved.pending)
-  holders.size == saved.accounts.size
-    and are_distinct(holders)
-    and total_stake <= Int.max_value()
-    and (total_stake > 0 or pending == 0)
-    and every account in saved.accounts {
-      account.claimed * unit()
-        <= big_endian(account.banked) + account.stake * share(pending, total_stake)
-    }
-}
-
-spec fn are_distinct<Holder: Exact + Equal>(holders: [Holder]) -> Bool {
-  every later in 0..holders.size {
-    every earlier in 0..later { holders[earlier] != holders[later] }
-  }
-}
-
-pub spec fn Ledger.is_saved_as(self, holders: [Holder], saved: SavedLedger) -> Bool {
-  @holders() == holders
-    and saved.accounts.size == holders.size
-    and every i in 0..holders.size {
-      @accounts.get(holders[i]) is some(account)
-        and account.is_saved_as(saved.accounts[i], @settled_per_stake.value())
-    }
-    and @total_stake == saved.accounts.sum(account => account.stake)
-    and @settled.value() == saved.accounts.sum(account => big_endian(account.banked))
-    and @unbanked() == big_endian(saved.pending)
-    and @ownerless() == big_endian(saved.set_aside)
-    and @roundings == saved.stake_changes
-}
-
-spec fn Account.is_saved_as(self, saved: SavedAccount, per_stake: Int) -> Bool {
-  @stake == saved.stake
-    and @earnings(per_stake) == big_endian(saved.banked)
-    and @claimed == saved.claimed
-}
-
-// The saved form leaves nothing out.
-pub proof fn saved_alike<Holder: Key + Copy + Owned>(
-  a: Ledger<Holder>,
-  b: Ledger<Holder>,
-  holders: [Holder],
-  saved: SavedLedger,
-) {
-  require a.is_saved_as(holders, saved), b.is_saved_as(holders, saved)
-  claim a.has_shared(b, 0) and a.has_same_claims(b)
-}
-
-pub proof fn sums_are_alike<Holder: Key + Copy + Owned>(a: Ledger<Holder>, b: Ledger<Holder>) {
-  require a.has_shared(b, 0), a.has_same_claims(b)
-  claim a.all_claimed() == b.all_claimed() and a.all_claimable() == b.all_claimable()
-}
-
-pub proof fn released_is_not_negative<Holder: Key + Copy + Owned>(ledger: Ledger<Holder>) {
-  claim ledger.released() >= 0
-
-  earnings_add_up(ledger.accounts.values(), ledger.settled_per_stake.value())
-}
-
-proof fn earnings_add_up(accounts: [Account], per_stake: Int) {
-  claim accounts.sum(account => account.earnings(per_stake))
-    == accounts.sum(account => account.stake) * per_stake
-      + accounts.sum(account => account.offset.value())
-
-  if accounts.size > 0 { earnings_add_up(accounts[..accounts.size - 1], per_stake) }
-}
-
-proof fn holders_add_up<Holder: Key + Copy + Owned>(ledger: Ledger<Holder>, rate: Int) {
-  spec entries = ledger.accounts.entry_list()
-
-  require rate == ledger.settled_per_stake.value() + share(ledger.unbanked(), ledger.total_stake)
-
-  claim ledger.all_claimed() == entries.sum(entry => entry.value.claimed)
-  claim ledger.all_claimable()
-    == entries.sum(entry => entry.value.earnings(rate).floor_div(unit()) - entry.value.claimed)
-
-  prove every entry in entries {
-    ledger.earnings(entry.key) == entry.value.earnings(rate)
-      and ledger.claimed(entry.key) == entry.value.claimed
-  }
-
-  sum_same(
-    entries,
-    entry => ledger.earnings(entry.key).floor_div(unit()) - ledger.claimed(entry.key),
-    entry => entry.value.earnings(rate).floor_div(unit()) - entry.value.claimed,
-  )
-}
-
-proof fn claims_add_up<Holder: Key + Copy + Owned>(ledger: Ledger<Holder>) {
-  claim ledger.all_claimed() == ledger.accounts.values().sum(account => account.claimed)
-}
-
-// A report may add a holder, but that one has claimed nothing.
-pub proof fn same_claims_same_total<Holder: Key + Copy + Owned>(
-  before: Ledger<Holder>,
-  after: Ledger<Holder>,
-  newcomer: Holder,
-) {
-  require after.has_same_claims(before)
-  require after.holders() == before.holders()
-    or after.holders() == with_holder(before.holders(), newcomer)
-  claim after.all_claimed() == before.all_claimed()
-
-  sum_same(before.holders(), holder => after.claimed(holder), holder => before.claimed(holder))
-}
-
-proof fn whole_units_add(amount: Int, units: Int) {
-  claim (amount + units * unit()).floor_div(unit()) == amount.floor_div(unit()) + units
-}
-
-proof fn fits_under(units: Int, more: Int, limit: Int) {
-  require units * unit() + more <= limit, limit.floor_div(unit()) <= Int.max_value()
-  claim units + more.floor_div(unit()) <= Int.max_value()
 }
