@@ -171,7 +171,7 @@ pub fn Ledger.earned(self, holder: Holder) -> Grains {
   claim result.value() == @earnings(holder)
   claim 0 <= result.value() <= @credited()
 
-  spec rate = @settled_per_stake.value() + share(@unbanked(), @total_stake)
+  spec rate = @rate()
   proof earnings_add_up(@accounts.values(), rate)
   prove @credited() == @accounts.values().sum(one => one.earnings(rate)) + @ownerless()
   account = @accounts.get(holder) else return grains.zero()
@@ -193,54 +193,24 @@ pub fn Ledger.totals(self) -> Totals {
   claim result.claimed >= 0 and result.claimable >= 0
   claim 0 <= result.carried <= @accounts.size
 
+  // The proof shows that the parts add up to what's been released, and that no sum overflows. Its
+  // steps are in ledger/lemmas.stet.
   per_stake = @per_stake()
-  spec rate = per_stake.value()
-  proof earnings_add_up(@accounts.values(), rate)
-  proof holders_add_up(self, rate)
-  prove @credited() == @accounts.values().sum(account => account.earnings(rate)) + @ownerless()
-  prove 0 <= @ownerless().floor_div(unit()) * unit() <= @ownerless()
   var claimed = 0, claimable = 0, carried = grains.remainder(@set_aside)
+  proof tally_starts(self)
   for _, account in @accounts {
-    invariant (claimed + claimable) * unit()
-        + carried.value()
-        + _rest.entry_list().sum(rest => rest.value.earnings(rate))
-      == @credited() - @ownerless().floor_div(unit()) * unit()
-    invariant claimed + _rest.entry_list().sum(rest => rest.value.claimed) == @all_claimed()
-    invariant claimable + _rest.entry_list()
-        .sum(rest => rest.value.earnings(rate).floor_div(unit()) - rest.value.claimed)
-      == @all_claimable()
-    invariant claimed >= 0 and claimable >= 0
-    invariant every rest in _rest.entry_list() { rest.value.earnings(rate) >= 0 }
-    invariant if _rest.size() > 0 {
-      _rest.entry_list()[1..].sum(rest => rest.value.earnings(rate)) >= 0
-    }
-
-    invariant 0 <= carried.value() < (@accounts.size - _rest.size() + 1) * unit()
+    invariant @is_tallied(claimed, claimable, carried.value(), rest: _rest.entry_list())
 
     earned = account.earned(per_stake)
-    prove earned.value() == account.earnings(rate)
-    prove account.claimed * unit() <= earned.value()
-    prove (claimed + claimable) * unit() + earned.value() <= @credited()
-    proof fits_under(claimed + claimable, earned.value(), @credited())
-    prove 0 <= account.claimed <= earned.value().floor_div(unit())
+    proof tally_goes_on(self, claimed, claimable, carried.value(), rest: _rest.entry_list())
     claimed += account.claimed
     claimable += grains.whole_units(earned) - account.claimed
     carried = carried.add(grains.remainder(earned))
   }
 
-  spec aside = @ownerless().floor_div(unit())
-  prove carried.value() + (claimed + claimable + aside) * unit() == @credited()
-  proof whole_units_add(carried.value(), claimed + claimable + aside)
-  released = @earned_by_all().add(@set_aside)
-  prove released.value() == @credited()
-  prove aside >= 0 and carried.value().floor_div(unit()) >= 0
-  prove carried.value().floor_div(unit()) + claimed + claimable + aside
-    == released.value().floor_div(unit())
-  prove 0 <= released.value().floor_div(unit()) <= Int.max_value()
-  prove 0 <= carried.value().floor_div(unit()) <= Int.max_value()
-  prove 0 <= @set_aside.value().floor_div(unit()) <= Int.max_value()
+  proof tally_ends(self, claimed, claimable, carried.value())
   Totals {
-    released: grains.whole_units(released),
+    released: grains.whole_units(@earned_by_all().add(@set_aside)),
     claimed,
     claimable,
     carried: grains.whole_units(carried),
@@ -267,7 +237,7 @@ fn Ledger.earned_by_all(self) -> Grains { @pending_per_stake().mul_int(@total_st
 
 // Returns what a unit of stake would have earned, had it been held from the start.
 fn Ledger.per_stake(self) -> Grains {
-  claim result.value() == @settled_per_stake.value() + share(@unbanked(), @total_stake)
+  claim result.value() == @rate()
 
   @settled_per_stake.add(@pending_per_stake())
 }

@@ -14,6 +14,11 @@ pub spec fn with_holder<Holder: Exact + Equal>(holders: [Holder], holder: Holder
 
 spec fn Account.earnings(self, per_stake: Int) -> Int { @stake * per_stake + @offset.value() }
 
+// What a unit of stake would have earned, had it been held from the start.
+spec fn Ledger.rate(self) -> Int {
+  @settled_per_stake.value() + share(@unbanked(), @total_stake)
+}
+
 // What the holder had earned when a stake last changed.
 pub spec fn Ledger.banked(self, holder: Holder) -> Int {
   account = @accounts.get(holder) else return 0
@@ -34,12 +39,7 @@ pub spec fn Ledger.released(self) -> Int { @settled.value() + @unbanked() + @own
 
 // The same, with the rounding since then too.
 pub spec fn Ledger.credited(self) -> Int {
-  claim result >= 0 by {
-    earnings_add_up(
-      @accounts.values(),
-      @settled_per_stake.value() + share(@unbanked(), @total_stake),
-    )
-  }
+  claim result >= 0 by { earnings_add_up(@accounts.values(), @rate()) }
 
   @settled.value() + @total_stake * share(@unbanked(), @total_stake) + @ownerless()
 }
