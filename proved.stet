@@ -10,7 +10,7 @@ import ./laws/counts { has_few_roundings }
 import ./laws/ratio { is_all_but_exact, is_whole_part }
 import ./laws/reports { Report, Step, has_recorded, has_released, is_acceptable, send, take_step }
 import ./laws/totals { totals_agree }
-import ./payouts { Pool, Refusal }
+import ./payouts { Pool }
 
 // Returns a new pool after any history of claims and reports, of which it may refuse some.
 pub fn replay(start: Moment, steps: [Step], holder: Text) -> Pool<Text> {
@@ -57,7 +57,7 @@ pub fn replay(start: Moment, steps: [Step], holder: Text) -> Pool<Text> {
         proof agreement.both_find_the_stream(pool, report, so_far)
         proof counts.there_is_room(pool, report)
         prove so_far.accepts(report) == is_acceptable(pool, report)
-        if is_taken(edit pool, report) {
+        if send(edit pool, report) is none {
           proof agreement.report_keeps_agreement(before, pool, report, so_far, holder)
           proof totals.report_keeps_totals(before, pool, report, so_far)
           proof counts.report_keeps_roundings_few(before, pool, report)
@@ -205,7 +205,7 @@ pub fn leave_out_advances(pool: Pool<Text>, holder: Text, reports: [Report]) -> 
       or any earlier in reports[..done] { earlier.action is :advance and earlier.at == often.now() }
 
     if report.action is :advance {
-      _ = is_taken(edit often, report)
+      _ = send(edit often, report)
     } else if not send_to_both(edit often, edit seldom, report) {
       return false
     }
@@ -228,11 +228,6 @@ fn have_same_total(a: Pool<Text>, b: Pool<Text>, holder: Text) -> Bool {
     and a.carried(holder) == b.carried(holder)
 }
 
-fn is_taken(edit pool: Pool<Text>, report: Report) -> Bool {
-  send(edit pool, report) catch _ { return false }
-  true
-}
-
 // Gives each pool the report, whatever the other does. Returns false if just one of them refuses.
 fn send_to_both(edit ahead: Pool<Text>, edit behind: Pool<Text>, report: Report) -> Bool {
   proved require is_further_on(ahead, behind)
@@ -243,8 +238,8 @@ fn send_to_both(edit ahead: Pool<Text>, edit behind: Pool<Text>, report: Report)
       or (ahead.now() == (old ahead).now() and behind.now() == (old behind).now())
   }
 
-  taken_ahead = is_taken(edit ahead, report)
-  taken_behind = is_taken(edit behind, report)
+  taken_ahead = send(edit ahead, report) is none
+  taken_behind = send(edit behind, report) is none
   if taken_ahead and taken_behind {
     proof both_end_up_level(old ahead, ahead, old behind, behind, report)
   }
@@ -372,8 +367,8 @@ fn step_both(
       a.claim(holder) == units
     }
     :report(report) => {
-      first = refusal(edit a, report)
-      second = refusal(edit b, report)
+      first = send(edit a, report)
+      second = send(edit b, report)
       prove first == second
       if first is none {
         proof both_end_up_level(old a, a, old b, b, report)
@@ -383,24 +378,6 @@ fn step_both(
       first == second
     }
   }
-}
-
-fn refusal(edit pool: Pool<Text>, report: Report) -> Refusal? {
-  claim pool.ledger.all_claimed() == (old pool).ledger.all_claimed()
-
-  claim (result is none) == is_acceptable(old pool, report)
-  claim if result is none {
-    has_recorded(old pool, pool, report) and has_released(old pool, pool, report)
-  } else {
-    identical(pool, old pool)
-  }
-
-  claim pool.ledger.has_same_claims((old pool).ledger)
-
-  send(edit pool, report) catch reason { return reason }
-  spec newcomer = if report.action is :set_stake(holder, _) { holder } else { "" }
-  proof ledger.same_claims_same_total((old pool).ledger, pool.ledger, newcomer)
-  none
 }
 
 fn read_alike(a: Pool<Text>, b: Pool<Text>, holder: Text) -> Bool {
@@ -437,13 +414,13 @@ pub fn restart_from_an_old_save(edit pool: Pool<Text>, holder: Text, steps: [Ste
       and pool.report_count == (old pool).report_count)
 
   // It takes each step in turn.
-  claim refusal.calls.size + Pool.claim.calls.size == steps.size
-  claim before refusal(_, report) {
-    steps.get(refusal.calls.size + Pool.claim.calls.size) == Step.report(report)
+  claim send.calls.size + Pool.claim.calls.size == steps.size
+  claim before send(_, report) {
+    steps.get(send.calls.size + Pool.claim.calls.size) == Step.report(report)
   }
 
   claim before Pool<Text>.claim(_, claimant) {
-    steps.get(refusal.calls.size + Pool.claim.calls.size) == Step.claim(claimant)
+    steps.get(send.calls.size + Pool.claim.calls.size) == Step.claim(claimant)
   }
 
   save = pool.save()
@@ -458,7 +435,7 @@ pub fn restart_from_an_old_save(edit pool: Pool<Text>, holder: Text, steps: [Ste
 
     match step {
       :claim(claimant) => total += pool.claim(claimant)
-      :report(report) => if refusal(edit pool, report) is none and report.action is not :advance {
+      :report(report) => if send(edit pool, report) is none and report.action is not :advance {
         report_count += 1
       }
     }

@@ -23,27 +23,37 @@ pub fn take_step(edit pool: Pool<Text>, step: Step) {
   claim if step is :claim(holder) { Pool<Text>.claim(_, holder) called }
 
   match step {
-    :report(report) => send(edit pool, report) catch _ {}
+    :report(report) => _ = send(edit pool, report)
     :claim(holder) => _ = pool.claim(holder)
   }
 }
 
-// Makes the report to a real pool. Every law goes through here, so if this dropped or changed some
-// kind of report, they'd all say nothing about that kind. Its claims rule that out.
-pub fn send(edit pool: Pool<Text>, report: Report) fails Refusal {
-  claim succeeds == is_acceptable(old pool, report)
-  claim if fails { identical(pool, old pool) }
-  claim if succeeds { has_recorded(old pool, pool, report) }
-  claim if succeeds { has_released(old pool, pool, report) }
+// Makes the report to a real pool, and returns why it was refused, if it was. Every law goes
+// through here, so if this dropped or changed some kind of report, they'd all say nothing about
+// that kind. Its claims rule that out.
+pub fn send(edit pool: Pool<Text>, report: Report) -> Refusal? {
+  claim (result is none) == is_acceptable(old pool, report)
+  claim if result is not none { identical(pool, old pool) }
+  claim if result is none { has_recorded(old pool, pool, report) }
+  claim if result is none { has_released(old pool, pool, report) }
   claim pool.ledger.has_same_claims((old pool).ledger)
+  claim pool.ledger.all_claimed() == (old pool).ledger.all_claimed()
 
-  match report.action {
-    :set_stake(holder, stake) => pool.set_stake(holder, stake, report.at)
-    :pay(amount) => pool.pay(amount, report.at)
-    :stream(amount, until) => pool.stream(amount, report.at, until)
-    :stop(amount, start, until) => _ = pool.stop_stream(amount, start, until, report.at)
-    :advance => pool.advance_to(report.at)
+  {
+    match report.action {
+      :set_stake(holder, stake) => pool.set_stake(holder, stake, report.at)
+      :pay(amount) => pool.pay(amount, report.at)
+      :stream(amount, until) => pool.stream(amount, report.at, until)
+      :stop(amount, start, until) => _ = pool.stop_stream(amount, start, until, report.at)
+      :advance => pool.advance_to(report.at)
+    }
+  } catch refusal {
+    return refusal
   }
+
+  spec newcomer = if report.action is :set_stake(holder, _) { holder } else { "" }
+  proof ledger.same_claims_same_total((old pool).ledger, pool.ledger, newcomer)
+  none
 }
 
 pub spec fn is_acceptable(pool: Pool<Text>, report: Report) -> Bool {
