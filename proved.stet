@@ -191,16 +191,16 @@ pub fn leave_out_advances(pool: Pool<Text>, holder: Text, reports: [Report]) -> 
 
   // Both pools get every stake change, payout and stop, and the second gets nothing else until the
   // end.
-  claim before send_to_both(_, _, report) { report.action is not :advance }
+  claim before send_to_both(_, _, report) { report.is_counted() }
   claim if result {
-    send_to_both.calls.size == reports.count(report => report.action is not :advance)
+    send_to_both.calls.size == reports.count(report => report.is_counted())
   }
 
   var often = pool.copy_that_can_pay_again(), seldom = pool.copy_that_can_pay_again()
   for done, report in reports {
     // Only the time ever differs between the two.
     invariant is_further_on(often, seldom)
-    invariant send_to_both.calls.size == reports[..done].count(one => one.action is not :advance)
+    invariant send_to_both.calls.size == reports[..done].count(one => one.is_counted())
     invariant often.now() == seldom.now()
       or any earlier in reports[..done] { earlier.action is :advance and earlier.at == often.now() }
 
@@ -372,7 +372,7 @@ fn step_both(
       prove first == second
       if first is none {
         proof both_end_up_level(old a, a, old b, b, report)
-        if report.action is not :advance { report_count += 1 }
+        if report.is_counted() { report_count += 1 }
       }
 
       first == second
@@ -435,7 +435,7 @@ pub fn restart_from_an_old_save(edit pool: Pool<Text>, holder: Text, steps: [Ste
 
     match step {
       :claim(claimant) => total += pool.claim(claimant)
-      :report(report) => if send(edit pool, report) is none and report.action is not :advance {
+      :report(report) => if send(edit pool, report) is none and report.is_counted() {
         report_count += 1
       }
     }

@@ -27,7 +27,7 @@ pub spec fn exact_books(start: Moment, steps: [Step]) -> Books {
 
 pub spec fn Books.accepts(self, report: Report) -> Bool {
   largest = (1 << 63) - 1
-  has_room = report.action is :advance or @report_count < largest
+  has_room = not report.is_counted() or @report_count < largest
   report.at >= @now and has_room and match report.action {
     :set_stake(holder, stake) => stake >= 0 and @total_stake() - @stake(holder) + stake <= largest
     :pay(amount) => amount >= 0 and @paid_in + amount <= largest
@@ -42,7 +42,7 @@ pub spec fn Books.after(self, report: Report) -> Books {
   books = Books {
     ..@releasing(flowed(@flows, @now, report.at)),
     now: report.at,
-    report_count: @report_count + Int(report.action is not :advance),
+    report_count: @report_count + Int(report.is_counted()),
   }
 
   match report.action {

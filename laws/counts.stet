@@ -16,11 +16,11 @@ pub proof fn there_is_room(pool: Pool<Text>, report: Report) {
   require has_few_roundings(pool), pool.report_count < 1 << 62
   claim pool.has_room_for_roundings(1)
   claim if report.action is :stop(_, start, until) and start <= report.at < until {
-    pool.has_room_for_roundings(pool.roundings_added_by_stop(-report.amount()))
+    pool.has_room_for_roundings(pool.roundings_added_by_stop(report.units_returned()))
   }
 
   if report.action is :stop(amount, start, until) and start <= report.at < until {
-    prove -report.amount() <= max(amount, 0)
+    prove report.units_returned() <= max(amount, 0)
   }
 }
 

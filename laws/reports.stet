@@ -5,6 +5,7 @@ import ../core/ledger
 import ../core/streams { Pace, micros_left, pace_of }
 import ../payouts { Pool, Refusal }
 
+// To the laws, an advance is one more kind of report, since it has a time and may be refused.
 pub data Report { at: Moment, action: Action }
 
 pub type Action =
@@ -13,6 +14,9 @@ pub type Action =
   | stream(Int, Moment)
   | stop(Int, Moment, Moment)
   | advance
+
+// Whether it adds 1 to `report_count`, if it's accepted.
+pub fn Report.is_counted(self) -> Bool { @action is not :advance }
 
 // One step of a pool's history.
 pub type Step = report(Report) | claim(Text)
@@ -58,15 +62,15 @@ pub fn send(edit pool: Pool<Text>, report: Report) -> Refusal? {
 
 pub spec fn is_acceptable(pool: Pool<Text>, report: Report) -> Bool {
   report.at >= pool.now()
-    and (report.action is :advance or pool.has_room_for_report())
-    and (report.action is :stop(_, _, _) or 0 <= report.amount() <= Int.max_value() - pool.paid_in)
+    and (not report.is_counted() or pool.has_room_for_report())
+    and 0 <= report.units_paid_in() <= Int.max_value() - pool.paid_in
     and match report.action {
       :set_stake(holder, stake) => pool.has_room_for_roundings(1)
         and 0 <= stake <= Int.max_value() - pool.total_stake() + pool.stake(holder)
       :stream(_, until) => until > report.at
       :stop(_, start, until) => start <= report.at < until
         and pool.running(report.pace()) > 0
-        and pool.has_room_for_roundings(pool.roundings_added_by_stop(-report.amount()))
+        and pool.has_room_for_roundings(pool.roundings_added_by_stop(report.units_returned()))
       :pay(_) | :advance => true
     }
 }
@@ -74,8 +78,8 @@ pub spec fn is_acceptable(pool: Pool<Text>, report: Report) -> Bool {
 // Whether the pool has the report's time, and any stake, payment, stream or stop that's in it.
 pub spec fn has_recorded(before: Pool<Text>, after: Pool<Text>, report: Report) -> Bool {
   after.now() == report.at
-    and after.paid_in == before.paid_in + report.amount()
-    and after.report_count == before.report_count + Int(report.action is not :advance)
+    and after.paid_in == before.paid_in + report.units_paid_in() - report.units_returned()
+    and after.report_count == before.report_count + Int(report.is_counted())
     and after.total_stake() == match report.action {
       :set_stake(holder, stake) => before.total_stake() - before.stake(holder) + stake
       else => before.total_stake()
@@ -115,7 +119,7 @@ pub spec fn has_released(before: Pool<Text>, after: Pool<Text>, report: Report) 
     :stop(_, _, _) => after.ledger.has_shared_with_roundings(
       before.ledger,
       flow + report.fraction(),
-      roundings: before.roundings_added_by_stop(-report.amount()),
+      roundings: before.roundings_added_by_stop(report.units_returned()),
     )
     :stream(_, _) | :advance => after.ledger.has_shared(before.ledger, flow)
   }
@@ -128,17 +132,20 @@ spec fn rounding(amount: Int, total_stake: Int) -> Int {
   if total_stake > 0 { total_stake * ledger.share(amount, total_stake) - amount } else { 0 }
 }
 
-// The units that the report pays in. A stop takes some back.
-pub spec fn Report.amount(self) -> Int {
+pub spec fn Report.units_paid_in(self) -> Int {
   match @action {
     :pay(amount) | :stream(amount, _) => amount
-    :stop(amount, start, until) =>
-      -(amount * micros_left(@at, until)).floor_div(max(micros_left(start, until), 1))
-    :set_stake(_, _) | :advance => 0
+    :set_stake(_, _) | :stop(_, _, _) | :advance => 0
   }
 }
 
-// The grains of that which a pool has yet to release at a later time.
+// The whole units that a stopped stream had yet to release.
+pub spec fn Report.units_returned(self) -> Int {
+  :stop(amount, start, until) = @action else return 0
+  (amount * micros_left(@at, until)).floor_div(max(micros_left(start, until), 1))
+}
+
+// How the report changes the grains that a pool has yet to release at a later time.
 pub spec fn Report.left_at(self, later: Moment) -> Int {
   match @action {
     :stream(_, _) => @pace().left_at(later)
@@ -148,7 +155,7 @@ pub spec fn Report.left_at(self, later: Moment) -> Int {
 }
 
 // The grains that a stopped stream has left beyond the units that are returned.
-pub spec fn Report.fraction(self) -> Int { @pace().left_at(@at) + @amount() * unit() }
+pub spec fn Report.fraction(self) -> Int { @pace().left_at(@at) - @units_returned() * unit() }
 
 // The stream that the report starts or stops, if any.
 pub spec fn Report.pace(self) -> Pace {
