@@ -105,10 +105,7 @@ pub spec fn exact_fraction(report: Report) -> Ratio {
 
 // The books release that at a stop, and the pool's fraction is close to it.
 pub proof fn stop_is_close(pool: Pool<Text>, report: Report, books: Books) {
-  spec waited = Books {
-    ..books.releasing(flowed(books.flows, books.now, report.at)),
-    now: report.at,
-  }
+  spec waited = books.waiting_until(report.at)
 
   require has_same_facts(pool, books), is_acceptable(pool, report), report.action is :stop(_, _, _)
 
@@ -246,7 +243,7 @@ proof fn share_stays_close(
   )
 
   // That's how things stand at the report's time, before the report itself.
-  waited = books.releasing(exact_flow)
+  waited = books.waiting_until(report.at)
   sum = unrounded(before, holder) + stake * flow
   so_far = slack(before) + drift(flow)
   prove is_close(sum, parts(before), exact_share(waited.releases, holder), so_far)
@@ -274,16 +271,8 @@ proof fn share_stays_close(
     }
     :pay(amount) => {
       ratio.whole_is_close(amount)
-      sharing_is_close(
-        Books { ..waited, now: report.at },
-        holder,
-        sum,
-        so_far,
-        amount * unit(),
-        whole(amount),
-        0,
-      )
-      prove unrounded(after, holder) == sum + stake * (amount * unit())
+      sharing_is_close(waited, holder, sum, so_far, amount * unit(), whole(amount), 0)
+      unrounded_grows(before, after, holder, flow, amount * unit())
       ratio.more_slack(
         unrounded(after, holder),
         parts(after),
@@ -302,7 +291,7 @@ proof fn share_stays_close(
         slack(after) - so_far,
       )
       sharing_is_close(
-        Books { ..waited, now: report.at },
+        waited,
         holder,
         sum,
         so_far,
@@ -310,14 +299,11 @@ proof fn share_stays_close(
         exact_fraction(report),
         slack(after) - so_far,
       )
-      prove unrounded(after, holder) == sum + stake * report.fraction()
+      unrounded_grows(before, after, holder, flow, report.fraction())
       prove parts(after) == max(books.total_stake(), 1)
       prove identical(
         exact_share(books.after(report).releases, holder),
-        exact_share(
-          Books { ..waited, now: report.at }.releasing(exact_fraction(report)).releases,
-          holder,
-        ),
+        exact_share(waited.releasing(exact_fraction(report)).releases, holder),
       )
       prove is_close(
         unrounded(after, holder),
@@ -337,6 +323,22 @@ proof fn share_stays_close(
       )
     }
   }
+}
+
+// The prover needs a long search to see this among all that `share_stays_close` knows.
+proof fn unrounded_grows(
+  before: Pool<Text>,
+  after: Pool<Text>,
+  holder: Text,
+  flow: Int,
+  lump: Int,
+) {
+  spec stake = before.stake(holder)
+  spec roundings = after.ledger.roundings - before.ledger.roundings
+
+  require after.ledger.has_shared_with_roundings(before.ledger, flow + lump, roundings)
+
+  claim unrounded(after, holder) == unrounded(before, holder) + stake * flow + stake * lump
 }
 
 // A release keeps the holder's unrounded `sum` close to their exact share, with `more` slack.

@@ -40,8 +40,7 @@ pub spec fn Books.accepts(self, report: Report) -> Bool {
 
 pub spec fn Books.after(self, report: Report) -> Books {
   books = Books {
-    ..@releasing(flowed(@flows, @now, report.at)),
-    now: report.at,
+    ..@waiting_until(report.at),
     report_count: @report_count + Int(report.is_counted()),
   }
 
@@ -56,6 +55,12 @@ pub spec fn Books.after(self, report: Report) -> Books {
     :stop(amount, start, end) => books.stopping(Flow { amount, start, end })
     :advance => books
   }
+}
+
+// The books as they stand at a time, with what the streams have released until then. A report with
+// that time starts from these.
+pub spec fn Books.waiting_until(self, time: Moment) -> Books {
+  Books { ..@releasing(flowed(@flows, @now, time)), now: time }
 }
 
 // The whole units that the stream has left are returned, and any fraction is released.

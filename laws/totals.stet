@@ -43,7 +43,7 @@ pub proof fn report_keeps_totals(
   )
 
   // That's how things stand at the report's time, before the report itself.
-  waited = Books { ..books.releasing(exact_flow), now: report.at }
+  waited = books.waiting_until(report.at)
   released = before.released() + flow
   set_aside = before.ledger.ownerless() + if books.total_stake() == 0 { flow } else { 0 }
   so_far = slack(before) + more
