@@ -1,7 +1,16 @@
 // Releases amounts steadily as time passes.
 //
 // Only the sum of the streams' rates is needed to say what a stretch of time releases, so a stream
-// is touched just twice: when it starts, and when it ends or is stopped.
+// isn't visited as time passes, until its end comes. Two collections keep track of the streams:
+// - The map, `running`, says which are running, and how many of each. A stop looks its stream up
+//   there, and a save is made from it.
+// - The heap, `queue`, only says which end comes next. It has an entry for every running stream.
+//
+// A heap can't find an entry, so a stop only changes the map, and leaves a stale entry in the heap.
+// When an entry's end comes, all of the map's streams that are like it end together. If there are
+// none, it's skipped. So that stale entries don't fill the memory, the heap is rebuilt from the map
+// once there have been stops for more than half of its entries. That visits every running stream,
+// but fewer than two for each stop since the last rebuild, so the average stop stays cheap.
 
 import ./form { SavedStream }
 import ./grains { Grains }
@@ -27,12 +36,7 @@ pub fn Stream.left_at(self, time: Moment) -> Grains {
 
 pub type Streams {
   pub readonly now: Moment,
-
-  // How many of each stream are running.
   running: Map<Stream, Int> = Map(),
-
-  // The same streams, with the soonest to end first. A heap can't find one, so a stopped stream
-  // stays here until its end comes or the heap is rebuilt.
   queue: Heap<Stream> = Heap(),
   stops_since_rebuild: Int = 0,
   total_rate: Grains = grains.zero(),
@@ -151,8 +155,6 @@ pub fn Streams.stop(edit self, stream: Stream) {
   @total_rate = @total_rate.sub(stream.rate)
   @left = @left.sub(stream.left_at(@now))
 
-  // Stopped streams would otherwise fill the memory. A rebuild visits fewer than two streams for
-  // each stop since the last.
   @stops_since_rebuild += 1
   if @stops_since_rebuild > @queue.size / 2 {
     @queue = Heap.of(list_of(@running), ends_sooner)
@@ -200,10 +202,7 @@ pub fn Streams.advance_to(edit self, time: Moment) -> Grains {
     decreases @queue.size
 
     ended = @queue.pop(ends_sooner) else panic("the heap isn't empty")
-
-    // Streams that are alike all end at their first entry, so the rest are skipped like stopped
-    // ones.
-    count = @running.swap_remove(ended) else continue
+    count = @running.swap_remove(ended) else continue  // It was stopped, or has just ended.
     rate = ended.rate.mul_int(count)
     released = released.add(rate.mul_int((ended.end - @now).micros()))
     @total_rate = @total_rate.sub(rate)
@@ -229,7 +228,8 @@ pub fn Streams.fits_an_int(self) -> Bool {
   grains.checked_whole_units(@left) is not none
 }
 
-// They're sorted, since the heap's own order would show whether the pool had been restored before.
+// They're sorted, since the map's order depends on how the streams came and went, and on whether
+// the pool has been restored. The same streams have to give the same bytes.
 pub fn Streams.to_saved(self) -> List<SavedStream> {
   require @fits_an_int()
   claim never panics
