@@ -24,7 +24,7 @@ None.
 
 ## Other rules
 - A stream releases fractions of a unit, microsecond by microsecond. Its amount and end can't be changed.
-- A stream of no length is refused, and isn't taken for a lump sum. An amount of 0 is accepted.
+- A lump sum or a stream of 0 is accepted. A stream can be stopped at the very time that it starts.
 - A stop names no running stream if its amount is negative, its end isn't after its start, or its start is
   after the stop, even if a stream with that rate and end is running.
 - A stop that's out of order is refused for that, whatever stream it names. One that names no running
@@ -39,4 +39,4 @@ None.
   will do. So a save with no holders can be restored as any kind.
 - `restore` only compares the total and the count. A save that lacks a later advance passes, and so does
   another pool's save, or a copy's, that happens to have the same two numbers.
-- An edited save is also refused as damaged if it owes less than was paid in.
+- An edited save is refused as damaged if it owes less than was paid in, and not just if it owes more.

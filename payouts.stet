@@ -11,9 +11,10 @@
 //
 // Amounts are whole units of the caller's choosing, such as cents. Each report says when it
 // happened, and reports have to come in that order. Those with the same time count in the order in
-// which they're made. A claim isn't a report, and has no time of its own.
+// which they're made. An advance has to keep that order too, but it isn't a report, and nor is a
+// claim, which has no time of its own.
 //
-// This file has the reports, the claim and the reads. Saving and restoring are in pool/saving.stet.
+// Saving and restoring are in pool/saving.stet.
 
 pub module
 
@@ -34,8 +35,8 @@ pub type Fraction = grains.Fraction
 // `released == claimed + claimable + carried + set_aside`.
 pub type Totals = ledger.Totals
 
-// Why a report was refused. If it has several faults, this is one of them. A refused report changes
-// nothing, not even the pool's time.
+// Why a report or an advance was refused. If it has several faults, this is one of them. A refused
+// call changes nothing, not even the pool's time.
 pub type Refusal = out_of_order | negative | too_large | ends_too_soon | no_such_stream
 
 pub Refusal is Shown {
@@ -324,9 +325,9 @@ pub fn Pool.claim(edit self, holder: Holder) -> Int {
   @ledger.claim(holder)
 }
 
-// Reports that time has passed, and that all that happened before then has been reported. Every
-// other report does this for itself, so it's only needed to read or claim what the streams have
-// released since the last one.
+// Moves the time on, which says that all that happened before then has been reported. It isn't
+// counted as a report. Each report does this for itself, so it's only needed to read or claim what
+// the streams have released since the last one.
 pub fn Pool.advance_to(edit self, time: Moment) fails Refusal {
   claim never panics
   claim if time < (old self).now() { fails :out_of_order } else { succeeds }
@@ -343,8 +344,8 @@ pub fn Pool.advance_to(edit self, time: Moment) fails Refusal {
   @ledger.release(@streams.advance_to(time))
 }
 
-// Returns the latest time that was reported. The methods below answer as of that time, and give 0
-// for a holder that the pool has never heard of.
+// Returns the time of the last report or advance. The methods below answer as of that time, and
+// give 0 for a holder that the pool has never heard of.
 pub fn Pool.now(self) -> Moment {
   claim never panics
 

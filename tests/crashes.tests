@@ -1,4 +1,5 @@
-// Follows README.md's steps for recording, saving and handing over, with crashes anywhere in them.
+// Follows RECOVERY.md's steps for recording, saving and handing over, with crashes anywhere in
+// them.
 
 import payouts { Pool }
 import ./helpers { day }
