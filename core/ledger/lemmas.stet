@@ -110,6 +110,7 @@ proof fn tally_goes_on<Holder: Key + Copy + Owned>(
     rest[1..],
   )
 
+  // The accounts after this one have earned 0 or more, so the sums are still within the whole.
   prove rest[1..].sum(entry => entry.value.earnings(ledger.rate())) >= 0
   prove (claimed + claimable) * unit() + earned <= ledger.credited()
 }
